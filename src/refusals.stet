@@ -1,0 +1,14 @@
+// Why an entry is left out. The supplier reads these messages, so none says anything about what
+// lies outside the upload.
+
+pub table Refusal  | message: Str {
+  pipe             | "it's a named pipe"
+  socket           | "it's a socket"
+  device           | "it's a device"
+  unknown_kind     | "it isn't a file, a folder or a link"
+  unreadable       | "it can't be read"
+  swapped          | "it was swapped, changed or removed during inspection"
+  too_deep         | "it's deeper than the limit"
+  too_many_entries | "it would go over the limit on entries"
+  link             | "it's a link"
+}

@@ -1,0 +1,73 @@
+// What inspection found in an upload. Everything is decided from this record and not from the disk,
+// which the supplier may still be changing.
+import system { FileTime }
+import unix { Metadata }
+import ./refusals { Refusal }
+
+// Which file or folder a name led to.
+pub data Identity { device: Int, inode: Int }
+
+// A file as it was at one moment. Its owner can put `modified` back after a write, but not
+// `changed`, which also tells a new file from an old one whose inode it has reused.
+pub data Stamp {
+  identity: Identity,
+  size: Int,
+  mode: Int,
+  links: Int,
+  modified: FileTime,
+  changed: FileTime,
+}
+
+pub fn Stamp.of(metadata: Metadata) -> Stamp {
+  Stamp {
+    identity: Identity { device: metadata.device, inode: metadata.inode },
+    size: metadata.size,
+    mode: metadata.mode,
+    links: metadata.links,
+    modified: metadata.modified,
+    changed: metadata.changed,
+  }
+}
+
+pub type Content = file(Stamp) | folder(Stamp) | refused(Refusal)
+
+pub type NodeId = index of Survey.nodes
+
+// One entry of the upload. Only the top folder has no parent.
+pub data Node {
+  name: Text,
+  parent: NodeId?,
+  depth: Int,
+  content: Content,
+  children: Map<Text, NodeId> = Map(),
+}
+
+pub type Survey { pub readonly nodes: List<Node> }
+
+pub fn Survey.new(top: Stamp) -> Survey {
+  Survey { nodes: [Node { name: "", parent: none, depth: 0, content: :folder(top) }] }
+}
+
+pub fn Survey.top(self) -> NodeId { NodeId.at(@nodes, 0) }
+
+pub fn Survey.add(edit self, folder: NodeId, name: Str, take content: Content) -> NodeId {
+  @nodes.push(Node { name, parent: folder, depth: @nodes[folder].depth + 1, content })
+  id = NodeId.at(@nodes, @nodes.size - 1)
+  @nodes[folder].children[name] = id
+  id
+}
+
+pub fn Survey.refuse(edit self, id: NodeId, reason: Refusal) {
+  @nodes[id].content = :refused(reason)
+}
+
+// Returns the entry's path below the top, which has no link in it. The top's own is empty.
+pub fn Survey.path_of(self, id: NodeId) -> Text {
+  var names = List<Str>(), at = id
+  while @nodes[at].parent is some(parent) {
+    names.push(@nodes[at].name)
+    at = parent
+  }
+
+  names.reversed().join("/")
+}

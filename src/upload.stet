@@ -1,0 +1,111 @@
+// Reads an upload, which may be hostile and may change at any moment.
+//
+// Every open starts again from the top folder and follows no link, and what it opens is compared
+// with what was seen before. A pipe or a device is refused by its metadata, without being opened.
+import file_details
+import io
+import system { FsError }
+import unix { FileInfo }
+import ./budget { Allowance, Limits }
+import ./refusals { Refusal }
+import ./survey { Content, Identity, NodeId, Stamp, Survey }
+
+pub type Upload { top: io.Folder, stamp: Stamp }
+
+// Fails if `path` is itself a link, since the supplier may have made that name too.
+pub fn Upload.open(path: Path) -> Upload {
+  seen = file_details.metadata(path, false) else fail io.error(path, :missing)
+  if seen.kind is :link { fail io.error(path, :link) }
+  if seen.kind is not :folder { fail io.error(path, :not_folder) }
+
+  top = io.Folder.open_to_read(path)
+  if not file_details.metadata_of(top).is_same_file(seen) { fail io.error(path, :changed) }
+  Upload { top, stamp: Stamp.of(seen) }
+}
+
+// Looks at every entry that the limits allow, the shallowest first, and reads no file.
+pub fn Upload.inspect(self, limits: Limits) -> Survey {
+  var found = Survey(@stamp), names_read = Allowance(limits.entries)
+  var waiting = Deque<(NodeId, Identity)>()
+  waiting.push_back((found.top(), @stamp.identity))
+
+  while waiting.pop_front() is some((id, identity)) {
+    path = found.path_of(id)
+    entries = @look_inside(path, identity, edit names_read) catch Refusal(reason) {
+      found.refuse(id, reason)
+      continue
+    }
+
+    is_too_deep = found.nodes[id].depth >= limits.depth
+    for (name, seen) in entries {
+      content = if is_too_deep { Content.refused(:too_deep) } else { seen }
+      child = found.add(id, name, content)
+      if content is :folder(stamp) { waiting.push_back((child, stamp.identity)) }
+    }
+  }
+
+  found
+}
+
+fn Upload.look_inside(
+  self,
+  path: Str,
+  expected: Identity,
+  edit names_read: Allowance,
+) -> List<(Text, Content)> {
+  if path.is_empty() { return look_at_each(@top, edit names_read) }
+
+  folder = blaming_entry(() => @top.subfolder(path))
+  if Stamp.of(file_details.metadata_of(folder)).identity != expected { fail Refusal.swapped }
+  look_at_each(folder, edit names_read)
+}
+
+fn look_at_each(folder: io.Folder, edit names_read: Allowance) -> List<(Text, Content)> {
+  names = blaming_entry(() => list_names(folder, edit names_read))
+  names.map(name => (copy name, look_at(folder, name) catch Refusal(reason) { :refused(reason) }))
+}
+
+// Reads the names a batch at a time, so that a folder of millions costs no more than the limit. A
+// folder that doesn't fit is refused whole, since the disk would decide which names came first.
+fn list_names(folder: io.Folder, edit names_read: Allowance) -> List<Text> {
+  var names = Set<Text>()  // A listing may repeat a name that's replaced meanwhile.
+  loop {
+    batch = match FileInfo.read_names(folder.handle, names.is_empty()) {
+      :ok(entries) => entries
+      :failed(reason) => fail folder.error("", reason)
+    }
+
+    if batch.is_empty() { return names.keys().sorted() }
+    if not names_read.try_spend(batch.size) {
+      names_read.spend(names_read.left())
+      fail Refusal.too_many_entries
+    }
+
+    for entry in batch { names.add(entry.text()) }
+  }
+}
+
+fn look_at(folder: io.Folder, name: Str) -> Content {
+  metadata = blaming_entry(() => file_details.metadata_in(folder, name)) else fail Refusal.swapped
+  match metadata.kind {
+    :file => :file(Stamp.of(metadata))
+    :folder => :folder(Stamp.of(metadata))
+    :link => fail Refusal.link
+    :pipe => fail Refusal.pipe
+    :socket => fail Refusal.socket
+    :char_device | :block_device => fail Refusal.device
+    :unknown => fail Refusal.unknown_kind
+  }
+}
+
+// Turns the failures that an upload can cause into refusals. The others, such as a failing disk,
+// aren't the supplier's fault, and end the run.
+fn blaming_entry<T: Owned, E>(action: fn() -> T fails E | io.Error) -> T {
+  action() catch io.Error(e) {
+    match e.reason {
+      :missing | :link | :not_folder | :is_folder | :not_file | :changed => fail Refusal.swapped
+      :denied | :busy => fail Refusal.unreadable
+      else => fail e
+    }
+  }
+}
