@@ -2,10 +2,12 @@
 import cli
 import io
 import ./budget { Limits }
-import ./survey
+import ./plan
+import ./refusals { Refusal }
+import ./report { Report }
 import ./upload { Upload }
 
-// Lists what's in an untrusted folder.
+// Reports on what's in an untrusted folder.
 data Options {
   upload: cli.File,            // the supplier's folder
   max_depth: Size = 32,        // the most names in a path
@@ -17,13 +19,14 @@ Options is cli.Cli { upload as "UPLOAD" }
 fn main() -> u8 {
   options = cli.read<Options>("admit") catch e { return cli.report(e) }
   limits = Limits { depth: options.max_depth, entries: options.max_entries, bytes: 0 }
-  found = Upload.open(options.upload.path()).inspect(limits) catch e {
-    return io.report(2, "admit: {e}")
+  planned = plan.make(Upload.open(options.upload.path()).inspect(limits), limits) catch e {
+    return match e {
+      Refusal(reason) => io.report(3, "admit: the upload is refused: {reason.name}")
+      io.Error(cause) => io.report(2, "admit: {cause}")
+    }
   }
 
-  for id: survey.NodeId, node in found.nodes {
-    if node.content is :refused(reason) { Console.line("{found.path_of(id)}: {reason.name}") }
-  }
-
-  0
+  findings = Report { entries: planned.entries }
+  io.write_stdout(findings.text()) catch e { return io.report(4, "admit: {e}") }
+  if findings.has_refusals() { 1 } else { 0 }
 }

@@ -4,4 +4,4 @@ set -eu
 
 mkdir up
 mkfifo up/pipe
-timeout 20 "$PROGRAM" up | grep -q pipe
+timeout 20 "$PROGRAM" up | grep -q "named pipe"

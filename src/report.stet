@@ -1,0 +1,65 @@
+// The supplier's report. It names nothing but the upload's own entries.
+import system
+import unicode
+import ./plan { Entry, Repair }
+
+pub data Report { entries: List<Entry> }
+
+type Status = accepted | repaired | refused
+
+fn status_of(entry: Entry) -> Status {
+  if entry.fate is :refused(_) { return :refused }
+  if entry.repairs.is_empty() { :accepted } else { :repaired }
+}
+
+pub fn Report.has_refusals(self) -> Bool { @entries.any(entry => entry.fate is :refused(_)) }
+
+pub fn Report.text(self) -> Text {
+  var text = ""
+  for entry in @entries.sorted_by(entry => entry.path[..]) { text.add("{entry_line(entry)}\n") }
+
+  totals = Status.all.map(status => {
+    count = @entries.count(entry => status_of(entry) == status)
+    "{count.with_commas()} {status.name}"
+  })
+
+  text + "\n{totals.join(", ")}.\n"
+}
+
+fn entry_line(entry: Entry) -> Text {
+  slash = if entry.fate is :folder { "/" } else { "" }
+  start = "{status_of(entry).name.pad_end(8)} {quoted(entry.path.join("/") + slash)}"
+  if entry.fate is :refused(reason) { return "{start}: {reason.message}" }
+  if entry.repairs.is_empty() { start } else { "{start}: {entry.repairs.map(describe).join("; ")}" }
+}
+
+fn describe(repair: Repair) -> Text {
+  match repair {
+    :stripped(risks) => "no longer {risks.map(risk => risk.label).join(", ")}"
+  }
+}
+
+fn is_visible(c: Char) -> Bool {
+  unicode.is_printable(c) and not unicode.is_default_ignorable(c)
+}
+
+// Writes each byte of anything unprintable as \xhh, so that a name can't forge a line or act on a
+// terminal, and the supplier can still tell exactly which one is meant.
+fn quoted(path: Str) -> Text {
+  var text = "\""
+  for c in path.chars {
+    if c is '"' | '\\' {
+      text.add("\\{c}")
+    } else if is_visible(c) {
+      text.push_char(c)
+    } else {
+      for byte in system.raw_name_bytes("{c}") { text.add("\\x{Int(byte).hex(2)}") }
+    }
+  }
+
+  text + "\""
+}
+
+expect quoted("Maß 2.pdf") == `"Maß 2.pdf"`
+expect quoted("a\n\"b\\\u{202e}") == `"a\x0a\"b\\\xe2\x80\xae"`
+expect quoted(system.decode_file_name([0x61, 0xff])) == `"a\xff"`
