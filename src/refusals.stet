@@ -10,5 +10,6 @@ pub table Refusal  | message: Str {
   swapped          | "it was swapped, changed or removed during inspection"
   too_deep         | "it's deeper than the limit"
   too_many_entries | "it would go over the limit on entries"
+  too_many_bytes   | "it would go over the limit on bytes"
   link             | "it's a link"
 }

@@ -4,11 +4,12 @@
 // with what was seen before. A pipe or a device is refused by its metadata, without being opened.
 import file_details
 import io
-import system { FsError }
 import unix { FileInfo }
 import ./budget { Allowance, Limits }
 import ./refusals { Refusal }
 import ./survey { Content, Identity, NodeId, Stamp, Survey }
+
+const chunk_size = 256 * 1024
 
 pub type Upload { top: io.Folder, stamp: Stamp }
 
@@ -96,6 +97,47 @@ fn look_at(folder: io.Folder, name: Str) -> Content {
     :char_device | :block_device => fail Refusal.device
     :unknown => fail Refusal.unknown_kind
   }
+}
+
+// Passes the file's bytes to `add`, and charges `bytes_read` for each one that's read. Fails with a
+// Refusal unless it's the file that was inspected, and stays unchanged to the end. What was added
+// has to be thrown away then, though it's still charged.
+pub fn Upload.read_file<E>(
+  self,
+  path: Str,
+  expected: Stamp,
+  edit bytes_read: Allowance,
+  add: fn([u8]) fails E,
+) {
+  if expected.size > bytes_read.left() { fail Refusal.too_many_bytes }
+
+  file = blaming_entry(() => @top.open(path))
+  confirm_unchanged(file, expected)
+
+  // Asking for one byte more shows up a file that holds more than it says.
+  var buffer = List.filled(min(expected.size + 1, chunk_size), u8(0)), at = 0
+  loop {
+    wanted = min(buffer.size, expected.size + 1 - at)
+    size = blaming_entry(() => read_chunk(file, at, edit buffer[..wanted], edit bytes_read))
+    at += size
+    if size == 0 or at > expected.size { break }
+    add(buffer[..size])
+  }
+
+  if at != expected.size { fail Refusal.swapped }
+  confirm_unchanged(file, expected)
+}
+
+// Reads as much as both `buffer` and the allowance have room for, and returns how much that was.
+fn read_chunk(file: io.File, at: Int, edit buffer: [u8], edit bytes_read: Allowance) -> Size {
+  wanted = min(buffer.size, bytes_read.left())
+  size = file.read_at(at, edit buffer[..wanted])
+  bytes_read.spend(size)
+  size
+}
+
+fn confirm_unchanged(file: io.File, expected: Stamp) {
+  if Stamp.of(file_details.metadata_of(file)) != expected { fail Refusal.swapped }
 }
 
 // Turns the failures that an upload can cause into refusals. The others, such as a failing disk,
