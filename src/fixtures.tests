@@ -34,3 +34,19 @@ pub fn add_link(path: Str, target: Str) {
 pub fn set_mode(path: Str, mode: Int) {
   file_details.set_metadata(upload_folder(), path, mode: mode)
 }
+
+// Describes all that's in the folder "store", in order: a folder as "a/" and a file as "a=bytes".
+// It also checks that there's nothing else, and that the modes are the safe ones.
+pub fn stored() -> List<Text> {
+  store = io.Folder.open_to_read("store")
+  store.walk(enter: _ => true).map(entry => {
+    mode = file_details.metadata_in(store, entry.name)?.mode
+    if entry.stat.kind is :folder {
+      expect mode == 0o755
+      return "{entry.name}/"
+    }
+
+    expect entry.stat.kind is :file and mode == 0o644
+    "{entry.name}={store.read_text(entry.name)}"
+  })
+}

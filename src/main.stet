@@ -1,32 +1,94 @@
-// admit UPLOAD
+// admit UPLOAD STORE NAME
+//
+// Copies the folder UPLOAD to the new folder STORE/NAME, and prints the supplier's report.
 import cli
 import io
+import settings
+import ./admission
 import ./budget { Limits }
-import ./plan
-import ./refusals { Refusal }
 import ./report { Report }
+import ./store { Store }
 import ./upload { Upload }
 
-// Reports on what's in an untrusted folder.
+// Copies an untrusted folder to STORE/NAME as plain files and folders, and prints a report.
 data Options {
-  upload: cli.File,            // the supplier's folder
-  max_depth: Size = 32,        // the most names in a path
-  max_entries: Size = 10_000,  // the most entries
+  upload: cli.File,                                     // the supplier's folder
+  store: cli.File,                                      // the folder that holds admitted trees
+  name: TreeName,                                       // the name of the new tree
+  max_depth: Size = 32,                                 // the most names in a path
+  max_entries: Size = 10_000,                           // the most entries
+  max_bytes: ByteCount = ByteCount { bytes: 1 << 30 },  // the most bytes to read, such as 200M
 }
 
-Options is cli.Cli { upload as "UPLOAD" }
+Options is cli.Cli {
+  upload as "UPLOAD", store as "STORE", name as "NAME", max_bytes as "--max-bytes SIZE"
+}
+
+// Names that start with a dot are kept for the store's drafts.
+type TreeName = Text
+  where not it.is_empty() and not it.has('/') and not it.starts_with("."),
+    "must be one name that doesn't start with a dot"
+
+data ByteCount { bytes: Size }
+
+ByteCount is Shown {
+  fn text(self) -> Text { "{@bytes}" }
+}
+
+ByteCount is FromText {
+  misfit = "must be a size, such as 5000, 64K, 200M or 2G"
+
+  fn read(text: Str) -> ByteCount? {
+    ByteCount { bytes: try Size.of(try settings.SizeBase.binary.parse_size(text)) }
+  }
+}
+
+table Exit      | code: u8 {
+  admitted      | 0
+  admitted_part | 1
+  could_not_run | 2
+  refused_whole | 3
+  report_lost   | 4
+}
+
+fn exit_for(findings: Report) -> Exit {
+  if not findings.is_admitted() { return :refused_whole }
+  if findings.has_refusals() { :admitted_part } else { :admitted }
+}
+
+fn run(options: Options) -> Report {
+  (upload_path, store_path) = (options.upload.path(), options.store.path())
+  source = Upload.open(upload_path)
+  target = Store.open(store_path)
+  if io.is_within(store_path, upload_path) {
+    fail cli.invalid("admit", "STORE can't be inside UPLOAD")
+  }
+
+  limits = Limits {
+    depth: options.max_depth,
+    entries: options.max_entries,
+    bytes: options.max_bytes.bytes,
+  }
+
+  admission.admit(source, target, options.name, limits)
+}
 
 fn main() -> u8 {
   options = cli.read<Options>("admit") catch e { return cli.report(e) }
-  limits = Limits { depth: options.max_depth, entries: options.max_entries, bytes: 0 }
-  planned = plan.make(Upload.open(options.upload.path()).inspect(limits), limits) catch e {
+  findings = run(options) catch e {
     return match e {
-      Refusal(reason) => io.report(3, "admit: the upload is refused: {reason.name}")
-      io.Error(cause) => io.report(2, "admit: {cause}")
+      cli.Error(mistake) => cli.report(mistake)
+      io.Error(cause) => io.report(Exit.could_not_run.code, "admit: {cause}")
     }
   }
 
-  findings = Report { entries: planned.entries }
-  io.write_stdout(findings.text()) catch e { return io.report(4, "admit: {e}") }
-  if findings.has_refusals() { 1 } else { 0 }
+  io.write_stdout(findings.text()) catch e {
+    outcome: LogLine = if findings.is_admitted() { "admitted" } else { "refused" }
+    return io.report(
+      Exit.report_lost.code,
+      "admit: the upload was {outcome}, but its report was lost: {e}",
+    )
+  }
+
+  exit_for(findings).code
 }

@@ -1,8 +1,16 @@
 // These tests run the real main on a simulated machine.
-import server/scenarios { CommandResult, run_command }
-import ./fixtures { add_file, add_folder, add_pipe, set_mode }
+import server/scenarios { CommandResult, main_host, run_command, start_command }
+import ./fixtures { add_file, add_folder, add_pipe, set_mode, stored }
 
-fn with_tool(scene: fn()) { scenarios.run(main, autostart: false, scene) }
+fn with_tool(scene: fn()) {
+  scenarios.run(main, autostart: false, () => {
+    io.make_folders("up")
+    io.make_folders("store")
+    scene()
+  })
+}
+
+fn admit(options: Str = "") -> CommandResult { run_command("up store job {options}") }
 
 test "the report says what was accepted, repaired and refused" with scenarios {
   with_tool(() => {
@@ -11,7 +19,7 @@ test "the report says what was accepted, repaired and refused" with scenarios {
     add_file("run.sh", "boom")
     set_mode("run.sh", 0o4757)
     add_pipe("docs/a\naccepted")
-    expect run_command("up") == CommandResult {
+    expect admit() == CommandResult {
       exit_code: 1,
       stdout: """
         accepted "docs/"
@@ -21,8 +29,96 @@ test "the report says what was accepted, repaired and refused" with scenarios {
         repaired "run.sh": no longer setuid, executable, world-writable
 
         3 accepted, 1 repaired, 1 refused.
+        Used 5 of 10,000 entries, and read 8 of 1,073,741,824 bytes.
+        The upload is admitted without its refused entries.
 
         """,
     }
+
+    expect stored()
+      == ["job/", "job/docs/", "job/docs.txt=", "job/docs/spec.pdf=spec", "job/run.sh=boom"]
+  })
+}
+
+test "an empty upload is admitted as an empty folder" with scenarios {
+  with_tool(() => {
+    expect admit("--max-depth 0 --max-entries 0 --max-bytes 0").exit_code == 0
+    expect stored() == ["job/"]
+  })
+}
+
+test "a file that would go over the limit on bytes is refused, and a smaller one fits"
+    with scenarios {
+  with_tool(() => {
+    for (name, size) in [("a", 1000), ("b", 25), ("c", 24)] { add_file(name, "x".repeat(size)) }
+    ended = admit("--max-bytes 1K")
+    expect ended.stdout.contains(`refused  "b": it would go over the limit on bytes`)
+    expect ended.stdout.contains("read 1,024 of 1,024 bytes")
+    expect io.list_names("store/job") == ["a", "c"]
+  })
+}
+
+test "an upload whose top folder has too many entries is refused whole" with scenarios {
+  with_tool(() => {
+    for name in ["a", "b"] { add_folder(name) }
+    expect admit("--max-entries 1") == CommandResult {
+      exit_code: 3,
+      stdout: "The upload is refused whole: it would go over the limit on entries.\n",
+    }
+
+    expect stored().is_empty()
+  })
+}
+
+test "nothing in the store is replaced, even an empty folder" with scenarios {
+  with_tool(() => {
+    add_file("a", "1")
+    io.make_folders("store/job")
+    ended = admit()
+    expect ended.exit_code == 2 and ended.stdout == "" and ended.stderr.contains("store/job")
+    expect stored() == ["job/"]
+  })
+}
+
+test "a wrong command line admits nothing" with scenarios {
+  with_tool(() => {
+    add_folder("inner")
+    ended = run_command(
+      each(
+        "up store",
+        "none store job",
+        "up none job",
+        "up up job",
+        "up up/inner job",
+        "up store ../job",
+        "up store a/b",
+        "up store .admitting-1",
+        "up store ''",
+        "up store job --max-bytes lots",
+        "up store job --max-bytes=-1",
+        "up store job --max-entries=-1",
+      )
+    )
+
+    expect ended.exit_code == 2 and ended.stdout == "" and ended.stderr != ""
+    expect stored().is_empty() and io.walk("up", _ => true).size == 1
+  })
+}
+
+test "a full disk admits nothing, and isn't blamed on the supplier" with scenarios {
+  with_tool(() => {
+    add_file("a", "12345")
+    main_host().edit_disk(disk => { disk.free_bytes = 2 })
+    ended = admit()
+    expect ended.exit_code == 2 and ended.stdout == ""
+    expect stored().is_empty()
+  })
+}
+
+test "a report that can't be written has an exit code of its own" with scenarios {
+  with_tool(() => {
+    process = start_command("up store job")
+    process.close_output()
+    expect process.wait_for_exit(1m) == 4
   })
 }

@@ -1,9 +1,28 @@
 // The supplier's report. It names nothing but the upload's own entries.
 import system
 import unicode
+import ./budget { Allowance, Limits }
 import ./plan { Entry, Repair }
+import ./refusals { Refusal }
 
-pub data Report { entries: List<Entry> }
+// `folder_refusal` is set if the top folder itself was refused, and there are then no entries.
+pub data Report {
+  folder_refusal: Refusal? = none,
+  entries: List<Entry>,
+  entries_used: Allowance,
+  bytes_read: Allowance,
+}
+
+pub fn Report.of_refused_folder(reason: Refusal, limits: Limits) -> Report {
+  Report {
+    folder_refusal: reason,
+    entries: [],
+    entries_used: Allowance(limits.entries),
+    bytes_read: Allowance(limits.bytes),
+  }
+}
+
+pub fn Report.is_admitted(self) -> Bool { @folder_refusal is none }
 
 type Status = accepted | repaired | refused
 
@@ -15,15 +34,32 @@ fn status_of(entry: Entry) -> Status {
 pub fn Report.has_refusals(self) -> Bool { @entries.any(entry => entry.fate is :refused(_)) }
 
 pub fn Report.text(self) -> Text {
-  var text = ""
-  for entry in @entries.sorted_by(entry => entry.path[..]) { text.add("{entry_line(entry)}\n") }
+  if @folder_refusal is some(reason) { return "The upload is refused whole: {reason.message}.\n" }
 
+  var lines = @entries.sorted_by(entry => entry.path[..]).map(entry_line)
+  if not lines.is_empty() { lines.push("") }
+  lines.push(@totals_line())
+  lines.push("Used {usage(@entries_used)} entries, and read {usage(@bytes_read)} bytes.")
+  lines.push(@verdict_line())
+  lines.join("\n") + "\n"
+}
+
+fn Report.totals_line(self) -> Text {
   totals = Status.all.map(status => {
     count = @entries.count(entry => status_of(entry) == status)
     "{count.with_commas()} {status.name}"
   })
 
-  text + "\n{totals.join(", ")}.\n"
+  "{totals.join(", ")}."
+}
+
+fn Report.verdict_line(self) -> Str {
+  if @has_refusals() { return "The upload is admitted without its refused entries." }
+  "The upload is admitted."
+}
+
+fn usage(allowance: Allowance) -> Text {
+  "{allowance.used.with_commas()} of {allowance.limit.with_commas()}"
 }
 
 fn entry_line(entry: Entry) -> Text {

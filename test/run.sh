@@ -2,6 +2,6 @@
 # Runs the built program, $PROGRAM, on a real named pipe. It starts in an empty folder.
 set -eu
 
-mkdir up
+mkdir up store
 mkfifo up/pipe
-timeout 20 "$PROGRAM" up | grep -q "named pipe"
+timeout 20 "$PROGRAM" up store job | grep -q "named pipe"

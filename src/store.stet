@@ -1,0 +1,82 @@
+// Writes admitted trees. Each is built as a draft in a private folder of the store, and one rename
+// then gives it its name.
+//
+// This doesn't use `file_trees.save_tree_with`, which can't take back a single file that turns out
+// to have changed while it was copied.
+import codec
+import io
+import ./modes
+
+const workspace_prefix = ".admitting-"
+
+// The folder that holds the admitted trees.
+pub type Store { folder: io.Folder }
+
+pub type Draft { workspace: io.Folder, tree: io.Folder }
+
+pub fn Store.open(path: Path) -> Store { Store { folder: io.Folder.open_to_edit(path) } }
+
+// This only saves wasted work. It's `publish` that settles a race for the name.
+pub fn Store.fail_if_taken(self, name: Str) {
+  if @folder.exists(name) { fail @folder.error(name, :exists) }
+}
+
+// Calls `fill` with an empty draft, which is then thrown away unless it has been published.
+pub fn Store.with_draft<T: Owned, E>(self, fill: fn(Draft) -> T fails E) -> T {
+  @clear_leftovers()
+  _in_use = @folder.lock(shared: true)
+
+  name = workspace_prefix + codec.hex(Random.bytes(16))
+  outcome = fill(@new_draft(name)) catch e {
+    @discard(name)
+    fail e
+  }
+
+  @discard(name)
+  outcome
+}
+
+fn Store.new_draft(self, name: Str) -> Draft {
+  @folder.make_folders(name, mode: 0o700, durable: false)
+  workspace = @folder.subfolder(name)
+  workspace.make_folders("tree", mode: modes.folder_mode, durable: false)
+  tree = workspace.subfolder("tree")
+  Draft { workspace, tree }
+}
+
+// Removes the drafts of runs that were killed. Each run holds a shared lock while it has a draft,
+// so they can only be told from live ones when no other run is at work.
+fn Store.clear_leftovers(self) {
+  _alone = @folder.lock(wait: 0s) catch io.Error { reason: :busy, .. } { return }
+  for name in @folder.list_names() {
+    if name.starts_with(workspace_prefix) { @discard(name) }
+  }
+}
+
+// A failure here changes no upload's outcome, and a later run tries again.
+fn Store.discard(self, workspace: Str) {
+  @folder.remove_tree(workspace, durable: false) catch e {
+    Log.line("admit: couldn't remove a draft: {e}")
+  }
+}
+
+// Fails with :exists if the name is taken. The tree is durable when this returns.
+pub fn Store.publish(self, draft: Draft, name: Str) {
+  draft.tree.sync_tree()
+  draft.workspace.rename_new("tree", name, into: @folder)
+}
+
+pub fn Draft.add_folder(self, path: Str) {
+  @tree.make_folders(path, mode: modes.folder_mode, durable: false)
+}
+
+// Makes a file of the bytes that `fill` adds. If `fill` fails, the file is removed again.
+pub fn Draft.add_file<E>(self, path: Str, fill: fn(fn([u8]) fails io.Error) fails E) {
+  file = @tree.create_new(path, replacing: none, mode: modes.file_mode)
+  fill(chunk => file.add(chunk)) catch e {
+    @tree.remove(path, durable: false)
+    fail e
+  }
+
+  file.close()
+}
