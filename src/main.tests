@@ -1,4 +1,5 @@
 // These tests run the real main on a simulated machine.
+import system
 import server/scenarios { CommandResult, main_host, run_command, start_command }
 import ./fixtures { add_file, add_folder, add_pipe, set_mode, stored }
 
@@ -120,5 +121,28 @@ test "a report that can't be written has an exit code of its own" with scenarios
     process = start_command("up store job")
     process.close_output()
     expect process.wait_for_exit(1m) == 4
+  })
+}
+
+test "unprintable names are repaired, and no file takes another's place" with scenarios {
+  with_tool(() => {
+    add_file("new\nline/a\t.pdf", "tab")
+    add_file("new\nline/a_.pdf", "clean")
+    add_file(system.decode_file_name([0x4d, 0xe4]), "latin")
+    ended = admit()
+    expect ended.exit_code == 0
+    expect ended.stdout.lines()[..4] == [
+      `repaired "M\xe4": renamed to "M_"`,
+      `repaired "new\x0aline/": renamed to "new_line"`,
+      `repaired "new\x0aline/a\x09.pdf": renamed to "a_~1.pdf"`,
+      `accepted "new\x0aline/a_.pdf"`,
+    ]
+    expect stored() == [
+      "job/",
+      "job/M_=latin",
+      "job/new_line/",
+      "job/new_line/a_.pdf=clean",
+      "job/new_line/a_~1.pdf=tab",
+    ]
   })
 }

@@ -1,6 +1,7 @@
 // Decides what the admitted tree will hold, from the survey alone.
 import ./budget { Allowance, Limits }
 import ./modes { Risk }
+import ./names { Namer }
 import ./refusals { Refusal }
 import ./survey { NodeId, Stamp, Survey }
 
@@ -9,16 +10,17 @@ pub data Source { node: NodeId, stamp: Stamp }
 
 pub type Fate = folder | file(Source) | refused(Refusal)
 
-pub type Repair = stripped(List<Risk>)
+pub type Repair = renamed(Text) | stripped(List<Risk>)
 
-// One line of the report and, unless it's refused, one file or folder of the admitted tree.
-pub data Entry { path: List<Text>, fate: Fate, repairs: List<Repair> = [] }
+// One line of the report and, unless it's refused, one file or folder of the admitted tree. `sent`
+// is its path as the supplier spelled it, and `path` is the one in that tree.
+pub data Entry { sent: List<Text>, path: List<Text>, fate: Fate, repairs: List<Repair> = [] }
 
 // Each folder comes before the entries in it.
 pub data Plan { entries: List<Entry>, entries_used: Allowance }
 
 // An entry that has been paid for, and has yet to be decided.
-data Candidate { node: NodeId, path: List<Text> }
+data Candidate { node: NodeId, sent: List<Text>, path: List<Text> }
 
 type Planner {
   limits: Limits,
@@ -33,10 +35,10 @@ pub fn make(found: Survey, limits: Limits) -> Plan {
   if found.nodes[top].content is :refused(reason) { fail reason }
 
   var planner = Planner { limits, allowance: Allowance(limits.entries) }
-  planner.open_folder(found, top, Candidate { node: top, path: [] })
+  planner.open_folder(found, top, Candidate { node: top, sent: [], path: [] })
   while planner.waiting.pop_front() is some(candidate) {
     entry = planner.decide(found, candidate) catch Refusal(reason) {
-      Entry { path: candidate.path, fate: :refused(reason) }
+      Entry { sent: candidate.sent, path: candidate.path, fate: :refused(reason) }
     }
 
     planner.decided.push(entry)
@@ -59,8 +61,12 @@ fn Planner.decide(edit self, found: Survey, candidate: Candidate) -> Entry {
   }
 
   var repairs = List<Repair>()
+  if candidate.path.last() is some(name) and candidate.sent.last() != name {
+    repairs.push(:renamed(name))
+  }
+
   if not risks.is_empty() { repairs.push(:stripped(risks)) }
-  Entry { path: candidate.path, fate, repairs }
+  Entry { sent: candidate.sent, path: candidate.path, fate, repairs }
 }
 
 // Pays for all of a folder's entries, or for none of them, and queues them.
@@ -68,7 +74,9 @@ fn Planner.open_folder(edit self, found: Survey, folder: NodeId, place: Candidat
   children = found.nodes[folder].children
   if not @allowance.try_spend(children.size) { fail Refusal.too_many_entries }
 
+  var namer = Namer(children.keys())
   for name, node in children {
-    @waiting.push_back(Candidate { node, path: place.path + [name] })
+    path = place.path + [namer.name_for(name)]
+    @waiting.push_back(Candidate { node, sent: place.sent + [name], path })
   }
 }

@@ -1,7 +1,7 @@
 // The supplier's report. It names nothing but the upload's own entries.
 import system
-import unicode
 import ./budget { Allowance, Limits }
+import ./names
 import ./plan { Entry, Repair }
 import ./refusals { Refusal }
 
@@ -36,7 +36,7 @@ pub fn Report.has_refusals(self) -> Bool { @entries.any(entry => entry.fate is :
 pub fn Report.text(self) -> Text {
   if @folder_refusal is some(reason) { return "The upload is refused whole: {reason.message}.\n" }
 
-  var lines = @entries.sorted_by(entry => entry.path[..]).map(entry_line)
+  var lines = @entries.sorted_by(entry => entry.sent[..]).map(entry_line)
   if not lines.is_empty() { lines.push("") }
   lines.push(@totals_line())
   lines.push("Used {usage(@entries_used)} entries, and read {usage(@bytes_read)} bytes.")
@@ -64,19 +64,16 @@ fn usage(allowance: Allowance) -> Text {
 
 fn entry_line(entry: Entry) -> Text {
   slash = if entry.fate is :folder { "/" } else { "" }
-  start = "{status_of(entry).name.pad_end(8)} {quoted(entry.path.join("/") + slash)}"
+  start = "{status_of(entry).name.pad_end(8)} {quoted(entry.sent.join("/") + slash)}"
   if entry.fate is :refused(reason) { return "{start}: {reason.message}" }
   if entry.repairs.is_empty() { start } else { "{start}: {entry.repairs.map(describe).join("; ")}" }
 }
 
 fn describe(repair: Repair) -> Text {
   match repair {
+    :renamed(name) => "renamed to {quoted(name)}"
     :stripped(risks) => "no longer {risks.map(risk => risk.label).join(", ")}"
   }
-}
-
-fn is_visible(c: Char) -> Bool {
-  unicode.is_printable(c) and not unicode.is_default_ignorable(c)
 }
 
 // Writes each byte of anything unprintable as \xhh, so that a name can't forge a line or act on a
@@ -86,7 +83,7 @@ fn quoted(path: Str) -> Text {
   for c in path.chars {
     if c is '"' | '\\' {
       text.add("\\{c}")
-    } else if is_visible(c) {
+    } else if names.is_visible(c) {
       text.push_char(c)
     } else {
       for byte in system.raw_name_bytes("{c}") { text.add("\\x{Int(byte).hex(2)}") }
