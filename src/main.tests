@@ -1,7 +1,7 @@
 // These tests run the real main on a simulated machine.
 import system
 import server/scenarios { CommandResult, main_host, run_command, start_command }
-import ./fixtures { add_file, add_folder, add_pipe, set_mode, stored }
+import ./fixtures { add_file, add_folder, add_link, add_pipe, set_mode, stored }
 
 fn with_tool(scene: fn()) {
   scenarios.run(main, autostart: false, () => {
@@ -144,5 +144,28 @@ test "unprintable names are repaired, and no file takes another's place" with sc
       "job/new_line/a_.pdf=clean",
       "job/new_line/a_~1.pdf=tab",
     ]
+  })
+}
+
+test "links become plain copies, whose bytes count each time" with scenarios {
+  with_tool(() => {
+    add_file("rev2/plan", "1234")
+    add_link("current", "rev2")
+    add_link("first", "rev2/plan")
+    add_link("secrets", "../store")
+    expect admit("--max-bytes 11").stdout == """
+      repaired "current/": a plain copy of "rev2"
+      refused  "current/plan": it would go over the limit on bytes
+      repaired "first": a plain copy of "rev2/plan"
+      accepted "rev2/"
+      accepted "rev2/plan"
+      refused  "secrets": the link leads out of the upload
+
+      2 accepted, 2 repaired, 2 refused.
+      Used 9 of 10,000 entries, and read 8 of 11 bytes.
+      The upload is admitted without its refused entries.
+
+      """
+    expect stored() == ["job/", "job/current/", "job/first=1234", "job/rev2/", "job/rev2/plan=1234"]
   })
 }

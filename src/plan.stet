@@ -1,5 +1,6 @@
 // Decides what the admitted tree will hold, from the survey alone.
 import ./budget { Allowance, Limits }
+import ./links
 import ./modes { Risk }
 import ./names { Namer }
 import ./refusals { Refusal }
@@ -10,22 +11,31 @@ pub data Source { node: NodeId, stamp: Stamp }
 
 pub type Fate = folder | file(Source) | refused(Refusal)
 
-pub type Repair = renamed(Text) | stripped(List<Risk>)
+pub type Repair = copied_from(Text) | renamed(Text) | stripped(List<Risk>)
 
 // One line of the report and, unless it's refused, one file or folder of the admitted tree. `sent`
 // is its path as the supplier spelled it, and `path` is the one in that tree.
 pub data Entry { sent: List<Text>, path: List<Text>, fate: Fate, repairs: List<Repair> = [] }
 
-// Each folder comes before the entries in it.
+// Each folder comes before the entries in it. The upload's own entries come before those that links
+// add, so links only get what's left of each budget.
 pub data Plan { entries: List<Entry>, entries_used: Allowance }
 
-// An entry that has been paid for, and has yet to be decided.
-data Candidate { node: NodeId, sent: List<Text>, path: List<Text> }
+// An entry that has been paid for, and has yet to be decided. `inside` has the folders that it's
+// being copied as a part of, and `is_linked` says whether it or one of those is a link.
+data Candidate {
+  node: NodeId,
+  sent: List<Text> = [],
+  path: List<Text> = [],
+  inside: List<NodeId> = [],
+  is_linked: Bool = false,
+}
 
 type Planner {
   limits: Limits,
   allowance: Allowance,
-  waiting: Deque<Candidate> = Deque(),
+  own: Deque<Candidate> = Deque(),
+  linked: Deque<Candidate> = Deque(),
   decided: List<Entry> = [],
 }
 
@@ -35,8 +45,8 @@ pub fn make(found: Survey, limits: Limits) -> Plan {
   if found.nodes[top].content is :refused(reason) { fail reason }
 
   var planner = Planner { limits, allowance: Allowance(limits.entries) }
-  planner.open_folder(found, top, Candidate { node: top, sent: [], path: [] })
-  while planner.waiting.pop_front() is some(candidate) {
+  planner.open_folder(found, top, Candidate { node: top })
+  while (planner.own.pop_front() else planner.linked.pop_front()) is some(candidate) {
     entry = planner.decide(found, candidate) catch Refusal(reason) {
       Entry { sent: candidate.sent, path: candidate.path, fate: :refused(reason) }
     }
@@ -50,7 +60,7 @@ pub fn make(found: Survey, limits: Limits) -> Plan {
 fn Planner.decide(edit self, found: Survey, candidate: Candidate) -> Entry {
   if candidate.path.size > @limits.depth { fail Refusal.too_deep }
 
-  node = candidate.node
+  node = links.resolve(found, candidate.node, edit @allowance)
   (fate, risks) = match found.nodes[node].content {
     :file(stamp) => (Fate.file(Source { node, stamp }), modes.file_risks(stamp.mode))
     :folder(stamp) => {
@@ -58,9 +68,11 @@ fn Planner.decide(edit self, found: Survey, candidate: Candidate) -> Entry {
       (Fate.folder, modes.folder_risks(stamp.mode))
     }
     :refused(reason) => fail reason
+    :link(_) => panic("a resolved entry isn't a link")
   }
 
   var repairs = List<Repair>()
+  if candidate.is_linked { repairs.push(:copied_from(found.path_of(node))) }
   if candidate.path.last() is some(name) and candidate.sent.last() != name {
     repairs.push(:renamed(name))
   }
@@ -69,14 +81,24 @@ fn Planner.decide(edit self, found: Survey, candidate: Candidate) -> Entry {
   Entry { sent: candidate.sent, path: candidate.path, fate, repairs }
 }
 
-// Pays for all of a folder's entries, or for none of them, and queues them.
+// Pays for all of a folder's entries, or for none of them, and queues them. A folder that several
+// links lead to is paid for each time.
 fn Planner.open_folder(edit self, found: Survey, folder: NodeId, place: Candidate) {
+  if place.inside.has(folder) { fail Refusal.contains_itself }
+
   children = found.nodes[folder].children
   if not @allowance.try_spend(children.size) { fail Refusal.too_many_entries }
 
   var namer = Namer(children.keys())
   for name, node in children {
-    path = place.path + [namer.name_for(name)]
-    @waiting.push_back(Candidate { node, sent: place.sent + [name], path })
+    child = Candidate {
+      node,
+      sent: place.sent + [name],
+      path: place.path + [namer.name_for(name)],
+      inside: place.inside + [folder],
+      is_linked: place.is_linked or found.nodes[node].content is :link(_),
+    }
+
+    if child.is_linked { @linked.push_back(child) } else { @own.push_back(child) }
   }
 }

@@ -11,5 +11,9 @@ pub table Refusal  | message: Str {
   too_deep         | "it's deeper than the limit"
   too_many_entries | "it would go over the limit on entries"
   too_many_bytes   | "it would go over the limit on bytes"
-  link             | "it's a link"
+  link_escapes     | "the link leads out of the upload"
+  link_dangles     | "the link leads to nothing"
+  link_loops       | "the link goes round in a loop, or through more than 40 links"
+  link_to_refused  | "the link leads to or through an entry that's refused"
+  contains_itself  | "a link would put this folder inside itself"
 }

@@ -71,6 +71,7 @@ fn entry_line(entry: Entry) -> Text {
 
 fn describe(repair: Repair) -> Text {
   match repair {
+    :copied_from(path) => "a plain copy of {quoted(path)}"
     :renamed(name) => "renamed to {quoted(name)}"
     :stripped(risks) => "no longer {risks.map(risk => risk.label).join(", ")}"
   }

@@ -29,7 +29,7 @@ pub fn Stamp.of(metadata: Metadata) -> Stamp {
   }
 }
 
-pub type Content = file(Stamp) | folder(Stamp) | refused(Refusal)
+pub type Content = file(Stamp) | folder(Stamp) | link(target: Text) | refused(Refusal)
 
 pub type NodeId = index of Survey.nodes
 

@@ -4,6 +4,7 @@
 // with what was seen before. A pipe or a device is refused by its metadata, without being opened.
 import file_details
 import io
+import system
 import unix { FileInfo }
 import ./budget { Allowance, Limits }
 import ./refusals { Refusal }
@@ -91,12 +92,25 @@ fn look_at(folder: io.Folder, name: Str) -> Content {
   match metadata.kind {
     :file => :file(Stamp.of(metadata))
     :folder => :folder(Stamp.of(metadata))
-    :link => fail Refusal.link
+    :link => :link(read_link(folder, name, Stamp.of(metadata)))
     :pipe => fail Refusal.pipe
     :socket => fail Refusal.socket
     :char_device | :block_device => fail Refusal.device
     :unknown => fail Refusal.unknown_kind
   }
+}
+
+fn read_link(folder: io.Folder, name: Str, expected: Stamp) -> Text {
+  target = blaming_entry(() => {
+    file_details.link_target_in(folder, name) catch e {
+      if e.reason is :invalid { fail Refusal.swapped }  // It's no longer a link.
+      fail e
+    }
+  })
+
+  after = blaming_entry(() => file_details.metadata_in(folder, name)) else fail Refusal.swapped
+  if Stamp.of(after) != expected { fail Refusal.swapped }
+  system.decode_file_name(target)
 }
 
 // Passes the file's bytes to `add`, and charges `bytes_read` for each one that's read. Fails with a

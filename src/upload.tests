@@ -11,6 +11,7 @@ fn inspected(depth: Size = 9, entries: Size = 99) -> List<Text> {
     lines.push(match node.content {
       :file(_) => found.path_of(id)
       :folder(_) => "{found.path_of(id)}/"
+      :link(target) => "{found.path_of(id)} -> {target}"
       :refused(reason) => "{found.path_of(id)} {reason.name}"
     })
   }
@@ -23,6 +24,11 @@ test "files and folders are found, and a pipe is refused" {
   add_file("a", "1")
   add_pipe("b/pipe")
   expect inspected() == ["/", "a", "b/", "b/pipe pipe", "b/two"]
+}
+
+test "a link is recorded and not followed" {
+  add_link("etc", "/etc")
+  expect inspected() == ["/", "etc -> /etc"]
 }
 
 test "an entry at the depth limit is found, and nothing below the next level is looked at" {
