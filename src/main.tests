@@ -1,4 +1,5 @@
 // These tests run the real main on a simulated machine.
+import file_details
 import system
 import server/scenarios { CommandResult, main_host, run_command, start_command }
 import ./fixtures { add_file, add_folder, add_link, add_pipe, set_mode, stored }
@@ -167,5 +168,22 @@ test "links become plain copies, whose bytes count each time" with scenarios {
 
       """
     expect stored() == ["job/", "job/current/", "job/first=1234", "job/rev2/", "job/rev2/plan=1234"]
+  })
+}
+
+test "hard links become files of their own, and one to an outside file is refused" with scenarios {
+  with_tool(() => {
+    add_file("a", "mine")
+    io.save("payroll", "secret")
+    file_details.make_hard_link("up/a", "up/b")
+    file_details.make_hard_link("payroll", "up/c")
+    add_link("d", "c")
+    expect admit().stdout.lines()[..4] == [
+      `repaired "a": no longer a hard link`,
+      `repaired "b": no longer a hard link`,
+      `refused  "c": it has a hard link that wasn't found in the upload`,
+      `refused  "d": the link leads to or through an entry that's refused`,
+    ]
+    expect stored() == ["job/", "job/a=mine", "job/b=mine"]
   })
 }

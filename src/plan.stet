@@ -11,7 +11,7 @@ pub data Source { node: NodeId, stamp: Stamp }
 
 pub type Fate = folder | file(Source) | refused(Refusal)
 
-pub type Repair = copied_from(Text) | renamed(Text) | stripped(List<Risk>)
+pub type Repair = copied_from(Text) | separated | renamed(Text) | stripped(List<Risk>)
 
 // One line of the report and, unless it's refused, one file or folder of the admitted tree. `sent`
 // is its path as the supplier spelled it, and `path` is the one in that tree.
@@ -72,7 +72,12 @@ fn Planner.decide(edit self, found: Survey, candidate: Candidate) -> Entry {
   }
 
   var repairs = List<Repair>()
-  if candidate.is_linked { repairs.push(:copied_from(found.path_of(node))) }
+  if candidate.is_linked {
+    repairs.push(:copied_from(found.path_of(node)))
+  } else if fate is :file(source) and source.stamp.links > 1 {
+    repairs.push(:separated)
+  }
+
   if candidate.path.last() is some(name) and candidate.sent.last() != name {
     repairs.push(:renamed(name))
   }

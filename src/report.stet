@@ -72,6 +72,7 @@ fn entry_line(entry: Entry) -> Text {
 fn describe(repair: Repair) -> Text {
   match repair {
     :copied_from(path) => "a plain copy of {quoted(path)}"
+    :separated => "no longer a hard link"
     :renamed(name) => "renamed to {quoted(name)}"
     :stripped(risks) => "no longer {risks.map(risk => risk.label).join(", ")}"
   }

@@ -61,6 +61,22 @@ pub fn Survey.refuse(edit self, id: NodeId, reason: Refusal) {
   @nodes[id].content = :refused(reason)
 }
 
+// A file with several names may be anyone's, so it's kept only if all of them were found here.
+// Names count together only if their whole stamps agree, since renaming a file changes its stamp,
+// and one name that's moved about during inspection mustn't count twice.
+pub fn Survey.refuse_escaping_hard_links(edit self) {
+  var names_found = Map<Stamp, Int>()
+  for node in @nodes {
+    if node.content is :file(stamp) and stamp.links > 1 { names_found.increment(stamp) }
+  }
+
+  for edit node in @nodes {
+    if node.content is :file(stamp) and stamp.links > 1 and names_found.get(stamp) != stamp.links {
+      node.content = :refused(:hard_link_escapes)
+    }
+  }
+}
+
 // Returns the entry's path below the top, which has no link in it. The top's own is empty.
 pub fn Survey.path_of(self, id: NodeId) -> Text {
   var names = List<Str>(), at = id

@@ -4,7 +4,7 @@
 // with what was seen before. A pipe or a device is refused by its metadata, without being opened.
 import file_details
 import io
-import system
+import system { OpenFile }
 import unix { FileInfo }
 import ./budget { Allowance, Limits }
 import ./refusals { Refusal }
@@ -12,7 +12,11 @@ import ./survey { Content, Identity, NodeId, Stamp, Survey }
 
 const chunk_size = 256 * 1024
 
-pub type Upload { top: io.Folder, stamp: Stamp }
+pub type Upload { top: io.Folder, stamp: Stamp, mount: Mount }
+
+// The device stands in for the mount on Linux before 5.8. It misses a bind mount from the same
+// disk.
+type Mount = id(Int) | device(Int)
 
 // Fails if `path` is itself a link, since the supplier may have made that name too.
 pub fn Upload.open(path: Path) -> Upload {
@@ -22,16 +26,25 @@ pub fn Upload.open(path: Path) -> Upload {
 
   top = io.Folder.open_to_read(path)
   if not file_details.metadata_of(top).is_same_file(seen) { fail io.error(path, :changed) }
-  Upload { top, stamp: Stamp.of(seen) }
+  mount = mount_of(top.handle, seen.device) catch reason { fail io.error(path, reason) }
+  Upload { top, stamp: Stamp.of(seen), mount }
 }
 
 // Looks at every entry that the limits allow, the shallowest first, and reads no file.
 pub fn Upload.inspect(self, limits: Limits) -> Survey {
   var found = Survey(@stamp), names_read = Allowance(limits.entries)
   var waiting = Deque<(NodeId, Identity)>()
+  var listed = Set<Identity>()
   waiting.push_back((found.top(), @stamp.identity))
 
   while waiting.pop_front() is some((id, identity)) {
+    // A folder that's met again has been moved, perhaps to have a hard link in it counted twice.
+    if listed.has(identity) {
+      found.refuse(id, :swapped)
+      continue
+    }
+
+    listed.add(identity)
     path = found.path_of(id)
     entries = @look_inside(path, identity, edit names_read) catch Refusal(reason) {
       found.refuse(id, reason)
@@ -46,6 +59,7 @@ pub fn Upload.inspect(self, limits: Limits) -> Survey {
     }
   }
 
+  found.refuse_escaping_hard_links()
   found
 }
 
@@ -59,6 +73,7 @@ fn Upload.look_inside(
 
   folder = blaming_entry(() => @top.subfolder(path))
   if Stamp.of(file_details.metadata_of(folder)).identity != expected { fail Refusal.swapped }
+  @confirm_not_mounted(folder.handle, path, expected)
   look_at_each(folder, edit names_read)
 }
 
@@ -127,6 +142,7 @@ pub fn Upload.read_file<E>(
 
   file = blaming_entry(() => @top.open(path))
   confirm_unchanged(file, expected)
+  @confirm_not_mounted(file.handle, path, expected.identity)
 
   // Asking for one byte more shows up a file that holds more than it says.
   var buffer = List.filled(min(expected.size + 1, chunk_size), u8(0)), at = 0
@@ -152,6 +168,19 @@ fn read_chunk(file: io.File, at: Int, edit buffer: [u8], edit bytes_read: Allowa
 
 fn confirm_unchanged(file: io.File, expected: Stamp) {
   if Stamp.of(file_details.metadata_of(file)) != expected { fail Refusal.swapped }
+}
+
+fn Upload.confirm_not_mounted(self, opened: OpenFile, path: Str, identity: Identity) {
+  mount = mount_of(opened, identity.device) catch reason { fail @top.error(path, reason) }
+  if mount != @mount { fail Refusal.mount }
+}
+
+fn mount_of(opened: OpenFile, device: Int) -> Mount {
+  match FileInfo.id_of(opened) {
+    :ok(details) => :id(details.mount)
+    :unsupported => :device(device)
+    :failed(reason) => fail reason
+  }
 }
 
 // Turns the failures that an upload can cause into refusals. The others, such as a failing disk,

@@ -149,3 +149,35 @@ test "a file that ends before its stated size is refused" {
   Disk.read_at_yielding.answer_next(:ok(0))
   expect read_all("a", stamp_of("a"), edit bytes_read) fails Refusal.swapped
 }
+
+test "a hard-linked file is kept only if all of its names are in the upload" {
+  add_file("a", "")
+  add_folder("d")
+  file_details.make_hard_link("up/a", "up/d/b")
+  expect inspected() == ["/", "a", "d/", "d/b"]
+  expect inspected(depth: 1) == ["/", "a hard_link_escapes", "d/", "d/b too_deep"]
+
+  file_details.make_hard_link("up/a", "outside")
+  expect inspected() == ["/", "a hard_link_escapes", "d/", "d/b hard_link_escapes"]
+}
+
+test "a folder or a file from another disk is refused" {
+  add_file("d/a", "")
+  add_file("f", "1")
+  Fs.mount("up/d")
+  Fs.mount("up/f")
+  expect inspected() == ["/", "d mount", "f"]
+
+  var bytes_read = Allowance(99)
+  expect read_all("f", stamp_of("f"), edit bytes_read) fails Refusal.mount
+}
+
+test "a bind mount from the same disk is refused" {
+  add_file("bound/a", "")
+  add_file("plain/a", "")
+  for mount in [7, 8, 7] {
+    FileInfo.id_of.answer_next(:ok(unix.FileIdentity { mount, created: none }))
+  }
+
+  expect inspected() == ["/", "bound mount", "plain/", "plain/a"]
+}
