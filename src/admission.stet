@@ -3,28 +3,48 @@ import ./budget { Allowance, Limits }
 import ./plan { Entry }
 import ./refusals { Refusal }
 import ./report { Report }
+import ./required { Document }
 import ./store { Draft, Store }
 import ./survey { Survey }
 import ./upload { Upload }
 
-pub fn admit(source: Upload, target: Store, name: Str, limits: Limits) -> Report {
+pub fn admit(
+  source: Upload,
+  target: Store,
+  name: Str,
+  limits: Limits,
+  documents: [Document],
+) -> Report {
   target.fail_if_taken(name)
   found = source.inspect(limits)
   planned = plan.make(found, limits) catch Refusal(reason) {
-    return Report.of_refused_folder(reason, limits)
+    return Report.of_refused_folder(reason, limits, documents)
   }
 
   target.with_draft(draft => {
-    var entries = copy planned.entries, bytes_read = Allowance(limits.bytes)
+    var entries = planned.entries.sorted_by(entry => turn_of(entry, documents))
+    var bytes_read = Allowance(limits.bytes)
     for edit entry in entries {
       copy_entry(source, found, entry, draft, edit bytes_read) catch Refusal(reason) {
         entry.fate = :refused(reason)
       }
     }
 
-    target.publish(draft, name)
-    Report { entries, entries_used: planned.entries_used, bytes_read }
+    findings = Report { documents, entries, entries_used: planned.entries_used, bytes_read }
+    publish_if_admitted(findings, target, draft, name)
+    findings
   })
+}
+
+// Required documents are copied before other files, which could otherwise use up the bytes. The
+// plan's order holds within each turn.
+fn turn_of(entry: Entry, documents: [Document]) -> Int {
+  if entry.fate is :folder { return 0 }
+  if documents.any(document => required.is_entry_for(entry, document)) { 1 } else { 2 }
+}
+
+fn publish_if_admitted(findings: Report, target: Store, draft: Draft, name: Str) {
+  if findings.is_admitted() { target.publish(draft, name) }
 }
 
 fn copy_entry(

@@ -7,21 +7,27 @@ import settings
 import ./admission
 import ./budget { Limits }
 import ./report { Report }
+import ./required { Document }
 import ./store { Store }
 import ./upload { Upload }
 
 // Copies an untrusted folder to STORE/NAME as plain files and folders, and prints a report.
 data Options {
-  upload: cli.File,                                     // the supplier's folder
-  store: cli.File,                                      // the folder that holds admitted trees
-  name: TreeName,                                       // the name of the new tree
-  max_depth: Size = 32,                                 // the most names in a path
-  max_entries: Size = 10_000,                           // the most entries
+  upload: cli.File,  // the supplier's folder
+  store: cli.File,  // the folder that holds admitted trees
+  name: TreeName,  // the name of the new tree
+  documents: List<Document>,  // refuse the whole upload unless this file survives
+  max_depth: Size = 32,  // the most names in a path
+  max_entries: Size = 10_000,  // the most entries
   max_bytes: ByteCount = ByteCount { bytes: 1 << 30 },  // the most bytes to read, such as 200M
 }
 
 Options is cli.Cli {
-  upload as "UPLOAD", store as "STORE", name as "NAME", max_bytes as "--max-bytes SIZE"
+  upload as "UPLOAD",
+  store as "STORE",
+  name as "NAME",
+  documents as "--require PATH",
+  max_bytes as "--max-bytes SIZE"
 }
 
 // Names that start with a dot are kept for the store's drafts.
@@ -70,7 +76,7 @@ fn run(options: Options) -> Report {
     bytes: options.max_bytes.bytes,
   }
 
-  admission.admit(source, target, options.name, limits)
+  admission.admit(source, target, options.name, limits, options.documents)
 }
 
 fn main() -> u8 {

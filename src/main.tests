@@ -96,6 +96,9 @@ test "a wrong command line admits nothing" with scenarios {
         "up store a/b",
         "up store .admitting-1",
         "up store ''",
+        "up store job --require ../a",
+        "up store job --require /a",
+        "up store job --require 'a\tb'",
         "up store job --max-bytes lots",
         "up store job --max-bytes=-1",
         "up store job --max-entries=-1",
@@ -185,5 +188,60 @@ test "hard links become files of their own, and one to an outside file is refuse
       `refused  "d": the link leads to or through an entry that's refused`,
     ]
     expect stored() == ["job/", "job/a=mine", "job/b=mine"]
+  })
+}
+
+test "an upload is refused whole if a required document fails" with scenarios {
+  with_tool(() => {
+    add_file("good", "1")
+    add_file("large", "123")
+    add_file("renamed\t", "")
+    add_folder("folder")
+    add_pipe("pipe")
+    add_link("out", "..")
+    add_file("a/b/deep", "")
+
+    (document, why) = each(
+      ("absent", "it's missing"),
+      ("GOOD", "it's missing"),
+      ("pipe2/a", "it's missing"),
+      ("renamed_", "it's missing"),
+      ("folder", "it's a folder"),
+      ("pipe", "it's a named pipe"),
+      ("out", "the link leads out of the upload"),
+      ("out/up/good", "its folder is refused: the link leads out of the upload"),
+      ("large", "it would go over the limit on bytes"),
+      ("a/b/deep", "it's deeper than the limit"),
+    )
+
+    ended = admit("--require good --require {document} --max-bytes 2 --max-depth 2")
+    expect ended.exit_code == 3
+    expect ended.stdout.contains("required \"good\": survived\n")
+    expect ended.stdout.contains("required \"{document}\": FAILED, {why}\n")
+    expect ended.stdout.ends_with("The upload is refused whole: a required document failed.\n")
+    expect stored().is_empty()
+  })
+}
+
+test "a required document may be a link, and gets its bytes before other files" with scenarios {
+  with_tool(() => {
+    add_file("bulk", "123")
+    add_file("rev/2", "45")
+    add_link("z/spec", "../rev/2")
+    ended = admit("--require z/spec --max-bytes 4")
+    expect ended.exit_code == 1 and ended.stdout.contains(`required "z/spec": survived`)
+    expect stored() == ["job/", "job/rev/", "job/rev/2=45", "job/z/", "job/z/spec=45"]
+  })
+}
+
+test "required documents are reported even if the top folder is refused" with scenarios {
+  with_tool(() => {
+    add_file("spec", "")
+    expect admit("--require spec --max-entries 0").stdout == """
+      required "spec": FAILED, nothing was inspected
+
+      The upload is refused whole: it would go over the limit on entries.
+
+      """
   })
 }

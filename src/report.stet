@@ -4,25 +4,31 @@ import ./budget { Allowance, Limits }
 import ./names
 import ./plan { Entry, Repair }
 import ./refusals { Refusal }
+import ./required { Document }
 
 // `folder_refusal` is set if the top folder itself was refused, and there are then no entries.
 pub data Report {
   folder_refusal: Refusal? = none,
+  documents: List<Document>,
   entries: List<Entry>,
   entries_used: Allowance,
   bytes_read: Allowance,
 }
 
-pub fn Report.of_refused_folder(reason: Refusal, limits: Limits) -> Report {
+pub fn Report.of_refused_folder(reason: Refusal, limits: Limits, documents: [Document]) -> Report {
   Report {
     folder_refusal: reason,
+    documents,
     entries: [],
     entries_used: Allowance(limits.entries),
     bytes_read: Allowance(limits.bytes),
   }
 }
 
-pub fn Report.is_admitted(self) -> Bool { @folder_refusal is none }
+pub fn Report.is_admitted(self) -> Bool {
+  @folder_refusal is none
+    and @documents.all(document => required.failure_of(document, @entries) is none)
+}
 
 type Status = accepted | repaired | refused
 
@@ -34,14 +40,33 @@ fn status_of(entry: Entry) -> Status {
 pub fn Report.has_refusals(self) -> Bool { @entries.any(entry => entry.fate is :refused(_)) }
 
 pub fn Report.text(self) -> Text {
-  if @folder_refusal is some(reason) { return "The upload is refused whole: {reason.message}.\n" }
-
   var lines = @entries.sorted_by(entry => entry.sent[..]).map(entry_line)
   if not lines.is_empty() { lines.push("") }
-  lines.push(@totals_line())
-  lines.push("Used {usage(@entries_used)} entries, and read {usage(@bytes_read)} bytes.")
+  for document in @documents {
+    lines.push("required {quoted(document)}: {@outcome_of(document)}")
+  }
+
+  if not @documents.is_empty() { lines.push("") }
+
+  if @folder_refusal is none {
+    lines.push(@totals_line())
+    lines.push("Used {usage(@entries_used)} entries, and read {usage(@bytes_read)} bytes.")
+  }
+
   lines.push(@verdict_line())
   lines.join("\n") + "\n"
+}
+
+fn Report.outcome_of(self, document: Document) -> Text {
+  if @folder_refusal is not none { return "FAILED, nothing was inspected" }
+
+  failure = required.failure_of(document, @entries) else return "survived"
+  match failure {
+    :missing => "FAILED, it's missing"
+    :is_folder => "FAILED, it's a folder"
+    :refused(reason) => "FAILED, {reason.message}"
+    :folder_refused(reason) => "FAILED, its folder is refused: {reason.message}"
+  }
 }
 
 fn Report.totals_line(self) -> Text {
@@ -53,7 +78,12 @@ fn Report.totals_line(self) -> Text {
   "{totals.join(", ")}."
 }
 
-fn Report.verdict_line(self) -> Str {
+fn Report.verdict_line(self) -> Text {
+  if @folder_refusal is some(reason) { return "The upload is refused whole: {reason.message}." }
+  if not @is_admitted() {
+    return "The upload is refused whole: a required document failed."
+  }
+
   if @has_refusals() { return "The upload is admitted without its refused entries." }
   "The upload is admitted."
 }

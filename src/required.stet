@@ -1,0 +1,38 @@
+// The documents without which an upload is refused whole.
+import system
+import ./names
+import ./plan { Entry }
+import ./refusals { Refusal }
+
+// It has only clean names, so it's spelled the same in the upload and in the admitted tree.
+pub type Document = Text
+  where system.fits_inside(it) and names.is_clean(it),
+    "must be a printable path inside the upload, such as docs/spec.pdf"
+
+pub type Failure = missing | is_folder | refused(Refusal) | folder_refused(Refusal)
+
+// A file whose name was only repaired into the document's doesn't count.
+pub fn is_entry_for(entry: Entry, document: Str) -> Bool { entry.sent.join("/") == document }
+
+// Returns none if the document survived.
+pub fn failure_of(document: Str, entries: [Entry]) -> Failure? {
+  for entry in entries {
+    if is_entry_for(entry, document) and entry.fate is :file(_) { return none }
+  }
+
+  why_absent(document, entries)
+}
+
+fn why_absent(document: Str, entries: [Entry]) -> Failure {
+  for entry in entries {
+    if is_entry_for(entry, document) {
+      return if entry.fate is :refused(reason) { :refused(reason) } else { :is_folder }
+    }
+
+    if entry.fate is :refused(reason) and document.starts_with(entry.sent.join("/") + "/") {
+      return :folder_refused(reason)
+    }
+  }
+
+  :missing
+}
