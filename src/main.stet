@@ -4,6 +4,7 @@
 import cli
 import io
 import settings
+import sockets
 import ./admission
 import ./budget { Limits }
 import ./report { Report }
@@ -79,8 +80,7 @@ fn run(options: Options) -> Report {
   admission.admit(source, target, options.name, limits, options.documents)
 }
 
-fn main() -> u8 {
-  options = cli.read<Options>("admit") catch e { return cli.report(e) }
+fn run_and_report(options: Options) -> u8 {
   findings = run(options) catch e {
     return match e {
       cli.Error(mistake) => cli.report(mistake)
@@ -97,4 +97,14 @@ fn main() -> u8 {
   }
 
   exit_for(findings).code
+}
+
+fn main() -> u8 {
+  options = cli.read<Options>("admit") catch e { return cli.report(e) }
+
+  // A signal cancels the work, so that the draft is removed before the program ends.
+  (exit_code, received) =
+    sockets.until_signal([:int, :term, :hup], 30s, () => run_and_report(options))
+  if received is some(signal) { Signals.exit_with_signal(signal) }
+  exit_code
 }

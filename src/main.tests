@@ -1,7 +1,11 @@
 // These tests run the real main on a simulated machine.
 import file_details
+import sim
 import system
-import server/scenarios { CommandResult, main_host, run_command, start_command }
+import tasks
+import server/scenarios {
+  CommandResult, check_all_or_nothing, check_concurrent, main_host, run_command, start_command,
+}
 import ./fixtures { add_file, add_folder, add_link, add_pipe, set_mode, stored }
 
 fn with_tool(scene: fn()) {
@@ -243,5 +247,58 @@ test "required documents are reported even if the top folder is refused" with sc
       The upload is refused whole: it would go over the limit on entries.
 
       """
+  })
+}
+
+fn add_small_upload() {
+  add_file("d/a", "1")
+  add_link("l", "d/a")
+  io.sync_tree("up")
+}
+
+const small_tree: List<Text> = ["job/", "job/d/", "job/d/a=1", "job/l=1"]
+
+test "whatever fails, the tree is whole or absent, and the next run clears up" with scenarios {
+  with_tool(() => {
+    add_small_upload()
+    var exit_code = 0
+    simulate(() => { exit_code = admit().exit_code })
+    if exit_code == 0 { main_host().power_loss() }
+
+    if io.exists("store/job") {
+      expect run_command("up store next").exit_code == 0
+      io.remove_tree("store/next")
+    } else {
+      expect exit_code != 0
+      expect admit().exit_code == 0
+    }
+
+    expect stored() == small_tree
+  })
+}
+
+test "a signal at any moment leaves no draft" with scenarios {
+  with_tool(() => {
+    add_small_upload()
+    operation = each(1..=120)
+    process = start_command("up store job")
+    (_, signaled) = sim.pause_at_file_operation(
+      operation,
+      1m,
+      () => process.wait_for_exit(1m),
+      _ => process.signal(:term),
+    )
+
+    if operation == 120 { expect signaled is none }  // So no operation was left out.
+    expect stored().is_empty() or stored() == small_tree
+  })
+}
+
+test "two runs at once leave each other's drafts alone, and only one gets a name" with scenarios {
+  with_tool(() => {
+    add_small_upload()
+    io.make_folders("other")
+    io.save("other/b", "2")
+    check_concurrent("up store job", each("other store job", "other store second"))
   })
 }

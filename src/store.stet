@@ -55,9 +55,7 @@ fn Store.clear_leftovers(self) {
 
 // A failure here changes no upload's outcome, and a later run tries again.
 fn Store.discard(self, workspace: Str) {
-  @folder.remove_tree(workspace, durable: false) catch e {
-    Log.line("admit: couldn't remove a draft: {e}")
-  }
+  @folder.remove_tree(workspace) catch e { Log.line("admit: couldn't remove a draft: {e}") }
 }
 
 // Fails with :exists if the name is taken. The tree is durable when this returns.
