@@ -302,3 +302,68 @@ test "two runs at once leave each other's drafts alone, and only one gets a name
     check_concurrent("up store job", each("other store job", "other store second"))
   })
 }
+
+type Attack =
+  | file_to_link
+  | file_to_pipe
+  | file_to_hard_link
+  | file_rewritten
+  | folder_to_link
+  | folder_to_pipe
+  | folder_moved_out
+  | folder_moved_deeper
+  | hard_link_moved
+  | link_to_outside
+  | link_to_file
+
+fn attack(kind: Attack) {
+  match kind {
+    :file_to_link | :file_to_pipe | :file_to_hard_link => io.remove("up/d/a")
+    :folder_to_link | :folder_to_pipe | :folder_moved_out => io.rename("up/d", "moved")
+    :link_to_outside | :link_to_file => io.remove("up/l")
+    :file_rewritten | :folder_moved_deeper | :hard_link_moved => {}
+  }
+
+  match kind {
+    :file_to_link => add_link("d/a", "../../private/a")
+    :file_to_pipe => add_pipe("d/a")
+    :file_to_hard_link => file_details.make_hard_link("private/a", "up/d/a")
+    :file_rewritten => io.open_to_write("up/d/a").write_at(0, "2")
+    :folder_to_link => add_link("d", "../private")
+    :folder_to_pipe => add_pipe("d")
+    :folder_moved_out => io.save("moved/a", "secret")
+
+    // These two try to have one name of an outside file counted as both of them.
+    :folder_moved_deeper => io.rename("up/d", "up/z/d")
+    :hard_link_moved => io.rename("up/d/stolen", "up/z/stolen")
+    :link_to_outside => add_link("l", "../private/a")
+    :link_to_file => add_file("l", "2")
+  }
+}
+
+test "an entry that's swapped at any moment lets nothing in from outside" with scenarios {
+  set_time_limit(120s)
+  with_tool(() => {
+    add_small_upload()
+    add_folder("z")
+    io.make_folders("private")
+    for name in ["a", "b"] { io.save("private/{name}", "secret") }
+    file_details.make_hard_link("private/b", "up/d/stolen")
+
+    (kind, operation) = (each(Attack.all), each(1..=130))
+    (ended, attacked) =
+      sim.pause_at_file_operation(operation, 1m, () => admit("--require l"), _ => attack(kind))
+
+    if operation == 130 { expect attacked is none }  // So no operation was left out.
+
+    tree = stored()
+    expect not tree.any(line => line.contains("secret"))
+    if ended.stdout.contains(`required "l": survived`) {
+      expect ended.exit_code == 1 and (tree.has("job/l=1") or tree.has("job/l=2"))
+      has_file = tree.any(line => line.starts_with("job/d/a="))
+      expect has_file == ended.stdout.contains(`accepted "d/a"`)
+    } else {
+      expect ended.exit_code == 3 and tree.is_empty()
+    }
+  })
+}
