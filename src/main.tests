@@ -350,20 +350,27 @@ test "an entry that's swapped at any moment lets nothing in from outside" with s
     for name in ["a", "b"] { io.save("private/{name}", "secret") }
     file_details.make_hard_link("private/b", "up/d/stolen")
 
+    // A required document that fails would hide what else got in, so try without one too.
+    requires_link = each(false, true)
     (kind, operation) = (each(Attack.all), each(1..=130))
-    (ended, attacked) =
-      sim.pause_at_file_operation(operation, 1m, () => admit("--require l"), _ => attack(kind))
+    (ended, attacked) = sim.pause_at_file_operation(
+      operation,
+      1m,
+      () => admit(if requires_link { "--require l" } else { "" }),
+      _ => attack(kind),
+    )
 
     if operation == 130 { expect attacked is none }  // So no operation was left out.
 
     tree = stored()
     expect not tree.any(line => line.contains("secret"))
-    if ended.stdout.contains(`required "l": survived`) {
-      expect ended.exit_code == 1 and (tree.has("job/l=1") or tree.has("job/l=2"))
-      has_file = tree.any(line => line.starts_with("job/d/a="))
-      expect has_file == ended.stdout.contains(`accepted "d/a"`)
-    } else {
-      expect ended.exit_code == 3 and tree.is_empty()
+    if ended.exit_code == 3 {
+      expect requires_link and ended.stdout.contains(`required "l": FAILED`) and tree.is_empty()
+      return
     }
+
+    expect ended.exit_code is 0 | 1 and (ended.exit_code == 1) == ended.stdout.contains("refused  ")
+    expect tree.any(line => line.starts_with("job/d/a=")) == ended.stdout.contains(`accepted "d/a"`)
+    if requires_link { expect tree.has("job/l=1") or tree.has("job/l=2") }
   })
 }

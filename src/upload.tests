@@ -181,3 +181,21 @@ test "a bind mount from the same disk is refused" {
 
   expect inspected() == ["/", "bound mount", "plain/", "plain/a"]
 }
+
+test "a link that's swapped before its target is read is refused" {
+  add_link("l", "first")
+  inspected_as = stamp_of("l")
+  io.remove("up/l")
+  if each(false, true) { add_link("l", "other") } else { add_file("l", "") }
+  expect read_link(upload_folder(), "l", inspected_as) fails Refusal.swapped
+}
+
+test "a folder that's swapped for another before it's listed is refused" {
+  add_folder("d")
+  inspected_as = stamp_of("d")
+  io.rename("up/d", "away")
+  add_folder("d")
+  var names_read = Allowance(9)
+  expect Upload.open("up")
+    .look_inside("d", inspected_as.identity, edit names_read) fails Refusal.swapped
+}
