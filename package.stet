@@ -5,3 +5,4 @@ limits src/main.stet
   may read $1
   may edit $2
   only src/store may use files except files.read
+  nobody may use FileControl.symlink_in, FileControl.link_in, FileControl.make_pipe_in

@@ -15,6 +15,9 @@ pub fn admit(
   limits: Limits,
   documents: [Document],
 ) -> Report {
+  claim before publish_if_admitted(findings, _, _, _) { findings.documents == documents }
+  claim if succeeds { result.bytes_read.used <= limits.bytes }
+
   target.fail_if_taken(name)
   found = source.inspect(limits)
   planned = plan.make(found, limits) catch Refusal(reason) {
@@ -44,6 +47,12 @@ fn turn_of(entry: Entry, documents: [Document]) -> Int {
 }
 
 fn publish_if_admitted(findings: Report, target: Store, draft: Draft, name: Str) {
+  claim before Store.publish(_, _, _) {
+    every document in findings.documents {
+      any entry in findings.entries { entry.sent.join("/") == document and entry.fate is :file(_) }
+    }
+  }
+
   if findings.is_admitted() { target.publish(draft, name) }
 }
 

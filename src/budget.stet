@@ -4,7 +4,8 @@
 pub data Limits { depth: Size, entries: Size, bytes: Size }
 
 // Counts what has been used of one limit. Nothing is ever given back.
-pub type Allowance { pub readonly limit: Size, pub readonly used: Size = 0 } where used <= limit
+pub type Allowance { pub readonly limit: Size, pub readonly used: Size = 0 }
+  claim @used <= @limit
 
 pub fn Allowance.new(limit: Size) -> Allowance { Allowance { limit } }
 
@@ -22,7 +23,8 @@ pub fn Allowance.try_spend(edit self, amount: Size) -> Bool {
 }
 
 pub fn Allowance.spend(edit self, amount: Size) {
-  require amount <= @left()
+  proved require @used + amount <= @limit
+  claim @used == old @used + amount and @limit == old @limit
 
   @used += amount
 }

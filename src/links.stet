@@ -19,6 +19,10 @@ fn follow(
   edit links_followed: Allowance,
   edit entries: Allowance,
 ) -> NodeId {
+  claim if succeeds { found.nodes[result].content is not :link(_) }
+  claim if succeeds and found.nodes[node].content is :link(_) { entries.used > old entries.used }
+  claim entries.used >= old entries.used and entries.limit == old entries.limit
+
   :link(target) = found.nodes[node].content else return node
   if not links_followed.try_spend(1) { fail Refusal.link_loops }
   if not entries.try_spend(1) { fail Refusal.too_many_entries }

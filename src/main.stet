@@ -12,6 +12,10 @@ import ./required { Document }
 import ./store { Store }
 import ./upload { Upload }
 
+// Each of these has one way in, and the claims there are about every use of it.
+claim never uses Store.publish except [admission.publish_if_admitted]
+claim never uses Disk.read_at except [upload.read_chunk]
+
 // Copies an untrusted folder to STORE/NAME as plain files and folders, and prints a report.
 data Options {
   upload: cli.File,  // the supplier's folder

@@ -11,6 +11,8 @@ pub fn is_visible(c: Char) -> Bool {
 
 pub fn is_clean(name: Str) -> Bool { name.chars.all(is_visible) }
 
+pub type CleanName = Text where is_clean(it)
+
 fn cleaned(name: Str) -> Text {
   var text = ""
   for c in name.chars {
@@ -27,7 +29,17 @@ pub type Namer { taken: Set<Text>, last_number: Int = 0 }
 pub fn Namer.new(names: [Text]) -> Namer { Namer { taken: Set.of(names) } }
 
 // A clean name stays as it is. Call this once for each of the folder's names.
-pub fn Namer.name_for(edit self, sent: Str) -> Text {
+pub fn Namer.name_for(edit self, sent: Str) -> CleanName {
+  claim if is_clean(sent) {
+    result == sent
+  } else {
+    not (old @taken).has(result) and @taken.has(result)
+  }
+
+  claim every name: Text {
+    if (old @taken).has(name) { @taken.has(name) }
+  }
+
   if is_clean(sent) { return sent }
 
   // The folder has one counter, so that thousands of clashing names don't each count up from 1.

@@ -2,7 +2,7 @@
 import ./budget { Allowance, Limits }
 import ./links
 import ./modes { Risk }
-import ./names { Namer }
+import ./names { CleanName, Namer }
 import ./refusals { Refusal }
 import ./survey { NodeId, Stamp, Survey }
 
@@ -15,7 +15,7 @@ pub type Repair = copied_from(Text) | separated | renamed(Text) | stripped(List<
 
 // One line of the report and, unless it's refused, one file or folder of the admitted tree. `sent`
 // is its path as the supplier spelled it, and `path` is the one in that tree.
-pub data Entry { sent: List<Text>, path: List<Text>, fate: Fate, repairs: List<Repair> = [] }
+pub data Entry { sent: List<Text>, path: List<CleanName>, fate: Fate, repairs: List<Repair> = [] }
 
 // Each folder comes before the entries in it. The upload's own entries come before those that links
 // add, so links only get what's left of each budget.
@@ -26,7 +26,7 @@ pub data Plan { entries: List<Entry>, entries_used: Allowance }
 data Candidate {
   node: NodeId,
   sent: List<Text> = [],
-  path: List<Text> = [],
+  path: List<CleanName> = [],
   inside: List<NodeId> = [],
   is_linked: Bool = false,
 }
@@ -39,14 +39,37 @@ type Planner {
   decided: List<Entry> = [],
 }
 
+spec fn Planner.waiting_count(self) -> Int { @own.size + @linked.size }
+
+spec fn copies_only_a_file(found: Survey, entry: Entry) -> Bool {
+  :file(source) = entry.fate else return true
+  found.nodes.get(Int(source.node)) is some(node) and node.content is :file(_)
+}
+
 // Fails with a Refusal if the top folder itself is refused.
 pub fn make(found: Survey, limits: Limits) -> Plan {
+  claim if succeeds {
+    result.entries.size <= result.entries_used.used <= limits.entries
+  }
+
+  claim if succeeds {
+    every entry in result.entries { entry.fate is :refused(_) or entry.path.size <= limits.depth }
+  }
+
+  // A pipe, a device or anything else that inspection refused is never the source of a copy.
+  claim if succeeds {
+    every entry in result.entries { copies_only_a_file(found, entry) }
+  }
+
   top = found.top()
   if found.nodes[top].content is :refused(reason) { fail reason }
 
   var planner = Planner { limits, allowance: Allowance(limits.entries) }
   planner.open_folder(found, top, Candidate { node: top })
   while (planner.own.pop_front() else planner.linked.pop_front()) is some(candidate) {
+    invariant planner.limits == limits and planner.allowance.limit == limits.entries
+    invariant planner.decided.size + planner.waiting_count() <= planner.allowance.used
+
     entry = planner.decide(found, candidate) catch Refusal(reason) {
       Entry { sent: candidate.sent, path: candidate.path, fate: :refused(reason) }
     }
@@ -58,6 +81,10 @@ pub fn make(found: Survey, limits: Limits) -> Plan {
 }
 
 fn Planner.decide(edit self, found: Survey, candidate: Candidate) -> Entry {
+  claim @waiting_count() - (old self).waiting_count() <= @allowance.used - old @allowance.used
+  claim @allowance.limit == old @allowance.limit
+  claim if succeeds { copies_only_a_file(found, result) }
+
   if candidate.path.size > @limits.depth { fail Refusal.too_deep }
 
   node = links.resolve(found, candidate.node, edit @allowance)
@@ -89,13 +116,20 @@ fn Planner.decide(edit self, found: Survey, candidate: Candidate) -> Entry {
 // Pays for all of a folder's entries, or for none of them, and queues them. A folder that several
 // links lead to is paid for each time.
 fn Planner.open_folder(edit self, found: Survey, folder: NodeId, place: Candidate) {
+  claim @waiting_count() - (old self).waiting_count() == @allowance.used - old @allowance.used
+  claim @allowance.limit == old @allowance.limit
+
   if place.inside.has(folder) { fail Refusal.contains_itself }
 
   children = found.nodes[folder].children
   if not @allowance.try_spend(children.size) { fail Refusal.too_many_entries }
 
-  var namer = Namer(children.keys())
-  for name, node in children {
+  sent_names = children.keys()
+  var namer = Namer(sent_names)
+  for at, name in sent_names {
+    invariant @waiting_count() == (old self).waiting_count() + at
+
+    node = children.get(name) else panic("it's one of the keys")
     child = Candidate {
       node,
       sent: place.sent + [name],

@@ -16,6 +16,9 @@ pub fn is_entry_for(entry: Entry, document: Str) -> Bool { entry.sent.join("/") 
 
 // Returns none if the document survived.
 pub fn failure_of(document: Str, entries: [Entry]) -> Failure? {
+  claim (result is none)
+    == any entry in entries { entry.sent.join("/") == document and entry.fate is :file(_) }
+
   for entry in entries {
     if is_entry_for(entry, document) and entry.fate is :file(_) { return none }
   }

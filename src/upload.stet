@@ -160,6 +160,17 @@ pub fn Upload.read_file<E>(
 
 // Reads as much as both `buffer` and the allowance have room for, and returns how much that was.
 fn read_chunk(file: io.File, at: Int, edit buffer: [u8], edit bytes_read: Allowance) -> Size {
+  claim io.File.read_at.calls.size <= 1
+  claim before io.File.read_at(_, _, into) {
+    old bytes_read.used + into.size <= old bytes_read.limit
+  }
+
+  claim every io.File.read_at(_, _, _) returned count {
+    bytes_read.used == old bytes_read.used + count
+  }
+
+  claim bytes_read.limit == old bytes_read.limit
+
   wanted = min(buffer.size, bytes_read.left())
   size = file.read_at(at, edit buffer[..wanted])
   bytes_read.spend(size)
