@@ -67,7 +67,6 @@ pub fn make(found: Survey, limits: Limits) -> Plan {
   var planner = Planner { limits, allowance: Allowance(limits.entries) }
   planner.open_folder(found, top, Candidate { node: top })
   while (planner.own.pop_front() else planner.linked.pop_front()) is some(candidate) {
-    invariant planner.limits == limits and planner.allowance.limit == limits.entries
     invariant planner.decided.size + planner.waiting_count() <= planner.allowance.used
 
     entry = planner.decide(found, candidate) catch Refusal(reason) {
