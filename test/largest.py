@@ -1,0 +1,55 @@
+#!/usr/bin/env python3
+# Runs the built program on uploads that fill each of the default limits.
+import os
+import subprocess
+
+
+def admit(upload, exit_code, *expected):
+    command = [os.environ["PROGRAM"], upload, "store", upload]
+    run = subprocess.run(command, capture_output=True, text=True, timeout=240)
+    assert run.returncode == exit_code, (upload, run.returncode, run.stderr)
+    for text in expected:
+        assert text in run.stdout, (upload, text, run.stdout[-300:])
+    subprocess.run(["rm", "-rf", upload, f"store/{upload}"], check=True)
+
+
+def create(name, size=0, folder=None):
+    file = os.open(name, os.O_CREAT | os.O_WRONLY, 0o644, dir_fd=folder)
+    os.ftruncate(file, size)
+    os.close(file)
+
+
+os.umask(0o022)
+for name in ["store", "full", "deep", "bomb", "winding"]:
+    os.mkdir(name)
+
+# Exactly as many entries and bytes as are allowed, with names that all clean up to the same one.
+create("full/large", (1 << 30) - 9_999)
+for number in range(9_999):
+    create("full/" + "".join(chr(1 + int(digit)) for digit in f"{number:04}"), 1)
+admit("full", 0, "1 accepted, 9,999 repaired", "read 1,073,741,824 of")
+
+# Paths of the greatest depth, which are twice as long as Linux takes in one call.
+folder = os.open("deep", os.O_RDONLY)
+for _ in range(31):
+    os.mkdir("d" * 255, dir_fd=folder)
+    folder = os.open("d" * 255, os.O_RDONLY, dir_fd=folder)
+for number in range(9_969):
+    create(f"{number:0255}", 1, folder)
+admit("deep", 0, "10,000 accepted")
+
+# This would expand to a billion files.
+os.mkdir("bomb/0")
+create("bomb/0/file", 1)
+for level in range(1, 31):
+    os.mkdir(f"bomb/{level}")
+    for name in ["left", "right"]:
+        os.symlink(f"../{level - 1}", f"bomb/{level}/{name}")
+admit("bomb", 1, "Used 10,000 of 10,000 entries", 'accepted "0/file"')
+
+# Links with the longest targets.
+os.mkdir("winding/a")
+create("winding/f", 1)
+for number in range(4_999):
+    os.symlink("a/../" * 818 + "f", f"winding/{number}")
+admit("winding", 0, "4,999 repaired")
