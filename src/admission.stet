@@ -1,6 +1,6 @@
 // Admits one upload: inspects it, plans the tree, copies it into a draft and publishes that.
 import ./budget { Allowance, Limits }
-import ./plan { Entry }
+import ./plan { Entry, Plan }
 import ./refusals { Refusal }
 import ./report { Report }
 import ./required { Document }
@@ -15,28 +15,28 @@ pub fn admit(
   limits: Limits,
   documents: [Document],
 ) -> Report {
-  claim before publish_if_admitted(findings, _, _, _) { findings.documents == documents }
+  claim before publish_if_admitted(judged, _, _, _) { judged.documents == documents }
   claim if succeeds { result.bytes_read.used <= limits.bytes }
 
   target.fail_if_taken(name)
   found = source.inspect(limits)
-  planned = plan.make(found, limits) catch Refusal(reason) {
+  Plan { entries, entries_used } = plan.make(found, limits) catch Refusal(reason) {
     return Report.of_refused_folder(reason, limits, documents)
   }
 
+  var findings = Report { documents, entries, entries_used, bytes_read: Allowance(limits.bytes) }
+  findings.entries.sort_by_int(entry => turn_of(entry, documents))
   target.with_draft(draft => {
-    var entries = planned.entries.sorted_by(entry => turn_of(entry, documents))
-    var bytes_read = Allowance(limits.bytes)
-    for edit entry in entries {
-      copy_entry(source, found, entry, draft, edit bytes_read) catch Refusal(reason) {
+    for edit entry in findings.entries {
+      copy_entry(source, found, entry, draft, edit findings.bytes_read) catch Refusal(reason) {
         entry.fate = :refused(reason)
       }
     }
 
-    findings = Report { documents, entries, entries_used: planned.entries_used, bytes_read }
     publish_if_admitted(findings, target, draft, name)
-    findings
   })
+
+  findings
 }
 
 // Required documents are copied before other files, which could otherwise use up the bytes. The

@@ -92,7 +92,7 @@ fn run_and_report(options: Options) -> u8 {
     }
   }
 
-  io.write_stdout(findings.text()) catch e {
+  findings.each_line(line => io.write_stdout("{line}\n")) catch e {
     outcome: LogLine = if findings.is_admitted() { "admitted" } else { "refused" }
     return io.report(
       Exit.report_lost.code,

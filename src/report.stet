@@ -39,22 +39,24 @@ fn status_of(entry: Entry) -> Status {
 
 pub fn Report.has_refusals(self) -> Bool { @entries.any(entry => entry.fate is :refused(_)) }
 
-pub fn Report.text(self) -> Text {
-  var lines = @entries.sorted_by(entry => entry.sent[..]).map(entry_line)
-  if not lines.is_empty() { lines.push("") }
+// This goes a line at a time, since hostile names can make a report hundreds of megabytes long.
+pub fn Report.each_line<E>(self, print: fn(Str) fails E) {
+  order = List.filled_by(@entries.size, at => at).sorted_by(at => @entries[at].sent[..])
+  for at in order { print(entry_line(@entries[at])) }
+  if not @entries.is_empty() { print("") }
+
   for document in @documents {
-    lines.push("required {quoted(document)}: {@outcome_of(document)}")
+    print("required {quoted(document)}: {@outcome_of(document)}")
   }
 
-  if not @documents.is_empty() { lines.push("") }
+  if not @documents.is_empty() { print("") }
 
   if @folder_refusal is none {
-    lines.push(@totals_line())
-    lines.push("Used {usage(@entries_used)} entries, and read {usage(@bytes_read)} bytes.")
+    print(@totals_line())
+    print("Used {usage(@entries_used)} entries, and read {usage(@bytes_read)} bytes.")
   }
 
-  lines.push(@verdict_line())
-  lines.join("\n") + "\n"
+  print(@verdict_line())
 }
 
 fn Report.outcome_of(self, document: Document) -> Text {

@@ -22,18 +22,17 @@ pub fn Store.fail_if_taken(self, name: Str) {
 }
 
 // Calls `fill` with an empty draft, which is then thrown away unless it has been published.
-pub fn Store.with_draft<T: Owned, E>(self, fill: fn(Draft) -> T fails E) -> T {
+pub fn Store.with_draft<E>(self, fill: fn(Draft) fails E) {
   @clear_leftovers()
   _in_use = @folder.lock(shared: true)
 
   name = workspace_prefix + codec.hex(Random.bytes(16))
-  outcome = fill(@new_draft(name)) catch e {
+  fill(@new_draft(name)) catch e {
     @discard(name)
     fail e
   }
 
   @discard(name)
-  outcome
 }
 
 fn Store.new_draft(self, name: Str) -> Draft {
