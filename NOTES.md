@@ -18,3 +18,31 @@
 5. A named pipe never stalls the run.
 6. The admitted tree appears whole or not at all, and never replaces anything.
 7. The report is true of the admitted tree, and no name can forge a line in it.
+
+## Other rules
+- An upload is also refused whole if its top folder can't be listed within the limit on entries.
+- A folder whose names don't fit that limit is refused whole. What was listed of it uses up the
+  limit for inspection, so folders that come later are refused too, unless they're empty.
+- A refused folder has one line in the report, and what's in it has none.
+- When bytes run short, required documents get them first, then the upload's own files, shallowest
+  first, and then links' copies. Links also get only the entries that the upload's own leave.
+- A file that's too large for what's left isn't read. One that's refused midway still costs the
+  bytes that were read. A sparse file counts at its full size.
+- A link is refused if it's absolute, or if it leaves the upload at any step, even to come back.
+- A link is read once, at inspection, and what it led to then is what's copied.
+- Both a link's copy and what it leads to have to be within the limit on depth.
+- A hard-linked file is admitted, as separate files, only if all its names were found in the upload.
+- UPLOAD itself can't be a link, STORE can't be inside it, and NAME can't start with a dot.
+- Files get mode 644 and folders 755, less the umask, whatever they had. Owners, times, ACLs and
+  attributes aren't copied. Only the loss of a risky bit is reported as a repair.
+- Each unprintable or invisible character in a name, and each byte that isn't UTF-8, becomes `_`. If
+  that name is taken, it gets a number, as in `a_~1.pdf`. A name that was sent clean never changes.
+- A required document is named by its exact path as sent, and has to end up as a file, which may be
+  empty. A file that was only renamed to that path doesn't count.
+- The report of an upload that's refused whole still says how each entry would have fared.
+- A file that another local process holds a lease on delays the run until the lease is broken, for a
+  minute at most.
+- A draft is a private folder STORE/.admitting-…. One that a kill leaves behind is removed by the
+  next run that makes a draft while no other run is using the store.
+- If the disk fails just as the tree is published, the exit code is 2, and the whole tree may be
+  there without being durable.
