@@ -56,7 +56,7 @@ The program inspects the upload, plans the tree in memory, and then copies what 
 
 **Proved**
 - The plan has no more entries than the limit, links' copies included, and keeps none that's too
-  deep. Following a link always costs an entry.
+  deep. Each link that's expanded costs at least one entry beyond those that it adds.
 - The plan copies only from entries that inspection recorded as regular files.
 - One function reads the upload's files. It never asks for more bytes than are left in the budget
   that it's given, and charges that budget for each byte that it gets.
@@ -67,7 +67,8 @@ The program inspects the upload, plans the tree in memory, and then copies what 
 - The program can read only UPLOAD and STORE, and can write only in STORE.
 
 **Only tested**
-- That the tree on the disk matches the plan and the report, and that one byte budget covers the run.
+- That the tree on the disk matches the plan and the report, that the options reach the code above,
+  and that one byte budget covers the run.
 - Where links lead, against a model on generated uploads. Hard links, modes and clashing names.
 - That nothing from outside gets in and no pipe stalls the run: eleven kinds of swap at every file
   operation on a simulated disk, and a race on a real one. Mounts are tested only in simulation.

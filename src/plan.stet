@@ -84,6 +84,11 @@ fn Planner.decide(edit self, found: Survey, candidate: Candidate) -> Entry {
   claim @allowance.limit == old @allowance.limit
   claim if succeeds { copies_only_a_file(found, result) }
 
+  // A link costs something beyond the entries that it adds.
+  claim if succeeds and found.nodes.get(Int(candidate.node))?.content is some(:link(_)) {
+    @waiting_count() - (old self).waiting_count() < @allowance.used - old @allowance.used
+  }
+
   if candidate.path.size > @limits.depth { fail Refusal.too_deep }
 
   node = links.resolve(found, candidate.node, edit @allowance)
