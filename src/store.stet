@@ -4,8 +4,9 @@
 // This doesn't use `file_trees.save_tree_with`, which can't take back a single file that turns out
 // to have changed while it was copied.
 import codec
+import file_details
 import io
-import ./modes
+import ./modes { Risk }
 
 const workspace_prefix = ".admitting-"
 
@@ -59,8 +60,23 @@ fn Store.discard(self, workspace: Str) {
 
 // Fails with :exists if the name is taken. The tree is durable when this returns.
 pub fn Store.publish(self, draft: Draft, name: Str) {
+  draft.drop_inherited_setgid()
   draft.tree.sync_tree()
   draft.workspace.rename_new("tree", name, into: @folder)
+}
+
+// In a setgid store, Linux makes every new folder setgid, whatever mode is asked for. The bit is
+// left on until the tree is full, since it's also what gives each entry the store's group.
+fn Draft.drop_inherited_setgid(self) {
+  inherited = file_details.metadata_of(@tree).mode
+  mode = inherited & ~Risk.set_group_id.bits
+  if mode == inherited { return }
+
+  for entry in @tree.walk(enter: _ => true) {
+    if entry.stat.kind is :folder { file_details.set_metadata(@tree, entry.name, mode: mode) }
+  }
+
+  file_details.set_metadata(@tree, mode: mode)
 }
 
 pub fn Draft.add_folder(self, path: Str) {

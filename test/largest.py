@@ -36,7 +36,9 @@ for _ in range(31):
     folder = os.open("d" * 255, os.O_RDONLY, dir_fd=folder)
 for number in range(9_969):
     create(f"{number:0255}", 1, folder)
+os.chmod("store", 0o2775)  # Each of these folders then has its mode set again.
 admit("deep", 0, "10,000 accepted")
+os.chmod("store", 0o755)
 
 # This would expand to a billion files.
 os.mkdir("bomb/0")
