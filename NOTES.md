@@ -41,8 +41,8 @@
 - A required document is named by its exact path as sent, and has to end up as a file, which may be
   empty. A file that was only renamed to that path doesn't count.
 - The report of an upload that's refused whole still says how each entry would have fared.
-- A file that another local process holds a lease on delays the run until the lease is broken, for a
-  minute at most.
+- A file that another local process holds a lease on delays the run until the lease is broken. All
+  such delays together take a minute at most, and after that a leased file is refused as unreadable.
 - A draft is a private folder STORE/.admitting-…. One that a kill leaves behind is removed by the
   next run that makes a draft while no other run is using the store.
 - If the disk fails just as the tree is published, the exit code is 2, and the whole tree may be

@@ -1,5 +1,6 @@
 // Admits one upload: inspects it, plans the tree, copies it into a draft and publishes that.
 import ./budget { Allowance, Limits }
+import ./leases { LeaseWait }
 import ./plan { Entry, Plan }
 import ./refusals { Refusal }
 import ./report { Report }
@@ -26,11 +27,10 @@ pub fn admit(
 
   var findings = Report { documents, entries, entries_used, bytes_read: Allowance(limits.bytes) }
   findings.entries.sort_by_int(entry => turn_of(entry, documents))
+  var lease_wait = LeaseWait()
   target.with_draft(draft => {
     for edit entry in findings.entries {
-      copy_entry(source, found, entry, draft, edit findings.bytes_read) catch Refusal(reason) {
-        entry.fate = :refused(reason)
-      }
+      copy_entry(source, found, edit entry, draft, edit findings.bytes_read, edit lease_wait)
     }
 
     publish_if_admitted(findings, target, draft, name)
@@ -56,18 +56,23 @@ fn publish_if_admitted(findings: Report, target: Store, draft: Draft, name: Str)
   if findings.is_admitted() { target.publish(draft, name) }
 }
 
+// A file that can't be copied as it was inspected becomes a refused entry.
 fn copy_entry(
   source: Upload,
   found: Survey,
-  entry: Entry,
+  edit entry: Entry,
   draft: Draft,
   edit bytes_read: Allowance,
+  edit lease_wait: LeaseWait,
 ) {
   match entry.fate {
     :folder => draft.add_folder(entry.path.join("/"))
     :file(original) => draft.add_file(entry.path.join("/"), add => {
-      source.read_file(found.path_of(original.node), original.stamp, edit bytes_read, add)
-    })
+      path = found.path_of(original.node)
+      source.read_file(path, original.stamp, edit bytes_read, edit lease_wait, add)
+    }) catch Refusal(reason) {
+      entry.fate = :refused(reason)
+    }
     :refused(_) => {}
   }
 }

@@ -1,6 +1,7 @@
 // Admits generated uploads, and compares the tree on the disk with the rules and with a model.
 import file_details
 import io
+import sim
 import system { FakeDisk }
 import ./fixtures { add_file, add_folder, add_link, add_pipe, stored, upload_folder }
 
@@ -109,4 +110,40 @@ test "under any limits, the tree keeps the rules and the report is true of it" (
 
   kept = findings.entries.filter(entry => entry.fate is not :refused(_))
   expect kept.map(entry => entry.path.join("/")).sorted() == tree.map(entry => copy entry.name)
+}
+
+// A disk on which the file "leasedN" is busy until N times `hold` has passed.
+type Leases { started: MonotonicTime, hold: Duration }
+
+Leases is Disk {
+  fn open(self, at: system.At, mode: system.OpenMode, access: system.FileAccess) -> Disk.open {
+    if mode is :read
+        and at is :below(_, name)
+        and name.strip_prefix("leased")?.to_int() is some(n) {
+      if Clock.monotonic() < @started + @hold * n { return :failed(:busy) }
+    }
+
+    Disk.open(at, mode, access)
+  }
+
+  forward open_like, open_to_change, open_above, save_target, draft, draft_in_turn, draft_like
+  forward create_to_replace, publish, copy_range, read_at, read_at_yielding, write_at, sync
+  forward sync_yielding, resize, reserve, truncate_and_reopen, size, stat_file, lock, is_locked
+  forward sync_parent, unlink, keep_open, free_space, close, real_path
+}
+
+test "leases delay the run for one minute in all, and other files are still read after that" {
+  sim.set_max_delay(0ms)  // Only the leases take any time.
+  io.make_folders("store")
+  for name in ["leased1", "leased2", "leased3", "plain"] { add_file(name, "") }
+
+  (hold, delay, kept) = each((10s, 30s, 3), (25s, 60s, 2), (45s, 60s, 1), (1h, 60s, 0))
+  started = Clock.monotonic()
+  with Disk = Leases { started, hold } {
+    findings = admit_with(Limits { depth: 9, entries: 9, bytes: 9 })
+    expect findings.entries.count(entry => entry.fate is :refused(:unreadable)) == 3 - kept
+  }
+
+  expect Clock.monotonic() - started == delay
+  expect stored() == ["job/"] + List.filled_by(kept, at => "job/leased{at + 1}=") + ["job/plain="]
 }

@@ -7,6 +7,7 @@ import io
 import system { OpenFile }
 import unix { FileInfo }
 import ./budget { Allowance, Limits }
+import ./leases { LeaseWait }
 import ./refusals { Refusal }
 import ./survey { Content, Identity, NodeId, Stamp, Survey }
 
@@ -136,11 +137,12 @@ pub fn Upload.read_file<E>(
   path: Str,
   expected: Stamp,
   edit bytes_read: Allowance,
+  edit lease_wait: LeaseWait,
   add: fn([u8]) fails E,
 ) {
   if expected.size > bytes_read.left() { fail Refusal.too_many_bytes }
 
-  file = blaming_entry(() => @top.open(path))
+  file = blaming_entry(() => lease_wait.open(@top, path))
   confirm_unchanged(file, expected)
   @confirm_not_mounted(file.handle, path, expected.identity)
 

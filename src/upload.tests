@@ -71,9 +71,14 @@ fn stamp_of(path: Str) -> Stamp {
   Stamp.of(file_details.metadata_in(upload_folder(), path) else panic("the test made it"))
 }
 
+fn read_with(path: Str, expected: Stamp, edit bytes_read: Allowance, add: fn([u8]) fails io.Error) {
+  var lease_wait = LeaseWait()
+  Upload.open("up").read_file(path, expected, edit bytes_read, edit lease_wait, add)
+}
+
 fn read_all(path: Str, expected: Stamp, edit bytes_read: Allowance) -> List<u8> {
   var contents = List<u8>()
-  Upload.open("up").read_file(path, expected, edit bytes_read, chunk => contents.extend(chunk))
+  read_with(path, expected, edit bytes_read, chunk => contents.extend(chunk))
   contents
 }
 
@@ -129,8 +134,7 @@ test "a file that keeps growing is refused, and costs one byte more than it firs
   add_file("a", "1234")
   var bytes_read = Allowance(99)
   grow = io.open_to_write("up/a")
-  expect Upload.open("up")
-    .read_file("a", stamp_of("a"), edit bytes_read, _ => grow.add("more")) fails Refusal.swapped
+  expect read_with("a", stamp_of("a"), edit bytes_read, _ => grow.add("more")) fails Refusal.swapped
   expect bytes_read.used == 5
 }
 
@@ -138,7 +142,7 @@ test "a file that's overwritten as it's read is refused" {
   add_file("a", "1234")
   var bytes_read = Allowance(99)
   writer = io.open_to_write("up/a")
-  expect Upload.open("up").read_file("a", stamp_of("a"), edit bytes_read, _ => {
+  expect read_with("a", stamp_of("a"), edit bytes_read, _ => {
     writer.write_at(0, "x")
   }) fails Refusal.swapped
 }
