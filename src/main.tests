@@ -374,3 +374,30 @@ test "an entry that's swapped at any moment lets nothing in from outside" with s
     if requires_link { expect tree.has("job/l=1") or tree.has("job/l=2") }
   })
 }
+
+test "an upload that's itself swapped at any moment lets nothing in from outside" with scenarios {
+  with_tool(() => {
+    add_small_upload()
+    io.make_folders("private/d")
+    io.save("private/d/a", "secret")
+
+    (is_for_pipe, operation) = (each(false, true), each(1..=120))
+    (ended, attacked) = sim.pause_at_file_operation(
+      operation,
+      1m,
+      () => admit(),
+      _ => {
+        io.rename("up", "moved")
+        if is_for_pipe {
+          file_details.make_pipe("up", 0o644)
+        } else {
+          file_details.make_symlink("private", "up")
+        }
+      },
+    )
+
+    if operation == 120 { expect attacked is none }  // So no operation was left out.
+    expect ended.exit_code is 0 | 2
+    expect stored() == if ended.exit_code == 0 { small_tree } else { [] }
+  })
+}

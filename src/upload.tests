@@ -67,6 +67,31 @@ test "the upload itself has to be a real folder" {
   expect Upload.open("up/none") fails io.Error { reason: :missing, .. }
 }
 
+test "an upload that's swapped between the look and the open is refused" {
+  add_folder("looked_at")
+  add_folder("opened")
+  seen = file_details.metadata("up/looked_at", false) else panic("the test made it")
+  FileInfo.stat.answer_next(:ok(seen))
+  expect Upload.open("up/opened") fails io.Error { reason: :changed, .. }
+}
+
+test "a socket, a device or an unknown kind of entry is refused without being opened" {
+  add_file("a", "")
+  seen = file_details.metadata("up/a", false) else panic("the test made it")
+  (kind, reason) = each(
+    (system.FileKind.socket, Refusal.socket),
+    (:char_device, :device),
+    (:block_device, :device),
+    (:unknown, :unknown_kind),
+  )
+
+  folder = upload_folder()
+  opens = Disk.open.calls.size
+  FileInfo.stat.answer_next(:ok(unix.Metadata { ..seen, kind }))
+  expect look_at(folder, "a") fails Refusal(reason)
+  expect Disk.open.calls.size == opens
+}
+
 fn stamp_of(path: Str) -> Stamp {
   Stamp.of(file_details.metadata_in(upload_folder(), path) else panic("the test made it"))
 }
