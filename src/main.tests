@@ -294,6 +294,55 @@ test "a signal at any moment leaves no draft" with scenarios {
   })
 }
 
+// Runs the tool once for each of its file operations, and calls `interfere` just before that one.
+// Returns what `interfere` did, or none if the run had ended by then.
+fn admit_interrupted<T: Owned>(interfere: concurrent fn() -> T) -> (CommandResult, T?) {
+  operation = each(1..=120)
+  (ended, result) = sim.pause_at_file_operation(operation, 1m, () => admit(), _ => interfere())
+  if operation == 120 { expect result is none }  // So no operation was left out.
+  (ended, result)
+}
+
+test "a draft is private at every moment, whatever the umask" with scenarios {
+  with_tool(() => {
+    add_small_upload()
+    main_host().edit_disk(disk => { disk.default_umask = 0 })
+    (ended, modes) = admit_interrupted(() => {
+      drafts = io.list_names("store").filter(name => name != "job")
+      drafts.map(name => file_details.metadata("store/{name}", false)?.mode)
+    })
+
+    expect (modes else []).all(mode => mode == 0o700)
+    expect ended.exit_code == 0 and stored() == small_tree
+  })
+}
+
+test "an empty folder that takes the name at any moment isn't replaced" with scenarios {
+  with_tool(() => {
+    add_small_upload()
+    (ended, took_name) = admit_interrupted(() => {
+      is_free = not io.exists("store/job")
+      io.make_folders("store/job")
+      is_free
+    })
+
+    if took_name == true {
+      expect ended.exit_code == 2 and ended.stdout == "" and stored() == ["job/"]
+    } else {
+      expect ended.exit_code == 0 and stored() == small_tree
+    }
+  })
+}
+
+test "clearing up removes old drafts and nothing else" with scenarios {
+  with_tool(() => {
+    for name in [".admitting", ".keep", "admitting-1f"] { io.make_folders("store/{name}") }
+    io.make_folders("store/.admitting-1f/tree")
+    expect admit().exit_code == 0
+    expect stored() == [".admitting/", ".keep/", "admitting-1f/", "job/"]
+  })
+}
+
 test "two runs at once leave each other's drafts alone, and only one gets a name" with scenarios {
   with_tool(() => {
     add_small_upload()
@@ -381,22 +430,16 @@ test "an upload that's itself swapped at any moment lets nothing in from outside
     io.make_folders("private/d")
     io.save("private/d/a", "secret")
 
-    (is_for_pipe, operation) = (each(false, true), each(1..=120))
-    (ended, attacked) = sim.pause_at_file_operation(
-      operation,
-      1m,
-      () => admit(),
-      _ => {
-        io.rename("up", "moved")
-        if is_for_pipe {
-          file_details.make_pipe("up", 0o644)
-        } else {
-          file_details.make_symlink("private", "up")
-        }
-      },
-    )
+    is_for_pipe = each(false, true)
+    (ended, _) = admit_interrupted(() => {
+      io.rename("up", "moved")
+      if is_for_pipe {
+        file_details.make_pipe("up", 0o644)
+      } else {
+        file_details.make_symlink("private", "up")
+      }
+    })
 
-    if operation == 120 { expect attacked is none }  // So no operation was left out.
     expect ended.exit_code is 0 | 2
     expect stored() == if ended.exit_code == 0 { small_tree } else { [] }
   })
