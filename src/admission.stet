@@ -1,4 +1,5 @@
 // Admits one upload: inspects it, plans the tree, copies it into a draft and publishes that.
+import io
 import ./budget { Allowance, Limits }
 import ./leases { LeaseWait }
 import ./plan { Entry, Plan }
@@ -18,6 +19,10 @@ pub fn admit(
 ) -> Report {
   claim before publish_if_admitted(judged, _, _, _) { judged.documents == documents }
   claim if succeeds { result.bytes_read.used <= limits.bytes }
+
+  // No read asks for more than the run has left, and the report shows exactly what was read.
+  claim before io.File.read_at(_, _, into) { upload.bytes_received() + into.size <= limits.bytes }
+  claim if succeeds { result.bytes_read.used == upload.bytes_received() }
 
   target.fail_if_taken(name)
   found = source.inspect(limits)
@@ -65,6 +70,9 @@ fn copy_entry(
   edit bytes_read: Allowance,
   edit lease_wait: LeaseWait,
 ) {
+  claim bytes_read.used == old bytes_read.used + upload.bytes_received()
+  claim bytes_read.limit == old bytes_read.limit
+
   match entry.fate {
     :folder => draft.add_folder(entry.path.join("/"))
     :file(original) => draft.add_file(entry.path.join("/"), add => {

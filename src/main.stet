@@ -5,6 +5,7 @@ import cli
 import io
 import settings
 import sockets
+import unix { FileControl }
 import ./admission
 import ./budget { Limits }
 import ./report { Report }
@@ -15,6 +16,23 @@ import ./upload { Upload }
 // Each of these has one way in, and the claims there are about every use of it.
 claim never uses Store.publish except [admission.publish_if_admitted]
 claim never uses Disk.read_at except [upload.read_chunk]
+claim never uses Fs.read except [upload.read_chunk]
+claim never uses Disk.copy_range
+claim never uses FileControl.clone_file
+
+// There's one admission, under the limits and the required documents that the command line gave.
+claim never uses upload.read_chunk except [admission.admit]
+claim never uses admission.publish_if_admitted except [admission.admit]
+
+claim before admission.admit(_, _, name, limits, documents) {
+  not admission.admit called and any cli.read<Options>(_, _, _, _, _) returned options {
+    name == options.name
+      and documents == options.documents
+      and limits.depth == options.max_depth
+      and limits.entries == options.max_entries
+      and limits.bytes == options.max_bytes.bytes
+  }
+}
 
 // Copies an untrusted folder to STORE/NAME as plain files and folders, and prints a report.
 data Options {

@@ -129,6 +129,9 @@ fn read_link(folder: io.Folder, name: Str, expected: Stamp) -> Text {
   system.decode_file_name(target)
 }
 
+// All that the reads of files have returned so far, in the function whose claim this is in.
+pub spec fn bytes_received() -> Int { io.File.read_at.calls.sum(call => call.result else 0) }
+
 // Passes the file's bytes to `add`, and charges `bytes_read` for each one that's read. Fails with a
 // Refusal unless it's the file that was inspected, and stays unchanged to the end. What was added
 // has to be thrown away then, though it's still charged.
@@ -140,6 +143,9 @@ pub fn Upload.read_file<E>(
   edit lease_wait: LeaseWait,
   add: fn([u8]) fails E,
 ) {
+  claim bytes_read.used == old bytes_read.used + bytes_received()
+  claim bytes_read.limit == old bytes_read.limit
+
   if expected.size > bytes_read.left() { fail Refusal.too_many_bytes }
 
   file = blaming_entry(() => lease_wait.open(@top, path))
@@ -149,6 +155,8 @@ pub fn Upload.read_file<E>(
   // Asking for one byte more shows up a file that holds more than it says.
   var buffer = List.filled(min(expected.size + 1, chunk_size), u8(0)), at = 0
   loop {
+    invariant bytes_read.used == old bytes_read.used + bytes_received()
+
     wanted = min(buffer.size, expected.size + 1 - at)
     size = blaming_entry(() => read_chunk(file, at, edit buffer[..wanted], edit bytes_read))
     at += size
@@ -162,6 +170,7 @@ pub fn Upload.read_file<E>(
 
 // Reads as much as both `buffer` and the allowance have room for, and returns how much that was.
 fn read_chunk(file: io.File, at: Int, edit buffer: [u8], edit bytes_read: Allowance) -> Size {
+  claim never uses files except [io.File.read_at]
   claim io.File.read_at.calls.size <= 1
   claim before io.File.read_at(_, _, into) {
     old bytes_read.used + into.size <= old bytes_read.limit
@@ -171,6 +180,7 @@ fn read_chunk(file: io.File, at: Int, edit buffer: [u8], edit bytes_read: Allowa
     bytes_read.used == old bytes_read.used + count
   }
 
+  claim bytes_read.used == old bytes_read.used + bytes_received()
   claim bytes_read.limit == old bytes_read.limit
 
   wanted = min(buffer.size, bytes_read.left())
