@@ -27,7 +27,8 @@ pub fn add_pipe(path: Str) {
 pub fn add_link(path: Str, target: Str) {
   make_parent(path)
   upload_folder().with_parent(path, (parent, name) => {
-    expect FileControl.any_link_in(target, parent.handle, system.raw_name_bytes(name)) is :done
+    raw_target = system.raw_name_bytes(target)
+    expect FileControl.any_link_in(raw_target, parent.handle, system.raw_name_bytes(name)) is :done
   })
 }
 

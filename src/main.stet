@@ -34,6 +34,13 @@ claim before admission.admit(_, _, name, limits, documents) {
   }
 }
 
+// Apart from the help, standard output gets only whole lines with no control character inside them.
+claim before io.write_stdout(written) {
+  written.ends_with("\n") and report.is_inert(written[..written.size - 1])
+}
+
+claim never uses Stdout except [io.write_stdout, cli.read, cli.report]
+
 // Copies an untrusted folder to STORE/NAME as plain files and folders, and prints a report.
 data Options {
   upload: cli.File,  // the supplier's folder

@@ -155,6 +155,58 @@ test "unprintable names are repaired, and no file takes another's place" with sc
   })
 }
 
+// Parts of hostile names. U+10FEFF is how the library spells the byte 0xff.
+table Piece | sent: Str    | shown: Str     | admitted: Str {
+  newline   | "\n"         | `\x0a`         | "_"
+  carriage  | "\r"         | `\x0d`         | "_"
+  escape    | "\u{1b}"     | `\x1b`         | "_"
+  next_line | "\u{85}"     | `\xc2\x85`     | "_"
+  separator | "\u{2028}"   | `\xe2\x80\xa8` | "_"
+  reversal  | "\u{202e}"   | `\xe2\x80\xae` | "_"
+  filler    | "\u{3164}"   | `\xe3\x85\xa4` | "_"
+  not_utf8  | "\u{10feff}" | `\xff`         | "_"
+  quote     | `"`          | `\"`           | `"`
+  backslash | `\`          | `\\`           | `\`
+  letter    | "é"          | "é"            | "é"
+}
+
+test "a hostile name is escaped wherever the report shows it" with scenarios {
+  with_tool(() => {
+    piece = each(Piece.all)
+    (sent, shown, admitted) = ("\t{piece.sent}", `\x09` + piece.shown, "_{piece.admitted}")
+    add_file("{sent}/{sent}", "1")
+    add_link("link", "{sent}/{sent}")
+    add_link("linked", sent)
+    add_pipe("pipe{sent}")
+
+    renamed = "renamed to \"_{if piece.admitted == piece.sent { piece.shown } else { "_" }}\""
+    expect admit().stdout.lines()[..7] == [
+      "repaired \"{shown}/\": {renamed}",
+      "repaired \"{shown}/{shown}\": {renamed}",
+      "repaired \"link\": a plain copy of \"{shown}/{shown}\"",
+      "repaired \"linked/\": a plain copy of \"{shown}\"",
+      "repaired \"linked/{shown}\": a plain copy of \"{shown}/{shown}\"; {renamed}",
+      "refused  \"pipe{shown}\": it's a named pipe",
+      "",
+    ]
+    expect stored() == [
+      "job/",
+      "job/{admitted}/",
+      "job/{admitted}/{admitted}=1",
+      "job/link=1",
+      "job/linked/",
+      "job/linked/{admitted}=1",
+    ]
+  })
+}
+
+test "a quote in a required document's name can't end it early" with scenarios {
+  with_tool(() => {
+    ended = admit(`--require 'a": survived'`)
+    expect ended.stdout.lines()[0] == `required "a\": survived": FAILED, it's missing`
+  })
+}
+
 test "links become plain copies, whose bytes count each time" with scenarios {
   with_tool(() => {
     add_file("rev2/plan", "1234")

@@ -51,3 +51,9 @@ test "a folder's names all come out clean and different" (
     if is_clean(sent[i]) { expect name == sent[i] }
   }
 }
+
+test "no visible character can break a line, turn text around or act on a terminal" {
+  for code in 0..=0x10ffff {
+    if Char.of(u32(code)) is some(c) and c.is_unsafe_to_print() { expect not is_visible(c) }
+  }
+}

@@ -39,6 +39,11 @@ fn status_of(entry: Entry) -> Status {
 
 pub fn Report.has_refusals(self) -> Bool { @entries.any(entry => entry.fate is :refused(_)) }
 
+// True if there's no ASCII control character, such as a line break or an escape.
+pub spec fn is_inert(text: [u8]) -> Bool {
+  every byte in text { byte >= ' ' and byte != 0x7f }
+}
+
 // This goes a line at a time, since hostile names can make a report hundreds of megabytes long.
 pub fn Report.each_line<E>(self, print: fn(Str) fails E) {
   order = List.filled_by(@entries.size, at => at).sorted_by(at => @entries[at].sent[..])
@@ -60,6 +65,8 @@ pub fn Report.each_line<E>(self, print: fn(Str) fails E) {
 }
 
 fn Report.outcome_of(self, document: Document) -> Text {
+  claim is_inert(result)
+
   if @folder_refusal is not none { return "FAILED, nothing was inspected" }
 
   failure = required.failure_of(document, @entries) else return "survived"
@@ -72,6 +79,8 @@ fn Report.outcome_of(self, document: Document) -> Text {
 }
 
 fn Report.totals_line(self) -> Text {
+  claim is_inert(result)
+
   totals = Status.all.map(status => {
     count = @entries.count(entry => status_of(entry) == status)
     "{count.with_commas()} {status.name}"
@@ -81,6 +90,8 @@ fn Report.totals_line(self) -> Text {
 }
 
 fn Report.verdict_line(self) -> Text {
+  claim is_inert(result)
+
   if @folder_refusal is some(reason) { return "The upload is refused whole: {reason.message}." }
   if not @is_admitted() {
     return "The upload is refused whole: a required document failed."
@@ -91,10 +102,14 @@ fn Report.verdict_line(self) -> Text {
 }
 
 fn usage(allowance: Allowance) -> Text {
+  claim is_inert(result)
+
   "{allowance.used.with_commas()} of {allowance.limit.with_commas()}"
 }
 
 fn entry_line(entry: Entry) -> Text {
+  claim is_inert(result)
+
   slash = if entry.fate is :folder { "/" } else { "" }
   start = "{status_of(entry).name.pad_end(8)} {quoted(entry.sent.join("/") + slash)}"
   if entry.fate is :refused(reason) { return "{start}: {reason.message}" }
@@ -102,6 +117,8 @@ fn entry_line(entry: Entry) -> Text {
 }
 
 fn describe(repair: Repair) -> Text {
+  claim is_inert(result)
+
   match repair {
     :copied_from(path) => "a plain copy of {quoted(path)}"
     :separated => "no longer a hard link"
@@ -113,6 +130,8 @@ fn describe(repair: Repair) -> Text {
 // Writes each byte of anything unprintable as \xhh, so that a name can't forge a line or act on a
 // terminal, and the supplier can still tell exactly which one is meant.
 fn quoted(path: Str) -> Text {
+  claim is_inert(result)
+
   var text = "\""
   for c in path.chars {
     if c is '"' | '\\' {
