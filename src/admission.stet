@@ -10,6 +10,15 @@ import ./store { Draft, Store }
 import ./survey { Survey }
 import ./upload { Upload }
 
+// True if the draft was given the entry in full, unless it's refused.
+spec fn is_written(entry: Entry) -> Bool {
+  match entry.fate {
+    :folder => Draft.add_folder(path: entry.path.join("/")) returned _
+    :file(_) => Draft.add_file(path: entry.path.join("/")) returned _
+    :refused(_) => true
+  }
+}
+
 pub fn admit(
   source: Upload,
   target: Store,
@@ -24,6 +33,23 @@ pub fn admit(
   claim before io.File.read_at(_, _, into) { upload.bytes_received() + into.size <= limits.bytes }
   claim if succeeds { result.bytes_read.used == upload.bytes_received() }
 
+  // The draft gets no more entries than the limit, and none that's too deep.
+  claim if succeeds {
+    Draft.add_file.calls.size + Draft.add_folder.calls.size <= limits.entries
+  }
+
+  claim before copy_entry(_, _, entry, _, _, _) {
+    entry.fate is :refused(_) or entry.path.size <= limits.depth
+  }
+
+  // The report says "admitted" just when the tree was published, and all that it keeps was written.
+  claim if succeeds { result.is_admitted() == (Store.publish returned _) }
+  claim if succeeds {
+    every entry in result.entries { is_written(entry) }
+  }
+
+  claim before copy_entry(_, _, _, _, _, _) { Store.publish never called }
+
   target.fail_if_taken(name)
   found = source.inspect(limits)
   Plan { entries, entries_used } = plan.make(found, limits) catch Refusal(reason) {
@@ -32,12 +58,8 @@ pub fn admit(
 
   var findings = Report { documents, entries, entries_used, bytes_read: Allowance(limits.bytes) }
   findings.entries.sort_by_int(entry => turn_of(entry, documents))
-  var lease_wait = LeaseWait()
   target.with_draft(draft => {
-    for edit entry in findings.entries {
-      copy_entry(source, found, edit entry, draft, edit findings.bytes_read, edit lease_wait)
-    }
-
+    copy_entries(source, found, edit findings.entries, draft, edit findings.bytes_read)
     publish_if_admitted(findings, target, draft, name)
   })
 
@@ -58,7 +80,30 @@ fn publish_if_admitted(findings: Report, target: Store, draft: Draft, name: Str)
     }
   }
 
+  claim if succeeds { findings.is_admitted() == (Store.publish returned _) }
+
   if findings.is_admitted() { target.publish(draft, name) }
+}
+
+fn copy_entries(
+  source: Upload,
+  found: Survey,
+  edit entries: [Entry],
+  draft: Draft,
+  edit bytes_read: Allowance,
+) {
+  claim bytes_read.used == old bytes_read.used + upload.bytes_received()
+  claim bytes_read.limit == old bytes_read.limit
+  claim before io.File.read_at(_, _, into) {
+    old bytes_read.used + upload.bytes_received() + into.size <= old bytes_read.limit
+  }
+
+  var lease_wait = LeaseWait()
+  for edit entry in entries {
+    invariant bytes_read.used == old bytes_read.used + upload.bytes_received()
+
+    copy_entry(source, found, edit entry, draft, edit bytes_read, edit lease_wait)
+  }
 }
 
 // A file that can't be copied as it was inspected becomes a refused entry.
@@ -72,6 +117,15 @@ fn copy_entry(
 ) {
   claim bytes_read.used == old bytes_read.used + upload.bytes_received()
   claim bytes_read.limit == old bytes_read.limit
+  claim if succeeds { is_written(entry) }
+  claim Draft.add_file.calls.size + Draft.add_folder.calls.size <= 1
+  claim before Draft.add_folder(_, path) {
+    old entry.fate is :folder and path == (old entry).path.join("/")
+  }
+
+  claim before Draft.add_file(_, path, _) {
+    old entry.fate is :file(_) and path == (old entry).path.join("/")
+  }
 
   match entry.fate {
     :folder => draft.add_folder(entry.path.join("/"))

@@ -15,6 +15,8 @@ import ./upload { Upload }
 
 // Each of these has one way in, and the claims there are about every use of it.
 claim never uses Store.publish except [admission.publish_if_admitted]
+claim never uses store.Draft.add_file except [admission.copy_entry]
+claim never uses store.Draft.add_folder except [admission.copy_entry]
 claim never uses Disk.read_at except [upload.read_chunk]
 claim never uses Fs.read except [upload.read_chunk]
 claim never uses Disk.copy_range

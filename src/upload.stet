@@ -33,12 +33,16 @@ pub fn Upload.open(path: Path) -> Upload {
 
 // Looks at every entry that the limits allow, the shallowest first, and reads no file.
 pub fn Upload.inspect(self, limits: Limits) -> Survey {
+  claim if succeeds { result.nodes.size - 1 <= limits.entries }  // The top folder is free.
+
   var found = Survey(@stamp), names_read = Allowance(limits.entries)
   var waiting = Deque<(NodeId, Identity)>()
   var listed = Set<Identity>()
   waiting.push_back((found.top(), @stamp.identity))
 
   while waiting.pop_front() is some((id, identity)) {
+    invariant found.nodes.size - 1 <= names_read.used and names_read.limit == limits.entries
+
     // A folder that's met again has been moved, perhaps to have a hard link in it counted twice.
     if listed.has(identity) {
       found.refuse(id, :swapped)
@@ -53,7 +57,9 @@ pub fn Upload.inspect(self, limits: Limits) -> Survey {
     }
 
     is_too_deep = found.nodes[id].depth >= limits.depth
-    for (name, seen) in entries {
+    for at, (name, seen) in entries {
+      invariant found.nodes.size - 1 + entries.size - at <= names_read.used
+
       content = if is_too_deep { Content.refused(:too_deep) } else { seen }
       child = found.add(id, name, content)
       if content is :folder(stamp) { waiting.push_back((child, stamp.identity)) }
@@ -86,8 +92,13 @@ fn look_at_each(folder: io.Folder, edit names_read: Allowance) -> List<(Text, Co
 // Reads the names a batch at a time, so that a folder of millions costs no more than the limit. A
 // folder that doesn't fit is refused whole, since the disk would decide which names came first.
 fn list_names(folder: io.Folder, edit names_read: Allowance) -> List<Text> {
+  claim if succeeds { result.size <= names_read.used - old names_read.used }
+  claim names_read.used >= old names_read.used and names_read.limit == old names_read.limit
+
   var names = Set<Text>()  // A listing may repeat a name that's replaced meanwhile.
   loop {
+    invariant names.size <= names_read.used - old names_read.used
+
     batch = match FileInfo.read_names(folder.handle, names.is_empty()) {
       :ok(entries) => entries
       :failed(reason) => fail folder.error("", reason)
@@ -99,7 +110,11 @@ fn list_names(folder: io.Folder, edit names_read: Allowance) -> List<Text> {
       fail Refusal.too_many_entries
     }
 
-    for entry in batch { names.add(entry.text()) }
+    for at, entry in batch {
+      invariant names.size + batch.size - at <= names_read.used - old names_read.used
+
+      names.add(entry.text())
+    }
   }
 }
 
