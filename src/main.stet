@@ -36,6 +36,29 @@ claim before admission.admit(_, _, name, limits, documents) {
   }
 }
 
+// These are all the ways in which the program changes the disk. None makes a link or a special
+// file, or replaces anything.
+claim never uses files except [
+  files.read,
+  io.Folder.open_to_edit,
+  io.Folder.lock,
+  io.Folder.make_folders,
+  io.Folder.create_new,
+  io.File.add,
+  io.File.close,
+  io.Folder.remove,
+  store.Store.discard,
+  store.Store.publish,
+]
+
+// No mode that's asked for is setuid, setgid, sticky or writable by others, and no file's is
+// executable.
+claim before io.Folder.make_folders(_, _, mode, _) { mode is some(bits) and (bits & 0o7022) == 0 }
+
+claim before io.Folder.create_new(_, _, replacing, mode, _) {
+  replacing is none and mode is some(bits) and (bits & 0o7133) == 0
+}
+
 // Apart from the help, standard output gets only whole lines with no control character inside them.
 claim before io.write_stdout(written) {
   written.ends_with("\n") and report.is_inert(written[..written.size - 1])

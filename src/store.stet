@@ -37,6 +37,10 @@ pub fn Store.with_draft<E>(self, fill: fn(Draft) fails E) {
 }
 
 fn Store.new_draft(self, name: Str) -> Draft {
+  claim before io.Folder.make_folders(_, _, mode, _) {
+    io.Folder.make_folders called or mode == 0o700  // The outer folder is private from the start.
+  }
+
   @folder.make_folders(name, mode: 0o700, durable: false)
   workspace = @folder.subfolder(name)
   workspace.make_folders("tree", mode: modes.folder_mode, durable: false)
@@ -55,11 +59,26 @@ fn Store.clear_leftovers(self) {
 
 // A failure here changes no upload's outcome, and a later run tries again.
 fn Store.discard(self, workspace: Str) {
+  proved require workspace.starts_with(workspace_prefix)
+  claim never uses files except [io.Folder.remove_tree]
+
   @folder.remove_tree(workspace) catch e { Log.line("admit: couldn't remove a draft: {e}") }
 }
 
 // Fails with :exists if the name is taken. The tree is durable when this returns.
 pub fn Store.publish(self, draft: Draft, name: Str) {
+  claim never uses files except [
+    Draft.drop_inherited_setgid,
+    io.Folder.sync_tree,
+    io.Folder.rename_new,
+  ]
+  claim before io.Folder.rename_new(_, _, to, durable, _) {
+    to == name and durable and io.Folder.sync_tree returned _
+  }
+
+  claim before io.Folder.sync_tree(_, _) { Draft.drop_inherited_setgid returned _ }
+  claim if succeeds { io.Folder.rename_new returned _ }
+
   draft.drop_inherited_setgid()
   draft.tree.sync_tree()
   draft.workspace.rename_new("tree", name, into: @folder)
@@ -68,6 +87,8 @@ pub fn Store.publish(self, draft: Draft, name: Str) {
 // In a setgid store, Linux makes every new folder setgid, whatever mode is asked for. The bit is
 // left on until the tree is full, since it's also what gives each entry the store's group.
 fn Draft.drop_inherited_setgid(self) {
+  claim never uses files except [files.read, file_details.set_metadata]
+
   inherited = file_details.metadata_of(@tree).mode
   mode = inherited & ~Risk.set_group_id.bits
   if mode == inherited { return }

@@ -161,6 +161,16 @@ pub fn Upload.read_file<E>(
   claim bytes_read.used == old bytes_read.used + bytes_received()
   claim bytes_read.limit == old bytes_read.limit
 
+  // Nothing is read until the open file has been checked, and it's checked again after the last
+  // read.
+  claim before read_chunk(_, _, _, _) {
+    confirm_unchanged(expected: expected) returned _ and Upload.confirm_not_mounted returned _
+  }
+
+  claim if succeeds {
+    after read_chunk(_, _, _, _) returned _ { confirm_unchanged(expected: expected) returned _ }
+  }
+
   if expected.size > bytes_read.left() { fail Refusal.too_many_bytes }
 
   file = blaming_entry(() => lease_wait.open(@top, path))
