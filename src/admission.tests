@@ -147,3 +147,11 @@ test "leases delay the run for one minute in all, and other files are still read
   expect Clock.monotonic() - started == delay
   expect stored() == ["job/"] + List.filled_by(kept, at => "job/leased{at + 1}=") + ["job/plain="]
 }
+
+test "a write that only fails when the file is closed admits nothing" {
+  io.make_folders("store")
+  add_file("a", "1")
+  Disk.close.answer_next(:failed(:full))
+  expect admit_with(Limits { depth: 9, entries: 9, bytes: 9 }) fails io.Error { reason: :full, .. }
+  expect stored().is_empty()
+}

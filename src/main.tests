@@ -4,7 +4,8 @@ import sim
 import system
 import tasks
 import server/scenarios {
-  CommandResult, check_all_or_nothing, check_concurrent, main_host, run_command, start_command,
+  CommandResult, check_all_or_nothing, check_concurrent, checkpoint, main_host, run_command,
+  start_command,
 }
 import ./fixtures { add_file, add_folder, add_link, add_pipe, set_mode, stored }
 
@@ -43,6 +44,57 @@ test "the report says what was accepted, repaired and refused" with scenarios {
 
     expect stored()
       == ["job/", "job/docs/", "job/docs.txt=", "job/docs/spec.pdf=spec", "job/run.sh=boom"]
+  })
+}
+
+test "an upload with nothing wrong is admitted as it is" with scenarios {
+  with_tool(() => {
+    add_file("a", "1")
+    expect admit() == CommandResult {
+      stdout: """
+        accepted "a"
+
+        1 accepted, 0 repaired, 0 refused.
+        Used 1 of 10,000 entries, and read 1 of 1,073,741,824 bytes.
+        The upload is admitted.
+
+        """,
+    }
+  })
+}
+
+test "each risky bit is dropped and reported, in a link's copy too" with scenarios {
+  with_tool(() => {
+    (bit, risk) = each(
+      (0o4000, "setuid"),
+      (0o2000, "setgid"),
+      (0o1000, "sticky"),
+      (0o100, "executable"),
+      (0o010, "executable"),
+      (0o001, "executable"),
+      (0o020, "group-writable"),
+      (0o002, "world-writable"),
+    )
+
+    add_file("d/f", "1")
+    add_link("l", "d/f")
+    set_mode("d/f", 0o600 | bit)
+    set_mode("d", 0o700 | bit)
+    expect admit().stdout.lines()[..3] == [
+      if risk == "executable" { `accepted "d/"` } else { "repaired \"d/\": no longer {risk}" },
+      "repaired \"d/f\": no longer {risk}",
+      "repaired \"l\": a plain copy of \"d/f\"; no longer {risk}",
+    ]
+    expect stored() == ["job/", "job/d/", "job/d/f=1", "job/l=1"]
+  })
+}
+
+test "by default a path may have 32 names, and no more" with scenarios {
+  with_tool(() => {
+    folders = "d/".repeat(32)
+    add_file("{folders}f", "")
+    expect admit().stdout.contains("refused  \"{folders}f\": it's deeper than the limit\n")
+    expect stored().last() == "job/{folders}"
   })
 }
 
@@ -126,9 +178,13 @@ test "a full disk admits nothing, and isn't blamed on the supplier" with scenari
 
 test "a report that can't be written has an exit code of its own" with scenarios {
   with_tool(() => {
-    process = start_command("up store job")
+    (options, outcome) = each(("", "admitted"), ("--require absent", "refused"))
+    before = checkpoint()
+    process = start_command("up store job {options}")
     process.close_output()
     expect process.wait_for_exit(1m) == 4
+    expect before.was_logged("the upload was {outcome}, but")
+    expect io.exists("store/job") == (outcome == "admitted")
   })
 }
 
@@ -287,6 +343,14 @@ test "a required document may be a link, and gets its bytes before other files" 
     ended = admit("--require z/spec --max-bytes 4")
     expect ended.exit_code == 1 and ended.stdout.contains(`required "z/spec": survived`)
     expect stored() == ["job/", "job/rev/", "job/rev/2=45", "job/z/", "job/z/spec=45"]
+  })
+}
+
+test "every required document gets its bytes before other files" with scenarios {
+  with_tool(() => {
+    for name in ["bulk", "x", "y", "z"] { add_file(name, "1") }
+    expect admit("--require z --require x --require y --max-bytes 3").exit_code == 1
+    expect stored() == ["job/", "job/x=1", "job/y=1", "job/z=1"]
   })
 }
 

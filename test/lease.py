@@ -23,11 +23,13 @@ def start_waiting_run():
     return held, run
 
 
-held, run = start_waiting_run()
-run.terminate()
-assert run.wait(timeout=20) == -signal.SIGTERM
-assert os.listdir("store") == []
-os.close(held)
+for stop in [signal.SIGINT, signal.SIGTERM, signal.SIGHUP]:
+    signal.signal(stop, signal.SIG_DFL)  # The run would inherit a signal that's ignored.
+    held, run = start_waiting_run()
+    run.send_signal(stop)
+    assert run.wait(timeout=20) == -stop
+    assert os.listdir("store") == []
+    os.close(held)
 
 held, run = start_waiting_run()
 os.close(held)

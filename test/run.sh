@@ -12,6 +12,7 @@ chmod 4777 up/setup.sh
 echo latin > "up/$(printf 'M\344\n.dwg')"
 echo odd > up/.partial-tree-of-job
 mkfifo up/pipe
+python3 -c 'import socket; socket.socket(socket.AF_UNIX).bind("up/socket")'
 truncate -s 100G up/sparse
 ln payroll up/hard
 ln -s ../private up/relative
@@ -46,13 +47,14 @@ refused  "loop": the link goes round in a loop, or through more than 40 links
 refused  "pipe": it's a named pipe
 refused  "relative": the link leads out of the upload
 repaired "setup.sh": no longer setuid, executable, group-writable, world-writable
+refused  "socket": it's a socket
 refused  "sparse": it would go over the limit on bytes
 refused  "to-pipe": the link leads to or through an entry that's refused
 
 required "latest.pdf": survived
 
-3 accepted, 3 repaired, 8 refused.
-Used 59 of 10,000 entries, and read 25 of 1,073,741,824 bytes.
+3 accepted, 3 repaired, 9 refused.
+Used 60 of 10,000 entries, and read 25 of 1,073,741,824 bytes.
 The upload is admitted without its refused entries.
 END
 
