@@ -5,6 +5,7 @@ import cli
 import io
 import settings
 import sockets
+import system { Setting }
 import unix { FileControl }
 import ./admission
 import ./budget { Limits }
@@ -117,8 +118,18 @@ fn exit_for(findings: Report) -> Exit {
   if findings.has_refusals() { :admitted_part } else { :admitted }
 }
 
+// Linux would follow a link that's spelled "link/.", so that `Upload.open` never saw it.
+fn without_final_dots(folder: Setting) -> Path {
+  parts = folder.split_settings("/")
+  last = parts.find_last_where(part => part != "." and part != "") else return "{folder}"
+  var kept = copy parts[0]
+  for part in parts[1..=last] { kept = "{kept}/{part}" }
+  "{kept}"
+}
+
 fn run(options: Options) -> Report {
-  (upload_path, store_path) = (options.upload.path(), options.store.path())
+  upload_path = without_final_dots(options.upload.setting())
+  store_path = options.store.path()
   source = Upload.open(upload_path)
   target = Store.open(store_path)
   if io.is_within(store_path, upload_path) {

@@ -166,6 +166,17 @@ test "a wrong command line admits nothing" with scenarios {
   })
 }
 
+test "UPLOAD may be a folder but not a link, however it's spelled" with scenarios {
+  with_tool(() => {
+    add_file("a", "1")
+    file_details.make_symlink("up", "link")
+    (start, end) = (each("", "./", "/here/", "store/../"), each("", "/", "/.", "/./", "//./."))
+    expect run_command("{start}link{end} store job").exit_code == 2 and stored().is_empty()
+    expect run_command("{start}up{end} store job").exit_code == 0
+    expect stored() == ["job/", "job/a=1"]
+  })
+}
+
 test "a full disk admits nothing, and isn't blamed on the supplier" with scenarios {
   with_tool(() => {
     add_file("a", "12345")

@@ -61,6 +61,10 @@ END
 expect_exit 3 up store refused --require pipe
 expect_exit 2 up/pipe store piped
 expect_exit 2 up store job
+ln -s up linked
+for spelling in linked linked/ linked/. linked/./ linked/./.; do
+  expect_exit 2 $spelling store linked
+done
 
 find store -mindepth 1 -printf '%P %y %m\n' | LC_ALL=C sort > found
 diff - found <<'END'
