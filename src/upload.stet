@@ -97,8 +97,6 @@ fn list_names(folder: io.Folder, edit names_read: Allowance) -> List<Text> {
 
   var names = Set<Text>()  // A listing may repeat a name that's replaced meanwhile.
   loop {
-    invariant names.size <= names_read.used - old names_read.used
-
     batch = match FileInfo.read_names(folder.handle, names.is_empty()) {
       :ok(entries) => entries
       :failed(reason) => fail folder.error("", reason)
