@@ -35,7 +35,8 @@
 - UPLOAD itself can't be a link, STORE can't be inside it, and NAME can't start with a dot.
 - Files get mode 644 and folders 755, less the umask, whatever they had. Owners, times, ACLs and
   attributes aren't copied. Only the loss of a risky bit is reported as a repair.
-- A setgid STORE gives its group to everything that's admitted, but no admitted folder is setgid.
+- A setgid STORE gives its group to everything that's admitted, but no admitted folder is setgid. A
+  default ACL on STORE takes the umask's place, and can't widen those modes.
 - Each unprintable or invisible character in a name, and each byte that isn't UTF-8, becomes `_`. If
   that name is taken, it gets a number, as in `a_~1.pdf`. A name that was sent clean never changes.
 - A required document is named by its exact path as sent, and has to end up as a file, which may be

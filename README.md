@@ -55,26 +55,44 @@ prints this, and exits with 1:
 The program inspects the upload, plans the tree in memory, and then copies what the plan says.
 
 **Proved**
-- The plan has no more entries than the limit, links' copies included, and keeps none that's too
-  deep. Each link that's expanded costs at least one entry beyond those that it adds.
+- A run never asks to read more bytes than are left of `--max-bytes`, and the report shows exactly
+  the total that its reads returned. What a failed read may have fetched isn't counted.
+- Inspection records no more entries than `--max-entries`, and a run that ends with a report has
+  written no more, links' copies included. Each link that's expanded costs at least one entry beyond
+  those that it adds. No path that's written is made of more names than `--max-depth`.
 - The plan copies only from entries that inspection recorded as regular files.
-- One function reads the upload's files. It never asks for more bytes than are left in the budget
-  that it's given, and charges that budget for each byte that it gets.
-- Nothing is published unless the report has every required document as a file that wasn't refused.
+- A file is read only after the checks for a swap and a mount have passed, and its copy is kept only
+  if the check for a swap passes again after the last read. What those checks notice is only tested.
+- The program makes only files and folders, and never with a risky mode. A draft's folder is made
+  with mode 700. The modes that end up on the disk, as in a setgid store, are only tested.
+- Nothing is published unless the report has each `--require` path as a file that wasn't refused.
+- An upload counts as admitted just when its tree was published, and each entry that the report
+  keeps was written before that. Publishing is a sync and then a rename that replaces nothing.
+- No line of the report has a line break or any other ASCII control character in it, whatever the
+  names are. Escaping quotes, Unicode's own separators and invisible characters is only tested.
+
+These proofs are about the calls that the program makes, and take the library and Linux on trust. A
+program that refused every upload would pass them, so it's the tests that show that good files get in.
 
 **Checked at run time**
 - Every admitted name is printable.
 - The program can read only UPLOAD and STORE, and can write only in STORE.
 
 **Only tested**
-- That the tree on the disk matches the plan and the report, that the options reach the code above,
-  and that one byte budget covers the run.
-- Where links lead, against a model on generated uploads. Hard links, modes and clashing names.
-- That nothing from outside gets in and no pipe stalls the run: eleven kinds of swap at every file
-  operation on a simulated disk, and a race on a real one. Mounts are tested only in simulation.
+- That each copy has the right bytes, that the printed report and the exit code describe the tree,
+  and that a refused file leaves nothing behind. Some of this is on random uploads on a real disk.
+- Where links lead, against a model and against Linux. Hard links and clashing names.
+- That nothing from outside gets in and no pipe stalls the run: thirteen kinds of swap at every file
+  operation on a simulated disk, two of them of UPLOAD itself, and a race on a real one. Mounts and
+  devices are tested only in simulation.
 - That the tree appears whole or not at all through kills, power cuts, disk failures and two runs
-  at once.
+  at once, and that a draft is private at every moment.
+- That leases delay a run for a minute in all, and a signal still stops it. The full minute is tested
+  in simulation, and on a real disk by slow/leases.py, which is run by hand.
 
 A file that changes is noticed by its size and times. So a write that moves neither, as one through a
-memory mapping may, can go unnoticed. The slowest upload that we could make within the default limits
-took 13 seconds and 215 MB.
+memory mapping may, can go unnoticed. So can a change within the same clock tick as the one before, on
+a disk with coarse times.
+
+The slowest upload that we could make within the default limits is 10,000 folders at the greatest
+depth, with the longest names. It took 53 seconds and 210 MB, or 61 seconds and 384 MB in a setgid store.
