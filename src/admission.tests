@@ -3,6 +3,7 @@ import file_details
 import io
 import sim
 import system { FakeDisk }
+import unix { FileControl }
 import ./fixtures { add_file, add_folder, add_link, add_pipe, stored, upload_folder }
 
 with Fs, Disk, FileInfo, FileControl = FakeDisk.new()
@@ -110,6 +111,121 @@ test "under any limits, the tree keeps the rules and the report is true of it" (
 
   kept = findings.entries.filter(entry => entry.fate is not :refused(_))
   expect kept.map(entry => entry.path.join("/")).sorted() == tree.map(entry => copy entry.name)
+}
+
+// The names that a supplier gives to the outside file "secret".
+table Spot | folder: Str {
+  x        | "up/a"
+  y        | "up/b"
+  z        | "up/b"
+}
+
+fn Spot.parent(self) -> io.Folder { io.Folder.open_to_edit(".").subfolder(@folder) }
+
+// `bring` renames a spot to the one that the program is about to list or look at.
+type Move = link(Spot) | remove(Spot) | rename(Spot, Spot) | bring(Spot)
+
+// A supplier who takes a turn before each listing or look at a spot, on a disk that hides the moves
+// as well as Linux can. A name that's being removed can still be looked up, with its file's new
+// details, until its folder is next listed. If `is_coarse`, all moves in 10 ms get the same time.
+type Supplier {
+  turns: Deque<List<Move>> = Deque(),
+  is_coarse: Bool,
+  lingering: Set<Spot> = Set(),
+  last_move: Moment,
+}
+
+// A move that's impossible does nothing. These are the ports' calls, since a provider can't wait.
+fn Supplier.make(edit self, move: Move, watched: Spot) {
+  here = io.Folder.open_to_edit(".")
+  is_made = match move {
+    :link(to) => FileControl.link_in(here.handle, "secret", to.parent().handle, to.name) is :done
+    :remove(spot) => FileControl.remove_in(spot.parent().handle, spot.name) is :done
+    :rename(from, to) => FileControl.rename_new_in(
+      from.parent().handle,
+      from.name,
+      to.parent().handle,
+      to.name,
+    ) is :done
+    :bring(spot) => return @make(:rename(spot, watched), watched)
+  }
+
+  if not is_made { return }
+  if move is :remove(spot) | :rename(spot, _) { @lingering.add(spot) }
+  @last_move = Clock.now()
+}
+
+fn Supplier.take_turn(edit self, watched: Spot) {
+  for move in (@turns.pop_front() else []) {
+    @make(move, watched) catch e { panic("{e}") }
+  }
+}
+
+fn Supplier.as_shown(self, seen: unix.Metadata) -> unix.Metadata {
+  if not @is_coarse or seen.kind is not :file { return seen }
+  unix.Metadata { ..seen, changed: system.FileTime.from_nanos(@last_move.ms() / 10 * 10_000_000) }
+}
+
+Supplier is FileInfo {
+  fn stat(edit self, at: system.At, follow: Bool) -> FileInfo.stat {
+    :below(_, path) = at else return FileInfo.stat(at, follow)
+    spot = Spot.all.first_where(spot => path == spot.name) else return FileInfo.stat(at, follow)
+    @take_turn(spot)
+    match FileInfo.stat(if @lingering.has(spot) { :path("secret") } else { at }, follow) {
+      :ok(seen) => :ok(@as_shown(seen))
+      :failed(reason) => :failed(reason)
+    }
+  }
+
+  fn stat_of(edit self, f: system.OpenFile) -> FileInfo.stat_of {
+    :ok(seen) = FileInfo.stat_of(f) else panic("it's open")
+    :ok(@as_shown(seen))
+  }
+
+  fn read_names(edit self, folder: system.OpenFile, start: Bool) -> FileInfo.read_names {
+    :ok(listed) = FileInfo.real_path_of(folder) else panic("it's open")
+    if start and Spot.all.first_where(spot => listed.ends_with(spot.folder)) is some(spot) {
+      @take_turn(spot)
+    }
+
+    @lingering.retain(spot => not listed.ends_with(spot.folder))
+    FileInfo.read_names(folder, start)
+  }
+
+  forward id_of, open_parent, read_folder, read_link_in, disk_space, get_attribute, read_attributes
+  forward check_access, has_writer_in, real_path_of, take_cause, forget_causes
+  forward are_new_files_private
+}
+
+fn expect_secret_stays_out(names: [Spot], turns: [List<Move>], is_coarse: Bool) {
+  sim.set_max_delay(0ms)  // The clock only ticks if the program waits for it.
+  build([])
+  var supplier = Supplier { is_coarse, last_move: Clock.now() }
+  for spot in Spot.all {
+    if names.has(spot) { supplier.make(:link(spot), spot) }
+  }
+
+  for turn in turns { supplier.turns.push_back(turn) }
+  with FileInfo = edit supplier { _ = admit_with(Limits { depth: 9, entries: 99, bytes: 99 }) }
+  expect stored() == ["job/", "job/a/", "job/a/b/", "job/b/"]
+}
+
+test "a file that has a name outside never gets in, however its other names come and go" (
+  names: List<Spot>,
+  turns: List<List<Move>>,
+  is_coarse: Bool,
+) {
+  expect_secret_stays_out(names, turns, is_coarse)
+}
+
+test "a name that's removed as it's looked at doesn't count towards its file's links" {
+  turns = List.filled(each(0..12), List<Move>()) + [[Move.remove(:x)]]
+  expect_secret_stays_out([:x, :y], turns, each(false, true))
+}
+
+test "a name that's moved ahead of every look isn't counted twice, even on a coarse clock" {
+  turn: List<Move> = [:bring(:x), :bring(:y)]
+  expect_secret_stays_out([:x], List.filled(each(0..12), turn), each(false, true))
 }
 
 // A disk on which the file "leasedN" is busy until N times `hold` has passed.
