@@ -29,6 +29,8 @@
 - A file that's too large for what's left isn't read. One that's refused midway still costs the
   bytes that were read. A sparse file counts at its full size.
 - A link is refused if it's absolute, or if it leaves the upload at any step, even to come back.
+- Inspection looks at each file and folder twice, at least 20 ms apart. A file that has changed by
+  the second look is refused, and so is a folder that has been replaced.
 - A link is read once, at inspection, and what it led to then is what's copied.
 - Both a link's copy and what it leads to have to be within the limit on depth.
 - A hard-linked file is admitted, as separate files, only if all its names were found in the upload.

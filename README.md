@@ -85,14 +85,16 @@ program that refused every upload would pass them, so it's the tests that show t
 - That nothing from outside gets in and no pipe stalls the run: thirteen kinds of swap at every file
   operation on a simulated disk, two of them of UPLOAD itself, and a race on a real one. Mounts and
   devices are tested only in simulation.
+- That a file with a name outside stays out while its other names are added, moved and removed, in a
+  race on a real disk. Coarse file times are tested only in simulation.
 - That the tree appears whole or not at all through kills, power cuts, disk failures and two runs
   at once, and that a draft is private at every moment.
 - That leases delay a run for a minute in all, and a signal still stops it. The full minute is tested
   in simulation, and on a real disk by slow/leases.py, which is run by hand.
 
 A file that changes is noticed by its size and times. So a write that moves neither, as one through a
-memory mapping may, can go unnoticed. So can a change within the same clock tick as the one before, on
-a disk with coarse times.
+memory mapping may, can go unnoticed. The checks for swaps and hard links need a local disk whose times
+move on at least every 10 ms. One that keeps whole seconds, or a network disk, can hide a change.
 
 The slowest upload that we could make within the default limits is 10,000 folders at the greatest
 depth, with the longest names. It took 53 seconds and 210 MB, or 61 seconds and 384 MB in a setgid store.

@@ -253,7 +253,8 @@ test "leases delay the run for one minute in all, and other files are still read
   io.make_folders("store")
   for name in ["leased1", "leased2", "leased3", "plain"] { add_file(name, "") }
 
-  (hold, delay, kept) = each((10s, 30s, 3), (25s, 60s, 2), (45s, 60s, 1), (1h, 60s, 0))
+  most = 1m + 20ms  // Inspection has a short wait of its own.
+  (hold, delay, kept) = each((10s, 30s, 3), (25s, most, 2), (45s, most, 1), (1h, most, 0))
   started = Clock.monotonic()
   with Disk = Leases { started, hold } {
     findings = admit_with(Limits { depth: 9, entries: 9, bytes: 9 })

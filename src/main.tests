@@ -528,7 +528,7 @@ test "an entry that's swapped at any moment lets nothing in from outside" with s
 
     // A required document that fails would hide what else got in, so try without one too.
     requires_link = each(false, true)
-    (kind, operation) = (each(Attack.all), each(1..=130))
+    (kind, operation) = (each(Attack.all), each(1..=150))
     (ended, attacked) = sim.pause_at_file_operation(
       operation,
       1m,
@@ -536,7 +536,7 @@ test "an entry that's swapped at any moment lets nothing in from outside" with s
       _ => attack(kind),
     )
 
-    if operation == 130 { expect attacked is none }  // So no operation was left out.
+    if operation == 150 { expect attacked is none }  // So no operation was left out.
 
     tree = stored()
     expect not tree.any(line => line.contains("secret"))

@@ -5,13 +5,17 @@
 import file_details
 import io
 import system { OpenFile }
+import tasks
 import unix { FileInfo }
 import ./budget { Allowance, Limits }
 import ./leases { LeaseWait }
 import ./refusals { Refusal }
-import ./survey { Content, Identity, NodeId, Stamp, Survey }
+import ./survey { Content, Identity, Node, NodeId, Stamp, Survey }
 
 const chunk_size = 256 * 1024
+
+// Linux may give the same time to all the changes in one tick of its clock, which is 10 ms at most.
+const longer_than_a_tick = 20ms
 
 pub type Upload { top: io.Folder, stamp: Stamp, mount: Mount }
 
@@ -66,6 +70,7 @@ pub fn Upload.inspect(self, limits: Limits) -> Survey {
     }
   }
 
+  @look_again(edit found)
   found.refuse_escaping_hard_links()
   found
 }
@@ -76,17 +81,66 @@ fn Upload.look_inside(
   expected: Identity,
   edit names_read: Allowance,
 ) -> List<(Text, Content)> {
-  if path.is_empty() { return look_at_each(@top, edit names_read) }
+  @with_folder(path, expected, folder => {
+    names = blaming_entry(() => list_names(folder, edit names_read))
+    names.map(name => (copy name, content_of(folder, name)))
+  })
+}
+
+// Refuses each file or folder that's no longer as it was found.
+//
+// One look isn't enough to count a file's hard links by. Linux finds a name before it reads the
+// file's details, so a name that's just being removed or moved can show the stamp that its file has
+// without it. And a stamp only tells of later changes once the clock has moved on from it.
+fn Upload.look_again(self, edit found: Survey) {
+  claim found.nodes.size == old found.nodes.size
+
+  if tasks.sleep(longer_than_a_tick) is not :woke { fail @top.error("", :canceled) }
+
+  for at in 0..found.nodes.size {
+    id = NodeId.at(found.nodes, at)
+    if found.nodes[id].children.is_empty() { continue }
+
+    changed = @changed_inside(found, id) catch Refusal(reason) {
+      // Nothing in a refused folder may count as a hard link that was found.
+      for child in found.nodes[id].children.values() + [id] { found.refuse(child, reason) }
+      continue
+    }
+
+    for child in changed { found.refuse(child, :swapped) }
+  }
+}
+
+fn Upload.changed_inside(self, found: Survey, id: NodeId) -> List<NodeId> {
+  :folder(stamp) = found.nodes[id].content else fail Refusal.swapped
+  @with_folder(found.path_of(id), stamp.identity, folder => {
+    // Unlike a look at one name, a listing waits for a change that's under way in the folder.
+    _ = blaming_entry(() => read_names(folder, from_start: true))
+    found.nodes[id].children.values().filter(child => has_changed(folder, found.nodes[child]))
+  })
+}
+
+fn has_changed(folder: io.Folder, entry: Node) -> Bool {
+  match entry.content {
+    :file(_) => content_of(folder, entry.name) != entry.content
+    :folder(before) =>
+      not (content_of(folder, entry.name) is :folder(now) and now.identity == before.identity)
+    :link(_) | :refused(_) => false  // The disk is never asked about these again.
+  }
+}
+
+fn Upload.with_folder<T: Owned, E>(
+  self,
+  path: Str,
+  expected: Identity,
+  action: fn(io.Folder) -> T fails E,
+) -> T {
+  if path.is_empty() { return action(@top) }
 
   folder = blaming_entry(() => @top.subfolder(path))
   if Stamp.of(file_details.metadata_of(folder)).identity != expected { fail Refusal.swapped }
   @confirm_not_mounted(folder.handle, path, expected)
-  look_at_each(folder, edit names_read)
-}
-
-fn look_at_each(folder: io.Folder, edit names_read: Allowance) -> List<(Text, Content)> {
-  names = blaming_entry(() => list_names(folder, edit names_read))
-  names.map(name => (copy name, look_at(folder, name) catch Refusal(reason) { :refused(reason) }))
+  action(folder)
 }
 
 // Reads the names a batch at a time, so that a folder of millions costs no more than the limit. A
@@ -97,11 +151,7 @@ fn list_names(folder: io.Folder, edit names_read: Allowance) -> List<Text> {
 
   var names = Set<Text>()  // A listing may repeat a name that's replaced meanwhile.
   loop {
-    batch = match FileInfo.read_names(folder.handle, names.is_empty()) {
-      :ok(entries) => entries
-      :failed(reason) => fail folder.error("", reason)
-    }
-
+    batch = read_names(folder, from_start: names.is_empty())
     if batch.is_empty() { return names.keys().sorted() }
     if not names_read.try_spend(batch.size) {
       names_read.spend(names_read.left())
@@ -114,6 +164,17 @@ fn list_names(folder: io.Folder, edit names_read: Allowance) -> List<Text> {
       names.add(entry.text())
     }
   }
+}
+
+fn read_names(folder: io.Folder, from_start: Bool) -> List<unix.Entry> {
+  match FileInfo.read_names(folder.handle, from_start) {
+    :ok(entries) => entries
+    :failed(reason) => fail folder.error("", reason)
+  }
+}
+
+fn content_of(folder: io.Folder, name: Str) -> Content {
+  look_at(folder, name) catch Refusal(reason) { :refused(reason) }
 }
 
 fn look_at(folder: io.Folder, name: Str) -> Content {

@@ -5,7 +5,10 @@ with Fs, Disk, FileInfo, FileControl = FakeDisk.new()
 
 // Describes each entry that inspection finds, in the order that it finds them.
 fn inspected(depth: Size = 9, entries: Size = 99) -> List<Text> {
-  found = Upload.open("up").inspect(Limits { depth, entries, bytes: 0 })
+  described(Upload.open("up").inspect(Limits { depth, entries, bytes: 0 }))
+}
+
+fn described(found: Survey) -> List<Text> {
   var lines = List<Text>()
   for id: NodeId, node in found.nodes {
     lines.push(match node.content {
@@ -204,7 +207,7 @@ test "a folder or a file from another disk is refused" {
 test "a bind mount from the same disk is refused" {
   add_file("bound/a", "")
   add_file("plain/a", "")
-  for mount in [7, 8, 7] {
+  for mount in [7, 8, 7, 7] {
     FileInfo.id_of.answer_next(:ok(unix.FileIdentity { mount, created: none }))
   }
 
@@ -227,4 +230,21 @@ test "a folder that's swapped for another before it's listed is refused" {
   var names_read = Allowance(9)
   expect Upload.open("up")
     .look_inside("d", inspected_as.identity, edit names_read) fails Refusal.swapped
+}
+
+test "a folder that's swapped after it's listed is refused, and nothing in it counts" {
+  add_file("d/e/a", "")
+  add_folder("empty")
+  add_file("steady", "")
+  source = Upload.open("up")
+  var found = source.inspect(Limits { depth: 9, entries: 9, bytes: 0 })
+
+  for name in ["d", "empty"] {
+    io.rename("up/{name}", "./{name}")
+    if each(false, true) { add_folder(name) } else { add_link(name, "../{name}") }
+  }
+
+  source.look_again(edit found)
+  expect described(found)
+    == ["/", "d swapped", "empty swapped", "steady", "d/e swapped", "d/e/a swapped"]
 }
