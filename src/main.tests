@@ -421,6 +421,43 @@ test "a signal at any moment leaves no draft" with scenarios {
   })
 }
 
+// Sends a signal just before the given file operation. Returns how many entries the store had then,
+// and how many operations followed, or none if the run had ended by then.
+fn work_after_signal(operation: Int) -> (Int, Int)? {
+  process = start_command("up store job")
+  (_, signaled) = sim.pause_at_file_operation(
+    operation,
+    1m,
+    () => process.wait_for_exit(1m),
+    _ => {
+      process.signal(:term)
+      (io.walk("store", _ => true).size, sim.file_operations())
+    },
+  )
+
+  (entries, operations) = try signaled
+  (entries, sim.file_operations() - operations)
+}
+
+test "after a signal at any moment, the run does little more than remove its draft" with scenarios {
+  with_tool(() => {
+    kind = each("folder", "file", "link", "pipe")
+    for number in 0..30 {
+      match kind {
+        "folder" => add_folder("{number}/inner")
+        "file" => add_file("{number}", "")
+        "link" => add_link("{number}", "nothing")
+        else => add_pipe("{number}")
+      }
+    }
+
+    operation = 25 * each(1..=80)
+    (entries, operations) = work_after_signal(operation) else return
+    expect operation < 2000  // So no stage was left out.
+    expect operations <= 40 + 12 * entries
+  })
+}
+
 // Runs the tool once for each of its file operations, and calls `interfere` just before that one.
 // Returns what `interfere` did, or none if the run had ended by then.
 fn admit_interrupted<T: Owned>(interfere: concurrent fn() -> T) -> (CommandResult, T?) {
