@@ -440,6 +440,8 @@ fn work_after_signal(operation: Int) -> (Int, Int)? {
 }
 
 test "after a signal at any moment, the run does little more than remove its draft" with scenarios {
+  // Simulated listings take no time, so a signal that took any would be late.
+  sim.set_max_delay(0ms)
   with_tool(() => {
     kind = each("folder", "file", "link", "pipe")
     for number in 0..30 {

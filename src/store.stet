@@ -7,6 +7,7 @@ import codec
 import file_details
 import io
 import ./modes { Risk }
+import ./stopping { fail_if_stopped }
 
 const workspace_prefix = ".admitting-"
 
@@ -93,19 +94,23 @@ fn Draft.drop_inherited_setgid(self) {
   mode = inherited & ~Risk.set_group_id.bits
   if mode == inherited { return }
 
-  for entry in @tree.walk(enter: _ => true) {
-    if entry.stat.kind is :folder { file_details.set_metadata(@tree, entry.name, mode: mode) }
-  }
+  _ = @tree.walk(enter: folder => {
+    fail_if_stopped(@tree)
+    file_details.set_metadata(@tree, folder, mode: mode)
+    true
+  })
 
   file_details.set_metadata(@tree, mode: mode)
 }
 
 pub fn Draft.add_folder(self, path: Str) {
+  fail_if_stopped(@tree)
   @tree.make_folders(path, mode: modes.folder_mode, durable: false)
 }
 
 // Makes a file of the bytes that `fill` adds. If `fill` fails, the file is removed again.
 pub fn Draft.add_file<E>(self, path: Str, fill: fn(fn([u8]) fails io.Error) fails E) {
+  fail_if_stopped(@tree)
   file = @tree.create_new(path, replacing: none, mode: modes.file_mode)
   fill(chunk => file.add(chunk)) catch e {
     @tree.remove(path, durable: false)

@@ -10,6 +10,7 @@ import unix { FileInfo }
 import ./budget { Allowance, Limits }
 import ./leases { LeaseWait }
 import ./refusals { Refusal }
+import ./stopping { fail_if_stopped }
 import ./survey { Content, Identity, Node, NodeId, Stamp, Survey }
 
 const chunk_size = 256 * 1024
@@ -135,6 +136,7 @@ fn Upload.with_folder<T: Owned, E>(
   expected: Identity,
   action: fn(io.Folder) -> T fails E,
 ) -> T {
+  fail_if_stopped(@top)
   if path.is_empty() { return action(@top) }
 
   folder = blaming_entry(() => @top.subfolder(path))
@@ -174,6 +176,7 @@ fn read_names(folder: io.Folder, from_start: Bool) -> List<unix.Entry> {
 }
 
 fn content_of(folder: io.Folder, name: Str) -> Content {
+  fail_if_stopped(folder)
   look_at(folder, name) catch Refusal(reason) { :refused(reason) }
 }
 
