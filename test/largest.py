@@ -1,16 +1,21 @@
 #!/usr/bin/env python3
 # Runs the built program on uploads that fill each of the default limits.
 import os
+import resource
 import subprocess
 
 
 def admit(upload, exit_code, *expected):
+    """Returns the seconds that the program computed for."""
+    before = resource.getrusage(resource.RUSAGE_CHILDREN).ru_utime
     command = [os.environ["PROGRAM"], upload, "store", upload]
     run = subprocess.run(command, capture_output=True, text=True, timeout=240)
+    seconds = resource.getrusage(resource.RUSAGE_CHILDREN).ru_utime - before
     assert run.returncode == exit_code, (upload, run.returncode, run.stderr)
     for text in expected:
         assert text in run.stdout, (upload, text, run.stdout[-300:])
     subprocess.run(["rm", "-rf", upload, f"store/{upload}"], check=True)
+    return seconds
 
 
 def create(name, size=0, folder=None):
@@ -19,8 +24,16 @@ def create(name, size=0, folder=None):
     os.close(file)
 
 
+def make_deepest_folder(upload):
+    folder = os.open(upload, os.O_RDONLY)
+    for _ in range(31):
+        os.mkdir("d" * 255, dir_fd=folder)
+        folder = os.open("d" * 255, os.O_RDONLY, dir_fd=folder)
+    return folder
+
+
 os.umask(0o022)
-for name in ["store", "full", "deep", "bomb", "winding"]:
+for name in ["store", "full", "deep", "folders", "bomb", "winding"]:
     os.mkdir(name)
 
 # Exactly as many entries and bytes as are allowed, with names that all clean up to the same one.
@@ -30,15 +43,19 @@ for number in range(9_999):
 admit("full", 0, "1 accepted, 9,999 repaired", "read 1,073,741,824 of")
 
 # Paths of the greatest depth, which are twice as long as Linux takes in one call.
-folder = os.open("deep", os.O_RDONLY)
-for _ in range(31):
-    os.mkdir("d" * 255, dir_fd=folder)
-    folder = os.open("d" * 255, os.O_RDONLY, dir_fd=folder)
+folder = make_deepest_folder("deep")
 for number in range(9_969):
     create(f"{number:0255}", 1, folder)
 os.chmod("store", 0o2775)  # Each of these folders then has its mode set again.
-admit("deep", 0, "10,000 accepted")
+for_files = admit("deep", 0, "10,000 accepted")
 os.chmod("store", 0o755)
+
+# A folder at that depth costs about as much as a file.
+folder = make_deepest_folder("folders")
+for number in range(9_969):
+    os.mkdir(f"{number:0255}", dir_fd=folder)
+for_folders = admit("folders", 0, "10,000 accepted")
+assert for_folders < 2.5 * for_files, (for_folders, for_files)
 
 # This would expand to a billion files.
 os.mkdir("bomb/0")
