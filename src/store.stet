@@ -105,7 +105,11 @@ fn Draft.drop_inherited_setgid(self) {
 
 pub fn Draft.add_folder(self, path: Str) {
   fail_if_stopped(@tree)
-  @tree.make_folders(path, mode: modes.folder_mode, durable: false)
+
+  // Given the whole path, `make_folders` would go over every folder above this one again.
+  @tree.with_parent(path, (parent, name) => {
+    parent.make_folders(name, mode: modes.folder_mode, durable: false)
+  })
 }
 
 // Makes a file of the bytes that `fill` adds. If `fill` fails, the file is removed again.

@@ -4,6 +4,13 @@ import os
 import signal
 import subprocess
 import time
+from pathlib import Path
+
+
+def cpu_seconds(process):
+    fields = Path(f"/proc/{process.pid}/stat").read_text().rpartition(")")[2].split()
+    return int(fields[11]) / os.sysconf("SC_CLK_TCK")
+
 
 os.mkdir("up")
 os.mkdir("store")
@@ -19,8 +26,11 @@ for waits_for_draft in [False, True]:
     while waits_for_draft and not os.listdir("store") and run.poll() is None:
         time.sleep(0.01)
     time.sleep(0.2)
+    before = cpu_seconds(run)
     run.terminate()
-    assert run.wait(timeout=60) == -signal.SIGTERM
+    os.waitid(os.P_PID, run.pid, os.WEXITED | os.WNOWAIT)  # This leaves its entry in /proc.
+    assert cpu_seconds(run) - before < 1
+    assert run.wait() == -signal.SIGTERM
     assert os.listdir("store") == []
 
 subprocess.run(["rm", "-rf", "up"], check=True)
