@@ -267,6 +267,18 @@ test "a hostile name is escaped wherever the report shows it" with scenarios {
   })
 }
 
+test "the tree's own name has to be printable too" with scenarios {
+  with_tool(() => {
+    piece = each(Piece.all)
+    ended = run_command("up store 'job{piece.sent}'")
+    if piece.admitted == piece.sent {
+      expect ended.exit_code == 0 and stored() == ["job{piece.sent}/"]
+    } else {
+      expect ended.exit_code == 2 and ended.stdout == "" and stored().is_empty()
+    }
+  })
+}
+
 test "a quote in a required document's name can't end it early" with scenarios {
   with_tool(() => {
     ended = admit(`--require 'a": survived'`)
