@@ -2,6 +2,7 @@
 import io
 import ./budget { Allowance, Limits }
 import ./leases { LeaseWait }
+import ./names { CleanName }
 import ./plan { Entry, Plan }
 import ./refusals { Refusal }
 import ./report { Report }
@@ -22,7 +23,7 @@ spec fn is_written(entry: Entry) -> Bool {
 pub fn admit(
   source: Upload,
   target: Store,
-  name: Str,
+  name: CleanName,
   limits: Limits,
   documents: [Document],
 ) -> Report {
@@ -73,7 +74,7 @@ fn turn_of(entry: Entry, documents: [Document]) -> Int {
   if documents.any(document => required.is_entry_for(entry, document)) { 1 } else { 2 }
 }
 
-fn publish_if_admitted(findings: Report, target: Store, draft: Draft, name: Str) {
+fn publish_if_admitted(findings: Report, target: Store, draft: Draft, name: CleanName) {
   claim before Store.publish(_, _, _) {
     every document in findings.documents {
       any entry in findings.entries { entry.sent.join("/") == document and entry.fate is :file(_) }

@@ -7,6 +7,7 @@ import codec
 import file_details
 import io
 import ./modes { Risk }
+import ./names { CleanName }
 import ./stopping { fail_if_stopped }
 
 const workspace_prefix = ".admitting-"
@@ -67,7 +68,7 @@ fn Store.discard(self, workspace: Str) {
 }
 
 // Fails with :exists if the name is taken. The tree is durable when this returns.
-pub fn Store.publish(self, draft: Draft, name: Str) {
+pub fn Store.publish(self, draft: Draft, name: CleanName) {
   claim never uses files except [
     Draft.drop_inherited_setgid,
     io.Folder.sync_tree,
