@@ -34,7 +34,8 @@
 - A link is read once, at inspection, and what it led to then is what's copied.
 - Both a link's copy and what it leads to have to be within the limit on depth.
 - A hard-linked file is admitted, as separate files, only if all its names were found in the upload.
-- UPLOAD itself can't be a link, STORE can't be inside it, and NAME can't start with a dot.
+- UPLOAD itself can't be a link, STORE can't be inside it, and NAME has to be printable and can't
+  start with a dot.
 - Files get mode 644 and folders 755, less the umask, whatever they had. Owners, times, ACLs and
   attributes aren't copied. Only the loss of a risky bit is reported as a repair.
 - A setgid STORE gives its group to everything that's admitted, but no admitted folder is setgid. A

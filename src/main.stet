@@ -9,6 +9,7 @@ import system { Setting }
 import unix { FileControl }
 import ./admission
 import ./budget { Limits }
+import ./names { CleanName }
 import ./report { Report }
 import ./required { Document }
 import ./store { Store }
@@ -87,7 +88,7 @@ Options is cli.Cli {
 }
 
 // Names that start with a dot are kept for the store's drafts.
-type TreeName = Text
+type TreeName = CleanName
   where not it.is_empty() and not it.has('/') and not it.starts_with("."),
     "must be one name that doesn't start with a dot"
 

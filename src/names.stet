@@ -11,7 +11,7 @@ pub fn is_visible(c: Char) -> Bool {
 
 pub fn is_clean(name: Str) -> Bool { name.chars.all(is_visible) }
 
-pub type CleanName = Text where is_clean(it)
+pub type CleanName = Text where is_clean(it), "must be printable"
 
 fn cleaned(name: Str) -> Text {
   var text = ""
