@@ -61,8 +61,8 @@ The program inspects the upload, plans the tree in memory, and then copies what 
   written no more, links' copies included. Each link that's expanded costs at least one entry beyond
   those that it adds. No path that's written is made of more names than `--max-depth`.
 - The plan copies only from entries that inspection recorded as regular files.
-- A file is read only after the checks for a swap and a mount have passed, and its copy is kept only
-  if the check for a swap passes again after the last read. What those checks notice is only tested.
+- A file is read only after the checks for a swap and a mount have passed, and the report keeps it
+  only if the check for a swap passes again after the last read. What those checks notice is only tested.
 - The program makes only files and folders, and never with a risky mode. A draft's folder is made
   with mode 700. The modes that end up on the disk, as in a setgid store, are only tested.
 - Nothing is published unless the report has each `--require` path as a file that wasn't refused.

@@ -119,6 +119,12 @@ fn copy_entry(
   claim bytes_read.used == old bytes_read.used + upload.bytes_received()
   claim bytes_read.limit == old bytes_read.limit
   claim if succeeds { is_written(entry) }
+
+  // A file stays in the report only if its checks passed against the stamp that the plan gave.
+  claim if succeeds and entry.fate is :file(original) {
+    Upload.read_file(expected: original.stamp) returned _
+  }
+
   claim Draft.add_file.calls.size + Draft.add_folder.calls.size <= 1
   claim before Draft.add_folder(_, path) {
     old entry.fate is :folder and path == (old entry).path.join("/")
