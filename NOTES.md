@@ -3,7 +3,23 @@
 ## Open questions
 - **Does going over a budget refuse the whole upload?** The spec names only a failed required
   document as a reason for that. So an entry that doesn't fit is refused by itself, the rest is
-  admitted, and the exit code says that something was left out.
+  admitted, and the exit code says that something was left out. But one oversized folder also takes
+  later ones with it: 10,001 files in cache/ get docs/ refused, and so `--require docs/spec.pdf` fails,
+  while the report says "Used 2 of 10,000 entries". Required paths could be inspected first instead.
+- **Should a file that a program has open for writing be refused?** It isn't now. So one that's
+  written through a memory mapping during the copy is accepted, with a mix of old and new bytes.
+  Refusing it would also turn away finished files that an unpacker hasn't closed, and Linux only tells
+  the file's owner or root.
+- **Should an entry that arrives during the run be reported?** One that's added to a folder after
+  its listing is in neither the tree nor the report, and the exit code can be 0. The same goes for one
+  that's moved there from a folder that's yet to be listed. It could be reported as refused instead.
+  `--require` does notice that it's missing.
+- **Should files have to belong to the supplier?** Owners aren't checked. So a hard link to someone
+  else's file is admitted once that file's own name has been removed or replaced, since it's then only
+  in the upload. Linux's fs.protected_hardlinks keeps suppliers from linking files that they can't
+  read and write.
+- **Should a run give up on a locked STORE?** Anyone who can read STORE can `flock` it, and runs then
+  wait until it's released or they get a signal. They could fail with exit code 2 after a while instead.
 - **What becomes of a link to a folder?** The spec only speaks of turning links into files. Such a
   link becomes a plain folder with copies in it, and all of them count against the budgets.
 - **How large are the budgets?** The spec gives no numbers, so they're options. The defaults are

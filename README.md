@@ -75,7 +75,7 @@ These proofs are about the calls that the program makes, and take the library an
 program that refused every upload would pass them, so it's the tests that show that good files get in.
 
 **Checked at run time**
-- Every admitted name is printable.
+- Every admitted name is printable, NAME included.
 - The program can read only UPLOAD and STORE, and can write only in STORE.
 
 **Only tested**
@@ -89,6 +89,7 @@ program that refused every upload would pass them, so it's the tests that show t
   race on a real disk. Coarse file times are tested only in simulation.
 - That the tree appears whole or not at all through kills, power cuts, disk failures and two runs
   at once, and that a draft is private at every moment.
+- That a signal stops a run at any stage before it publishes, and leaves no draft.
 - That leases delay a run for a minute in all, and a signal still stops it. The full minute is tested
   in simulation, and on a real disk by slow/leases.py, which is run by hand.
 
@@ -97,4 +98,5 @@ memory mapping may, can go unnoticed. The checks for swaps and hard links need a
 move on at least every 10 ms. One that keeps whole seconds, or a network disk, can hide a change.
 
 The slowest upload that we could make within the default limits is 10,000 folders at the greatest
-depth, with the longest names. It took 53 seconds and 210 MB, or 61 seconds and 384 MB in a setgid store.
+depth, with the longest names, none of them UTF-8. In a setgid store it took 23 seconds and 640 MB.
+Such names can make a report of over 300 MB.
