@@ -481,6 +481,23 @@ fn admit_interrupted<T: Owned>(interfere: concurrent fn() -> T) -> (CommandResul
   (ended, result)
 }
 
+const changed_verdict =
+  "The upload is admitted, but it changed during the run and may be incomplete."
+
+test "a file that's moved at any moment is in the tree, or the report says that the upload changed"
+    with scenarios {
+  with_tool(() => {
+    add_folder("a")
+    add_file("z/spec.pdf", "1")
+    (ended, _) = admit_interrupted(() => io.rename("up/z/spec.pdf", "up/a/spec.pdf"))
+    if ended.exit_code == 0 {
+      expect stored().count(line => line.ends_with("/spec.pdf=1")) == 1
+    } else {
+      expect ended.exit_code == 1 and ended.stdout.lines().last() == changed_verdict
+    }
+  })
+}
+
 test "a draft is private at every moment, whatever the umask" with scenarios {
   with_tool(() => {
     add_small_upload()
