@@ -228,6 +228,148 @@ test "a name that's moved ahead of every look isn't counted twice, even on a coa
   expect_secret_stays_out([:x], List.filled(each(0..12), turn), each(false, true))
 }
 
+// Where an entry can be: in the upload, or outside it, where one of each kind is ready.
+table Place    | folder: Str | file_name: Str {
+  top_file     | "up"        | "x"
+  top_free     | "up"        | "y"
+  first_file   | "up/a"      | "x"
+  first_free   | "up/a"      | "y"
+  empty_folder | "up/a"      | "b"
+  in_empty     | "up/a/b"    | "x"
+  last_link    | "up/b"      | "x"
+  last_free    | "up/b"      | "y"
+  spare_file   | "spare"     | "file"
+  spare_folder | "spare"     | "folder"
+  spare_link   | "spare"     | "link"
+  spare_free   | "spare"     | "free"
+}
+
+fn Place.parent(self) -> io.Folder { io.Folder.open_to_edit(".").subfolder(@folder) }
+
+// Returns false, and does nothing, if the move is impossible or would replace something.
+fn try_move(from: Place, to: Place) -> Bool {
+  (source, target) = (from.parent(), to.parent()) catch _ { return false }
+  FileControl.rename_new_in(source.handle, from.file_name, target.handle, to.file_name) is :done
+}
+
+// A move that's made just before the program's question with this number about a file or a folder.
+type Question = Int where 0 <= it <= 100
+type Delivery = (Question, Place, Place)
+
+// A supplier who is still at work, and always puts a folder's `modified` back. The disk gives all
+// the changes in 10 ms the same time. `since_copying` has the moves since the last file was read.
+type Latecomer {
+  deliveries: List<Delivery>,
+  questions: Int = 0,
+  changed_at: Map<Int, Moment> = Map(),
+  started: Moment,
+  since_copying: List<(Place, Place)> = [],
+}
+
+fn Latecomer.take_turn(edit self) {
+  for (question, from, to) in copy @deliveries {
+    if question != @questions or not try_move(from, to) { continue }
+
+    @since_copying.push((from, to))
+    for place in [from, to] {
+      folder = file_details.metadata(system.any_path(place.folder), false) catch e { panic("{e}") }
+      if folder is some(seen) { @changed_at[seen.inode] = Clock.now() }
+    }
+  }
+
+  @questions += 1
+}
+
+fn Latecomer.as_shown(self, seen: unix.Metadata) -> unix.Metadata {
+  if seen.kind is not :folder { return seen }
+
+  changed = @changed_at.get(seen.inode) else @started
+  unix.Metadata {
+    ..seen,
+    size: 4096,
+    links: 1,
+    modified: system.FileTime.of(@started),
+    changed: system.FileTime.from_nanos(changed.ms() / 10 * 10_000_000),
+  }
+}
+
+Latecomer is FileInfo {
+  fn stat(edit self, at: system.At, follow: Bool) -> FileInfo.stat {
+    @take_turn()
+    match FileInfo.stat(at, follow) {
+      :ok(seen) => :ok(@as_shown(seen))
+      :failed(reason) => :failed(reason)
+    }
+  }
+
+  fn stat_of(edit self, f: system.OpenFile) -> FileInfo.stat_of {
+    @take_turn()
+    :ok(seen) = FileInfo.stat_of(f) else panic("it's open")
+    if seen.kind is :file { @since_copying.clear() }
+    :ok(@as_shown(seen))
+  }
+
+  fn read_names(edit self, folder: system.OpenFile, start: Bool) -> FileInfo.read_names {
+    @take_turn()
+    FileInfo.read_names(folder, start)
+  }
+
+  forward id_of, open_parent, read_folder, read_link_in, disk_space, get_attribute, read_attributes
+  forward check_access, has_writer_in, real_path_of, take_cause, forget_causes
+  forward are_new_files_private
+}
+
+fn expect_nothing_is_missed(deliveries: [Delivery]) {
+  sim.set_max_delay(0ms)  // The clock only ticks if the program waits for it.
+  build([])
+  for path in ["steady", "x", "a/x"] { add_file(path, path) }
+  add_link("b/x", "../steady")
+  io.make_folders("spare/folder")
+  for path in ["file", "folder/file"] { io.Folder.open_to_edit("spare").save(path, "late {path}") }
+  file_details.make_symlink("../x", "spare/link")
+
+  var supplier = Latecomer { deliveries, started: Clock.now() }, verdict = ""
+  with FileInfo = edit supplier {
+    admit_with(Limits { depth: 9, entries: 99, bytes: 99 }).each_line(line => { verdict = line })
+  }
+
+  if deliveries.is_empty() {
+    expect verdict == "The upload is admitted."
+    expect supplier.questions < 100  // So no moment is left out.
+  }
+
+  if verdict != "The upload is admitted." { return }
+
+  for (from, to) in supplier.since_copying.reversed() { expect try_move(to, from) }
+  expect stored().sorted() == (expected_below("job/", [""]) + ["job/"]).sorted()
+}
+
+test "an upload that's plainly admitted has all that was there when copying ended" (
+  deliveries: List<Delivery>,
+) {
+  expect_nothing_is_missed(deliveries)
+}
+
+test "an upload that's left alone is plainly admitted" { expect_nothing_is_missed([]) }
+
+test "an entry that arrives at any moment isn't missed, even on a coarse clock" {
+  place = each(Place.top_free, :first_free, :in_empty)
+  expect_nothing_is_missed([(each(0..=100), :spare_file, place)])
+}
+
+test "an entry that takes another's name at any moment isn't missed" {
+  (question, place) = (each(0..=100), each(Place.first_file, :empty_folder, :last_link))
+  newcomer = each(Place.spare_file, :spare_folder, :spare_link)
+  expect_nothing_is_missed([(question, place, :spare_free), (question, newcomer, place)])
+}
+
+test "a late entry isn't missed by being moved into a folder that has just been looked at" {
+  // One of these comes just after b/ is listed, and one just before it's looked at for the last
+  // time.
+  (arrival, departure) = (each(15..=30), each(60..=100))
+  expect_nothing_is_missed([(arrival, :spare_file, :last_free), (departure, :last_free, :top_free)])
+}
+
 // A disk on which the file "leasedN" is busy until N times `hold` has passed.
 type Leases { started: MonotonicTime, hold: Duration }
 
