@@ -10,10 +10,6 @@
   written through a memory mapping during the copy is accepted, with a mix of old and new bytes.
   Refusing it would also turn away finished files that an unpacker hasn't closed, and Linux only tells
   the file's owner or root.
-- **Should an entry that arrives during the run be reported?** One that's added to a folder after
-  its listing is in neither the tree nor the report, and the exit code can be 0. The same goes for one
-  that's moved there from a folder that's yet to be listed. It could be reported as refused instead.
-  `--require` does notice that it's missing.
 - **Should files have to belong to the supplier?** Owners aren't checked. So a hard link to someone
   else's file is admitted once that file's own name has been removed or replaced, since it's then only
   in the upload. Linux's fs.protected_hardlinks keeps suppliers from linking files that they can't
@@ -28,12 +24,14 @@
 ## Rules that must always hold
 1. The admitted tree holds only plain files and folders, with printable names and no risky modes.
 2. Nothing from outside the upload gets into it, even if entries are swapped while the program runs.
-3. No upload gets past the limits on depth, entries or bytes read, and every expansion of a link
-   counts against them.
+3. No upload gets past the limits on depth, entries or bytes read, whatever arrives late, and every
+   expansion of a link counts against them.
 4. If a required document fails, nothing is admitted.
 5. A named pipe never stalls the run.
 6. The admitted tree appears whole or not at all, and never replaces anything.
 7. The report is true of the admitted tree, and no name can forge a line in it.
+8. Exit code 0 means that every entry in the upload when the last look began is in the report and
+   the tree.
 
 ## Other rules
 - An upload is also refused whole if its top folder can't be listed within the limit on entries.
@@ -47,7 +45,13 @@
 - A link is refused if it's absolute, or if it leaves the upload at any step, even to come back.
 - Inspection looks at each file and folder twice, at least 20 ms apart. A file that has changed by
   the second look is refused, and so is a folder that has been replaced.
-- A link is read once, at inspection, and what it led to then is what's copied.
+- What a link led to at inspection is what's copied.
+- An entry that arrives after its folder's listing isn't copied and gets no line. The last line that
+  tells of a change replaces the one about refused entries. An upload that's refused whole gets no
+  last look, and a disk failure during that look is exit code 2, like any other.
+- The last look also counts a change to a listed folder's own mode, owner or times, and a move of
+  UPLOAD itself, since Linux shows those just as it does a change of entries that was covered up. It
+  doesn't count a write to a file that has already been copied.
 - Both a link's copy and what it leads to have to be within the limit on depth.
 - A hard-linked file is admitted, as separate files, only if all its names were found in the upload.
 - UPLOAD itself can't be a link, STORE can't be inside it, and NAME has to be printable and can't

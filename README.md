@@ -21,7 +21,7 @@ The new tree is STORE/NAME. STORE has to exist, and only trusted users should be
 | Exit code | Meaning |
 |-|-|
 | 0 | Admitted, perhaps with repairs. |
-| 1 | Admitted, without some entries that were refused. |
+| 1 | Admitted, but some entries were refused, or the upload changed during the run and may be incomplete. |
 | 2 | It couldn't run, as with a wrong argument, a name that's taken or a full disk. There's no report. |
 | 3 | Refused whole. Nothing was admitted. |
 | 4 | The report couldn't be written. Standard error says whether the upload was admitted. |
@@ -52,7 +52,10 @@ prints this, and exits with 1:
 
 ## How sure it is
 
-The program inspects the upload, plans the tree in memory, and then copies what the plan says.
+The program inspects the upload, plans the tree in memory, and then copies what the plan says. Before
+it publishes the tree, it takes a last look at every folder that it listed in full. If one has gained,
+lost or renamed an entry, or can no longer be looked at, the report's last line says that the upload
+changed, and the exit code is 1. A change after this last look goes unnoticed.
 
 **Proved**
 - A run never asks to read more bytes than are left of `--max-bytes`, and the report shows exactly
@@ -68,6 +71,9 @@ The program inspects the upload, plans the tree in memory, and then copies what 
 - Nothing is published unless the report has each `--require` path as a file that wasn't refused.
 - An upload counts as admitted just when its tree was published, and each entry that the report
   keeps was written before that. Publishing is a sync and then a rename that replaces nothing.
+- An upload is admitted only with a last look, and nothing is copied after it. A report earns exit
+  code 0 just when it admits the upload, refuses nothing and has no change from that look. What the
+  look notices is only tested.
 - No line of the report has a line break or any other ASCII control character in it, whatever the
   names are. Escaping quotes, Unicode's own separators and invisible characters is only tested.
 
@@ -87,6 +93,8 @@ program that refused every upload would pass them, so it's the tests that show t
   devices are tested only in simulation.
 - That a file with a name outside stays out while its other names are added, moved and removed, in a
   race on a real disk. Coarse file times are tested only in simulation.
+- That with exit code 0 nothing is missing that was in the upload when the last look began: with
+  entries moved at every moment on a simulated disk with coarse times, and during a copy on a real one.
 - That the tree appears whole or not at all through kills, power cuts, disk failures and two runs
   at once, and that a draft is private at every moment.
 - That a signal stops a run at any stage before it publishes, and leaves no draft.
@@ -94,8 +102,9 @@ program that refused every upload would pass them, so it's the tests that show t
   in simulation, and on a real disk by slow/leases.py, which is run by hand.
 
 A file that changes is noticed by its size and times. So a write that moves neither, as one through a
-memory mapping may, can go unnoticed. The checks for swaps and hard links need a local disk whose times
-move on at least every 10 ms. One that keeps whole seconds, or a network disk, can hide a change.
+memory mapping may, can go unnoticed. The checks for swaps and hard links, and the last look, need a
+local disk whose times move on at least every 10 ms. One that keeps whole seconds, or a network disk,
+can hide a change.
 
 The slowest upload that we could make within the default limits is 10,000 folders at the greatest
 depth, with the longest names, none of them UTF-8. In a setgid store it took 23 seconds and 640 MB.

@@ -1,4 +1,5 @@
-// Admits one upload: inspects it, plans the tree, copies it into a draft and publishes that.
+// Admits one upload: inspects it, plans the tree, copies it into a draft, takes a last look at the
+// upload and publishes the draft.
 import io
 import ./budget { Allowance, Limits }
 import ./leases { LeaseWait }
@@ -51,6 +52,12 @@ pub fn admit(
 
   claim before copy_entry(_, _, _, _, _, _) { Store.publish never called }
 
+  // An admitted upload had a last look after all the copying, and the report has what it found.
+  claim before copy_entry(_, _, _, _, _, _) { Upload.has_changed_since never called }
+  claim if succeeds and result.is_admitted() {
+    any Upload.has_changed_since(_, _) returned has_changed { has_changed == result.has_changed }
+  }
+
   target.fail_if_taken(name)
   found = source.inspect(limits)
   Plan { entries, entries_used } = plan.make(found, limits) catch Refusal(reason) {
@@ -61,6 +68,7 @@ pub fn admit(
   findings.entries.sort_by_int(entry => turn_of(entry, documents))
   target.with_draft(draft => {
     copy_entries(source, found, edit findings.entries, draft, edit findings.bytes_read)
+    if findings.is_admitted() { findings.has_changed = source.has_changed_since(found) }
     publish_if_admitted(findings, target, draft, name)
   })
 

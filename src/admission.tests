@@ -366,7 +366,7 @@ test "an entry that takes another's name at any moment isn't missed" {
 test "a late entry isn't missed by being moved into a folder that has just been looked at" {
   // One of these comes just after b/ is listed, and one just before it's looked at for the last
   // time.
-  (arrival, departure) = (each(15..=30), each(60..=100))
+  (arrival, departure) = (each(15..=25), each(40..=100))
   expect_nothing_is_missed([(arrival, :spare_file, :last_free), (departure, :last_free, :top_free)])
 }
 

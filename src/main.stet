@@ -115,8 +115,13 @@ table Exit      | code: u8 {
 }
 
 fn exit_for(findings: Report) -> Exit {
+  claim (result.code == 0)
+    == (findings.is_admitted()
+      and not findings.has_changed
+      and every entry in findings.entries { entry.fate is not :refused(_) })
+
   if not findings.is_admitted() { return :refused_whole }
-  if findings.has_refusals() { :admitted_part } else { :admitted }
+  if findings.has_refusals() or findings.has_changed { :admitted_part } else { :admitted }
 }
 
 // Linux would follow a link that's spelled "link/.", so that `Upload.open` never saw it.

@@ -7,7 +7,7 @@ import server/scenarios {
   CommandResult, check_all_or_nothing, check_concurrent, checkpoint, main_host, run_command,
   start_command,
 }
-import ./fixtures { add_file, add_folder, add_link, add_pipe, set_mode, stored }
+import ./fixtures { add_file, add_folder, add_link, add_pipe, set_mode, stored, upload_folder }
 
 fn with_tool(scene: fn()) {
   scenarios.run(main, autostart: false, () => {
@@ -419,7 +419,7 @@ test "whatever fails, the tree is whole or absent, and the next run clears up" w
 test "a signal at any moment leaves no draft" with scenarios {
   with_tool(() => {
     add_small_upload()
-    operation = each(1..=120)
+    operation = each(1..=140)
     process = start_command("up store job")
     (_, signaled) = sim.pause_at_file_operation(
       operation,
@@ -428,7 +428,7 @@ test "a signal at any moment leaves no draft" with scenarios {
       _ => process.signal(:term),
     )
 
-    if operation == 120 { expect signaled is none }  // So no operation was left out.
+    if operation == 140 { expect signaled is none }  // So no operation was left out.
     expect stored().is_empty() or stored() == small_tree
   })
 }
@@ -475,9 +475,9 @@ test "after a signal at any moment, the run does little more than remove its dra
 // Runs the tool once for each of its file operations, and calls `interfere` just before that one.
 // Returns what `interfere` did, or none if the run had ended by then.
 fn admit_interrupted<T: Owned>(interfere: concurrent fn() -> T) -> (CommandResult, T?) {
-  operation = each(1..=120)
+  operation = each(1..=140)
   (ended, result) = sim.pause_at_file_operation(operation, 1m, () => admit(), _ => interfere())
-  if operation == 120 { expect result is none }  // So no operation was left out.
+  if operation == 140 { expect result is none }  // So no operation was left out.
   (ended, result)
 }
 
@@ -495,6 +495,74 @@ test "a file that's moved at any moment is in the tree, or the report says that 
     } else {
       expect ended.exit_code == 1 and ended.stdout.lines().last() == changed_verdict
     }
+  })
+}
+
+// Calls `change` between inspection and copying, while the run waits for the store's lock.
+fn admit_changed(options: Str, change: fn()) -> (Int?, List<Text>) {
+  lock = io.lock("store/")
+  process = start_command("up store job {options}")
+  expect process.wait_for_exit(1s) is none
+  change()
+  _ = take lock
+  (process.wait_for_exit(1m), process.stdout().lines().map(line => copy line))
+}
+
+test "any change to a listed folder shows in the last line and the exit code, and nowhere else"
+    with scenarios {
+  with_tool(() => {
+    folder = each("", "d/", "d/empty/")
+    add_file("d/a", "1")
+    add_folder("d/empty")
+    (exit_code, lines) = admit_changed("--max-entries 3", () => match each(0..5) {
+      0 => add_file("{folder}late", "2")
+      1 => add_pipe("{folder}late")
+      2 => for number in 0..9 { add_folder("{folder}{number}") }
+      3 => {
+        add_file("{folder}brief", "")
+        upload_folder().remove("{folder}brief")
+      }
+      else => io.remove("up/d/empty")
+    })
+
+    expect exit_code == 1
+      and lines == [
+        `accepted "d/"`,
+        `accepted "d/a"`,
+        `accepted "d/empty/"`,
+        "",
+        "3 accepted, 0 repaired, 0 refused.",
+        "Used 3 of 3 entries, and read 1 of 1,073,741,824 bytes.",
+        changed_verdict,
+      ]
+    expect stored() == ["job/", "job/d/", "job/d/a=1", "job/d/empty/"]
+  })
+}
+
+test "a folder that can no longer be looked at is a change, which outranks a refusal"
+    with scenarios {
+  with_tool(() => {
+    add_folder("d")
+    add_pipe("pipe")
+    (exit_code, lines) = admit_changed("", () => set_mode("d", 0))
+    expect exit_code == 1 and lines.last() == changed_verdict
+  })
+}
+
+test "a change in a folder that wasn't listed in full isn't looked for" with scenarios {
+  with_tool(() => {
+    for name in ["d/1", "d/2"] { add_file(name, "") }
+    (exit_code, lines) = admit_changed("--max-entries 2", () => add_file("d/3", ""))
+    expect exit_code == 1 and lines.last() == "The upload is admitted without its refused entries."
+  })
+}
+
+test "a required document that arrives late is missing, and the refusal says no more"
+    with scenarios {
+  with_tool(() => {
+    (exit_code, lines) = admit_changed("--require spec", () => add_file("spec", ""))
+    expect exit_code == 3 and stored().is_empty()
+    expect lines.last() == "The upload is refused whole: a required document failed."
   })
 }
 
@@ -596,7 +664,7 @@ test "an entry that's swapped at any moment lets nothing in from outside" with s
 
     // A required document that fails would hide what else got in, so try without one too.
     requires_link = each(false, true)
-    (kind, operation) = (each(Attack.all), each(1..=150))
+    (kind, operation) = (each(Attack.all), each(1..=180))
     (ended, attacked) = sim.pause_at_file_operation(
       operation,
       1m,
@@ -604,7 +672,7 @@ test "an entry that's swapped at any moment lets nothing in from outside" with s
       _ => attack(kind),
     )
 
-    if operation == 150 { expect attacked is none }  // So no operation was left out.
+    if operation == 180 { expect attacked is none }  // So no operation was left out.
 
     tree = stored()
     expect not tree.any(line => line.contains("secret"))
@@ -635,7 +703,13 @@ test "an upload that's itself swapped at any moment lets nothing in from outside
       }
     })
 
-    expect ended.exit_code is 0 | 2
-    expect stored() == if ended.exit_code == 0 { small_tree } else { [] }
+    // Moving a folder changes its stamp, so the last look may notice. Nothing is refused for it.
+    if ended.stdout.lines().last() == changed_verdict {
+      expect ended.exit_code == 1 and not ended.stdout.contains("refused  ")
+    } else {
+      expect ended.exit_code is 0 | 2
+    }
+
+    expect stored() == if ended.exit_code == 2 { [] } else { small_tree }
   })
 }

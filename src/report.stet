@@ -7,12 +7,14 @@ import ./refusals { Refusal }
 import ./required { Document }
 
 // `folder_refusal` is set if the top folder itself was refused, and there are then no entries.
+// `has_changed` is set if the last look found that the upload is no longer as it was listed.
 pub data Report {
   folder_refusal: Refusal? = none,
   documents: List<Document>,
   entries: List<Entry>,
   entries_used: Allowance,
   bytes_read: Allowance,
+  has_changed: Bool = false,
 }
 
 pub fn Report.of_refused_folder(reason: Refusal, limits: Limits, documents: [Document]) -> Report {
@@ -95,6 +97,10 @@ fn Report.verdict_line(self) -> Text {
   if @folder_refusal is some(reason) { return "The upload is refused whole: {reason.message}." }
   if not @is_admitted() {
     return "The upload is refused whole: a required document failed."
+  }
+
+  if @has_changed {
+    return "The upload is admitted, but it changed during the run and may be incomplete."
   }
 
   if @has_refusals() { return "The upload is admitted without its refused entries." }

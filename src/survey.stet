@@ -33,13 +33,15 @@ pub type Content = file(Stamp) | folder(Stamp) | link(target: Text) | refused(Re
 
 pub type NodeId = index of Survey.nodes
 
-// One entry of the upload. Only the top folder has no parent.
+// One entry of the upload. Only the top folder has no parent. A folder that was listed in full has
+// `listed_as`, its stamp from just before that, even if it was refused later.
 pub data Node {
   name: Text,
   parent: NodeId?,
   depth: Int,
   content: Content,
   children: Map<Text, NodeId> = Map(),
+  listed_as: Stamp? = none,
 }
 
 pub type Survey { pub readonly nodes: List<Node> }
@@ -55,6 +57,10 @@ pub fn Survey.add(edit self, folder: NodeId, name: Str, take content: Content) -
   id = NodeId.at(@nodes, @nodes.size - 1)
   @nodes[folder].children[name] = id
   id
+}
+
+pub fn Survey.mark_listed(edit self, folder: NodeId, stamp: Stamp) {
+  @nodes[folder].listed_as = stamp
 }
 
 pub fn Survey.refuse(edit self, id: NodeId, reason: Refusal) {

@@ -56,11 +56,12 @@ pub fn Upload.inspect(self, limits: Limits) -> Survey {
 
     listed.add(identity)
     path = found.path_of(id)
-    entries = @look_inside(path, identity, edit names_read) catch Refusal(reason) {
+    (listed_as, entries) = @look_inside(path, identity, edit names_read) catch Refusal(reason) {
       found.refuse(id, reason)
       continue
     }
 
+    found.mark_listed(id, listed_as)
     is_too_deep = found.nodes[id].depth >= limits.depth
     for at, (name, seen) in entries {
       invariant found.nodes.size - 1 + entries.size - at <= names_read.used
@@ -76,15 +77,17 @@ pub fn Upload.inspect(self, limits: Limits) -> Survey {
   found
 }
 
+// Returns the folder's stamp from just before it was listed, and its entries.
 fn Upload.look_inside(
   self,
   path: Str,
   expected: Identity,
   edit names_read: Allowance,
-) -> List<(Text, Content)> {
+) -> (Stamp, List<(Text, Content)>) {
   @with_folder(path, expected, folder => {
+    stamp = Stamp.of(file_details.metadata_of(folder))
     names = blaming_entry(() => list_names(folder, edit names_read))
-    names.map(name => (copy name, content_of(folder, name)))
+    (stamp, names.map(name => (copy name, content_of(folder, name))))
   })
 }
 
@@ -126,8 +129,51 @@ fn has_changed(folder: io.Folder, entry: Node) -> Bool {
     :file(_) => content_of(folder, entry.name) != entry.content
     :folder(before) =>
       not (content_of(folder, entry.name) is :folder(now) and now.identity == before.identity)
-    :link(_) | :refused(_) => false  // The disk is never asked about these again.
+    :link(_) | :refused(_) => false  // Nothing is copied from these.
   }
+}
+
+// The last look. True unless every folder that was listed in full is still as it was then.
+pub fn Upload.has_changed_since(self, found: Survey) -> Bool {
+  {
+    confirm_as_listed(@top, found, found.nodes[found.top()])
+    for id: NodeId, _ in found.nodes { @confirm_subfolders_as_listed(found, id) }
+  } catch Refusal(_) {
+    return true
+  }
+
+  false
+}
+
+// Each is opened from its parent, since a deep path takes far longer to open than one name.
+fn Upload.confirm_subfolders_as_listed(self, found: Survey, id: NodeId) {
+  stamp = found.nodes[id].listed_as else return
+  listed = found.nodes[id].children.values().filter(child => found.nodes[child].listed_as != none)
+  if listed.is_empty() { return }
+
+  @with_folder(found.path_of(id), stamp.identity, parent => {
+    for child in listed {
+      node = found.nodes[child]
+      confirm_as_listed(blaming_entry(() => parent.subfolder(node.name)), found, node)
+    }
+  })
+}
+
+// The stamp tells of any change, even one that's undone or is made during this look, unless it came
+// in the tick of the clock that the stamp was taken in. The names and the links show those, and
+// `look_again` has seen to the other entries.
+fn confirm_as_listed(folder: io.Folder, found: Survey, node: Node) {
+  fail_if_stopped(folder)
+  var names_read = Allowance(node.children.size)
+  names = blaming_entry(() => list_names(folder, edit names_read))
+  if names != node.children.keys() { fail Refusal.swapped }
+
+  for name, child in node.children {
+    content = found.nodes[child].content
+    if content is :link(_) and content_of(folder, name) != content { fail Refusal.swapped }
+  }
+
+  if node.listed_as != Stamp.of(file_details.metadata_of(folder)) { fail Refusal.swapped }
 }
 
 fn Upload.with_folder<T: Owned, E>(
