@@ -377,6 +377,158 @@ test "every required document gets its bytes before other files" with scenarios 
   })
 }
 
+fn add_temporary_files(folder: Str, count: Int) {
+  for number in 1..=count { add_file("{folder}/{number}.tmp", "") }
+}
+
+test "an oversized folder doesn't starve a required document" with scenarios {
+  with_tool(() => {
+    add_temporary_files("cache", 7)
+    add_file("docs/spec.pdf", "spec\n")
+    add_file("drawings/a.dwg", "dwg\n")
+    expect admit("--require docs/spec.pdf --max-entries 6") == CommandResult {
+      exit_code: 1,
+      stdout: """
+        refused  "cache": it would go over the limit on entries
+        accepted "docs/"
+        accepted "docs/spec.pdf"
+        refused  "drawings": the limit on entries was already used up
+
+        required "docs/spec.pdf": survived
+
+        2 accepted, 0 repaired, 2 refused.
+        Used 6 of 6 entries, and read 5 of 1,073,741,824 bytes.
+        The upload is admitted without its refused entries.
+
+        """,
+    }
+  })
+}
+
+test "folders after an oversized one are told that the limit was used up" with scenarios {
+  with_tool(() => {
+    add_temporary_files("cache", 7)
+    add_file("docs/spec.pdf", "spec\n")
+    add_file("drawings/a.dwg", "dwg\n")
+    expect admit("--max-entries 6") == CommandResult {
+      exit_code: 1,
+      stdout: """
+        refused  "cache": it would go over the limit on entries
+        refused  "docs": the limit on entries was already used up
+        refused  "drawings": the limit on entries was already used up
+
+        0 accepted, 0 repaired, 3 refused.
+        Used 6 of 6 entries, and read 0 of 1,073,741,824 bytes.
+        The upload is admitted without its refused entries.
+
+        """,
+    }
+  })
+}
+
+test "every folder in every required path gets its entries first" with scenarios {
+  with_tool(() => {
+    add_temporary_files("cache", 4)
+    add_file("qa/2027/cert.pdf", "cert\n")
+    add_file("specs/spec.pdf", "spec\n")
+    expect admit("--require specs/spec.pdf --require qa/2027/cert.pdf --max-entries 7")
+      == CommandResult {
+        exit_code: 1,
+        stdout: """
+          refused  "cache": it would go over the limit on entries
+          accepted "qa/"
+          accepted "qa/2027/"
+          accepted "qa/2027/cert.pdf"
+          accepted "specs/"
+          accepted "specs/spec.pdf"
+
+          required "specs/spec.pdf": survived
+          required "qa/2027/cert.pdf": survived
+
+          5 accepted, 0 repaired, 1 refused.
+          Used 7 of 7 entries, and read 10 of 1,073,741,824 bytes.
+          The upload is admitted without its refused entries.
+
+          """,
+      }
+  })
+}
+
+test "a required folder's other subfolders wait for their usual turn" with scenarios {
+  with_tool(() => {
+    add_file("a/x/1.dwg", "one\n")
+    add_file("docs/spec.pdf", "spec\n")
+    add_file("docs/y/2.dwg", "two\n")
+    expect admit("--require docs/spec.pdf --max-entries 6") == CommandResult {
+      exit_code: 1,
+      stdout: """
+        accepted "a/"
+        accepted "a/x/"
+        accepted "a/x/1.dwg"
+        accepted "docs/"
+        accepted "docs/spec.pdf"
+        refused  "docs/y": the limit on entries was already used up
+
+        required "docs/spec.pdf": survived
+
+        5 accepted, 0 repaired, 1 refused.
+        Used 6 of 6 entries, and read 9 of 1,073,741,824 bytes.
+        The upload is admitted without its refused entries.
+
+        """,
+    }
+  })
+}
+
+test "required folders take their turns by path, and can starve each other" with scenarios {
+  with_tool(() => {
+    add_temporary_files("a", 4)
+    add_file("a/spec.pdf", "spec\n")
+    add_file("b/cert.pdf", "cert\n")
+    expect admit("--require b/cert.pdf --require a/spec.pdf --max-entries 5") == CommandResult {
+      exit_code: 3,
+      stdout: """
+        refused  "a": it would go over the limit on entries
+        refused  "b": the limit on entries was already used up
+
+        required "b/cert.pdf": FAILED, its folder is refused: the limit on entries was already used up
+        required "a/spec.pdf": FAILED, its folder is refused: it would go over the limit on entries
+
+        0 accepted, 0 repaired, 2 refused.
+        Used 5 of 5 entries, and read 0 of 1,073,741,824 bytes.
+        The upload is refused whole: a required document failed.
+
+        """,
+    }
+  })
+}
+
+test "the order of inspection doesn't change who gets the bytes" with scenarios {
+  with_tool(() => {
+    add_file("a/1.dwg", "one\n")
+    add_file("b/2.dwg", "two\n")
+    add_file("docs/spec.pdf", "spec\n")
+    expect admit("--require docs/spec.pdf --max-entries 6 --max-bytes 9") == CommandResult {
+      exit_code: 1,
+      stdout: """
+        accepted "a/"
+        accepted "a/1.dwg"
+        accepted "b/"
+        refused  "b/2.dwg": it would go over the limit on bytes
+        accepted "docs/"
+        accepted "docs/spec.pdf"
+
+        required "docs/spec.pdf": survived
+
+        5 accepted, 0 repaired, 1 refused.
+        Used 6 of 6 entries, and read 9 of 9 bytes.
+        The upload is admitted without its refused entries.
+
+        """,
+    }
+  })
+}
+
 test "required documents are reported even if the top folder is refused" with scenarios {
   with_tool(() => {
     add_file("spec", "")

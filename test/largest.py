@@ -5,10 +5,10 @@ import resource
 import subprocess
 
 
-def admit(upload, exit_code, *expected):
+def admit(upload, exit_code, *expected, options=()):
     """Returns the seconds that the program computed for."""
     before = resource.getrusage(resource.RUSAGE_CHILDREN).ru_utime
-    command = [os.environ["PROGRAM"], upload, "store", upload]
+    command = [os.environ["PROGRAM"], upload, "store", upload, *options]
     run = subprocess.run(command, capture_output=True, text=True, timeout=240)
     seconds = resource.getrusage(resource.RUSAGE_CHILDREN).ru_utime - before
     assert run.returncode == exit_code, (upload, run.returncode, run.stderr)
@@ -33,7 +33,7 @@ def make_deepest_folder(upload):
 
 
 os.umask(0o022)
-for name in ["store", "full", "deep", "folders", "bomb", "winding"]:
+for name in ["store", "full", "deep", "folders", "crowded", "bomb", "winding"]:
     os.mkdir(name)
 
 # Exactly as many entries and bytes as are allowed, with names that all clean up to the same one.
@@ -56,6 +56,23 @@ for number in range(9_969):
     os.mkdir(f"{number:0255}", dir_fd=folder)
 for_folders = admit("folders", 0, "10,000 accepted")
 assert for_folders < 2.5 * for_files, (for_folders, for_files)
+
+# A folder that's over the limit by itself comes before the one with the required document.
+for name in ["cache", "docs", "drawings"]:
+    os.mkdir(f"crowded/{name}")
+for number in range(10_001):
+    create(f"crowded/cache/{number}")
+create("crowded/docs/spec.pdf", 1)
+create("crowded/drawings/a.dwg", 1)
+admit(
+    "crowded",
+    1,
+    'refused  "cache": it would go over the limit on entries',
+    'accepted "docs/spec.pdf"',
+    'refused  "drawings": the limit on entries was already used up',
+    "Used 10,000 of 10,000 entries",
+    options=["--require", "docs/spec.pdf"],
+)
 
 # This would expand to a billion files.
 os.mkdir("bomb/0")
