@@ -113,6 +113,87 @@ test "under any limits, the tree keeps the rules and the report is true of it" (
   expect kept.map(entry => entry.path.join("/")).sorted() == tree.map(entry => copy entry.name)
 }
 
+// The folders of an upload that's short of entries. "a-b" starts like "a", and sorts between it and
+// "a/a" as text, but not name by name.
+table Shelf | path: Str {
+  a         | "a"
+  a_a       | "a/a"
+  a_a_a     | "a/a/a"
+  a_b       | "a/b"
+  dashed    | "a-b"
+  dashed_a  | "a-b/a"
+  b         | "b"
+  b_a       | "b/a"
+}
+
+// Makes every shelf, with a file for each time that it's in `files`. Returns the required paths.
+fn fill_shelves(files: [Shelf], wanted: [Shelf]) -> List<Document> {
+  io.make_folders("store")
+  for shelf in Shelf.all { add_folder(shelf.path) }
+  for at, shelf in files { add_file("{shelf.path}/{at}", "") }
+  for shelf in wanted { add_file("{shelf.path}/spec", "") }
+  wanted.map(shelf => Document("{shelf.path}/spec"))
+}
+
+fn Shelf.names(self) -> List<Text> { @path.split('/').map(name => copy name) }
+
+fn Shelf.is_within(self, outer: Shelf) -> Bool {
+  @names().first_items(outer.names().size) == outer.names()
+}
+
+fn Shelf.is_named(self, wanted: [Shelf]) -> Bool { wanted.any(shelf => shelf.is_within(self)) }
+
+fn Shelf.entry_count(self) -> Int { upload_folder().list_names(@path).size }
+
+const top_entry_count = 3
+
+test "required documents survive whenever their own folders fit, whatever else was sent" (
+  files: List<Shelf>,
+  wanted: List<Shelf>,
+  spare: Small,
+) {
+  documents = fill_shelves(files, wanted)
+  needed = Shelf.all.filter(shelf => shelf.is_named(wanted)).sum(shelf => shelf.entry_count())
+  entries = top_entry_count + needed + spare
+  expect admit_with(Limits { depth: 9, entries, bytes: 0 }, documents).is_admitted()
+  expect documents.all(document => stored().has("job/{document}="))
+  expect stored().size - 1 <= entries
+}
+
+test "folders get their entries in the model's order, and the report says where they ran out" (
+  files: List<Shelf>,
+  wanted: List<Shelf>,
+  below_top: Small,
+) {
+  documents = fill_shelves(files, wanted)
+  var left: Int = below_top, refused = List<(Shelf, Text)>()
+  order =
+    Shelf.all.sorted_by(shelf => (not shelf.is_named(wanted), shelf.names().size, shelf.names()))
+  for shelf in order {
+    if refused.any(((outer, _)) => shelf.is_within(outer)) { continue }
+
+    if shelf.entry_count() <= left {
+      left -= shelf.entry_count()
+    } else if left == 0 {
+      refused.push((shelf, "the limit on entries was already used up"))
+    } else {
+      refused.push((shelf, "it would go over the limit on entries"))
+      left = 0
+    }
+  }
+
+  entries = top_entry_count + below_top
+  findings = admit_with(Limits { depth: 9, entries, bytes: 0 }, documents)
+  expect findings.entries_used.used == entries - left
+
+  reasons = findings.entries.filter_map(entry => {
+    :refused(reason) = entry.fate else return none
+    "{entry.sent.join("/")}: {reason.message}"
+  })
+
+  expect reasons.sorted() == refused.map(((shelf, reason)) => "{shelf.path}: {reason}").sorted()
+}
+
 // The names that a supplier gives to the outside file "secret".
 table Spot | folder: Str {
   x        | "up/a"
