@@ -3,9 +3,7 @@
 ## Open questions
 - **Does going over a budget refuse the whole upload?** The spec names only a failed required
   document as a reason for that. So an entry that doesn't fit is refused by itself, the rest is
-  admitted, and the exit code says that something was left out. But one oversized folder also takes
-  later ones with it: 10,001 files in cache/ get docs/ refused, and so `--require docs/spec.pdf` fails,
-  while the report says "Used 2 of 10,000 entries". Required paths could be inspected first instead.
+  admitted, and the exit code says that something was left out.
 - **Should a file that a program has open for writing be refused?** It isn't now. So one that's
   written through a memory mapping during the copy is accepted, with a mix of old and new bytes.
   Refusing it would also turn away finished files that an unpacker hasn't closed, and Linux only tells
@@ -24,19 +22,25 @@
 ## Rules that must always hold
 1. The admitted tree holds only plain files and folders, with printable names and no risky modes.
 2. Nothing from outside the upload gets into it, even if entries are swapped while the program runs.
-3. No upload gets past the limits on depth, entries or bytes read, whatever arrives late, and every
-   expansion of a link counts against them.
+3. No upload gets past the limits on depth, entries or bytes read, whatever is required and whatever
+   arrives late, and every expansion of a link counts against them.
 4. If a required document fails, nothing is admitted.
 5. A named pipe never stalls the run.
 6. The admitted tree appears whole or not at all, and never replaces anything.
 7. The report is true of the admitted tree, and no name can forge a line in it.
 8. Exit code 0 means that every entry in the upload when the last look began is in the report and
    the tree.
+9. A folder that isn't named in any required path never takes the entries that those named need.
 
 ## Other rules
 - An upload is also refused whole if its top folder can't be listed within the limit on entries.
-- A folder whose names don't fit that limit is refused whole. What was listed of it uses up the
-  limit for inspection, so folders that come later are refused too, unless they're empty.
+  That report has no totals.
+- The folders named in required paths get their entries first, and then the rest. In each group the
+  shallowest goes first, and then they go by path, compared name by name.
+- A folder whose names don't fit that limit is refused whole, and uses up the limit for inspection.
+  A folder below the top that's reached with none of it left is refused because "the limit on entries
+  was already used up", unless it's empty. After either refusal the report shows the whole limit as
+  used, though links can still spend what the refused folders didn't get.
 - A refused folder has one line in the report, and what's in it has none.
 - When bytes run short, required documents get them first, then the upload's own files, shallowest
   first, and then links' copies. Links also get only the entries that the upload's own leave.

@@ -26,6 +26,10 @@ The new tree is STORE/NAME. STORE has to exist, and only trusted users should be
 | 3 | Refused whole. Nothing was admitted. |
 | 4 | The report couldn't be written. Standard error says whether the upload was admitted. |
 
+When entries run short, the folders named in `--require` paths get theirs first, such as a/ and a/b/
+for a/b/c.pdf. Only those go first. A folder that a required link leads into doesn't, so an oversized
+folder elsewhere can still fail such a document. If you know where the link leads, require that too.
+
 ## Example
 
     mkdir -p upload/docs store
@@ -87,6 +91,8 @@ program that refused every upload would pass them, so it's the tests that show t
 **Only tested**
 - That each copy has the right bytes, that the printed report and the exit code describe the tree,
   and that a refused file leaves nothing behind. Some of this is on random uploads on a real disk.
+- That the folders in required paths get their entries first, and why each other folder is refused,
+  against a model.
 - Where links lead, against a model and against Linux. Hard links and clashing names.
 - That nothing from outside gets in and no pipe stalls the run: thirteen kinds of swap at every file
   operation on a simulated disk, two of them of UPLOAD itself, and a race on a real one. Mounts and

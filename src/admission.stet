@@ -59,7 +59,7 @@ pub fn admit(
   }
 
   target.fail_if_taken(name)
-  found = source.inspect(limits)
+  found = source.inspect(limits, documents)
   Plan { entries, entries_used } = plan.make(found, limits) catch Refusal(reason) {
     return Report.of_refused_folder(reason, limits, documents)
   }

@@ -529,6 +529,41 @@ test "the order of inspection doesn't change who gets the bytes" with scenarios 
   })
 }
 
+test "a folder that a required link leads into doesn't go first, nor does one that's itself required"
+    with scenarios {
+  with_tool(() => {
+    add_temporary_files("cache", 7)
+    add_file("docs/spec.pdf", "")
+    add_link("current", "docs")
+    add_link("latest.pdf", "docs/spec.pdf")
+    ended = admit("--require {each("latest.pdf", "current/spec.pdf", "docs")} --max-entries 9")
+    expect ended.exit_code == 3
+    expect ended.stdout.contains(`refused  "docs": the limit on entries was already used up`)
+  })
+}
+
+test "links and empty folders still get in after a folder has used up the limit" with scenarios {
+  with_tool(() => {
+    add_file("a/1", "1")
+    add_temporary_files("cache", 9)
+    add_folder("empty")
+    add_link("link", "a")
+    expect admit("--max-entries 9").stdout == """
+      accepted "a/"
+      accepted "a/1"
+      refused  "cache": it would go over the limit on entries
+      accepted "empty/"
+      repaired "link/": a plain copy of "a"
+      repaired "link/1": a plain copy of "a/1"
+
+      3 accepted, 2 repaired, 1 refused.
+      Used 9 of 9 entries, and read 2 of 1,073,741,824 bytes.
+      The upload is admitted without its refused entries.
+
+      """
+  })
+}
+
 test "required documents are reported even if the top folder is refused" with scenarios {
   with_tool(() => {
     add_file("spec", "")

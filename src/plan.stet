@@ -76,6 +76,8 @@ pub fn make(found: Survey, limits: Limits) -> Plan {
     planner.decided.push(entry)
   }
 
+  // This comes last, since links may spend the entries that a refused folder used up in inspection.
+  if found.has_run_out { planner.allowance.spend(planner.allowance.left()) }
   Plan { entries: planner.decided, entries_used: planner.allowance }
 }
 

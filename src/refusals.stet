@@ -10,6 +10,7 @@ pub table Refusal   | message: Str {
   swapped           | "it was swapped, changed or removed during inspection"
   too_deep          | "it's deeper than the limit"
   too_many_entries  | "it would go over the limit on entries"
+  entries_used_up   | "the limit on entries was already used up"
   too_many_bytes    | "it would go over the limit on bytes"
   mount             | "it's a mount of something outside the upload"
   hard_link_escapes | "it has a hard link that wasn't found in the upload"

@@ -14,6 +14,12 @@ pub type Failure = missing | is_folder | refused(Refusal) | folder_refused(Refus
 // A file whose name was only repaired into the document's doesn't count.
 pub fn is_entry_for(entry: Entry, document: Str) -> Bool { entry.sent.join("/") == document }
 
+// True if a document's path goes through `folder`, as a/b/c.pdf does through a and a/b.
+pub fn names_folder(documents: [Document], folder: Str) -> Bool {
+  start = "{folder}/"
+  documents.any(document => document.starts_with(start))
+}
+
 // Returns none if the document survived.
 pub fn failure_of(document: Str, entries: [Entry]) -> Failure? {
   claim (result is none)

@@ -44,7 +44,8 @@ pub data Node {
   listed_as: Stamp? = none,
 }
 
-pub type Survey { pub readonly nodes: List<Node> }
+// `has_run_out` is set once a folder has been refused for the limit on entries.
+pub type Survey { pub readonly nodes: List<Node>, pub readonly has_run_out: Bool = false }
 
 pub fn Survey.new(top: Stamp) -> Survey {
   Survey { nodes: [Node { name: "", parent: none, depth: 0, content: :folder(top) }] }
@@ -52,11 +53,9 @@ pub fn Survey.new(top: Stamp) -> Survey {
 
 pub fn Survey.top(self) -> NodeId { NodeId.at(@nodes, 0) }
 
-pub fn Survey.add(edit self, folder: NodeId, name: Str, take content: Content) -> NodeId {
+pub fn Survey.add(edit self, folder: NodeId, name: Str, take content: Content) {
   @nodes.push(Node { name, parent: folder, depth: @nodes[folder].depth + 1, content })
-  id = NodeId.at(@nodes, @nodes.size - 1)
-  @nodes[folder].children[name] = id
-  id
+  @nodes[folder].children[name] = NodeId.at(@nodes, @nodes.size - 1)
 }
 
 pub fn Survey.mark_listed(edit self, folder: NodeId, stamp: Stamp) {
@@ -65,6 +64,7 @@ pub fn Survey.mark_listed(edit self, folder: NodeId, stamp: Stamp) {
 
 pub fn Survey.refuse(edit self, id: NodeId, reason: Refusal) {
   @nodes[id].content = :refused(reason)
+  if reason is :too_many_entries | :entries_used_up { @has_run_out = true }
 }
 
 // A file with several names may be anyone's, so it's kept only if all of them were found here.

@@ -10,6 +10,7 @@ import unix { FileInfo }
 import ./budget { Allowance, Limits }
 import ./leases { LeaseWait }
 import ./refusals { Refusal }
+import ./required { Document }
 import ./stopping { fail_if_stopped }
 import ./survey { Content, Identity, Node, NodeId, Stamp, Survey }
 
@@ -36,45 +37,75 @@ pub fn Upload.open(path: Path) -> Upload {
   Upload { top, stamp: Stamp.of(seen), mount }
 }
 
-// Looks at every entry that the limits allow, the shallowest first, and reads no file.
-pub fn Upload.inspect(self, limits: Limits) -> Survey {
+// Looks at every entry that the limits allow, and reads no file. The folders that the documents'
+// paths name go first, so that no other can take the entries that they need.
+pub fn Upload.inspect(self, limits: Limits, documents: [Document] = []) -> Survey {
   claim if succeeds { result.nodes.size - 1 <= limits.entries }  // The top folder is free.
 
   var found = Survey(@stamp), names_read = Allowance(limits.entries)
-  var waiting = Deque<(NodeId, Identity)>()
   var listed = Set<Identity>()
-  waiting.push_back((found.top(), @stamp.identity))
-
-  while waiting.pop_front() is some((id, identity)) {
+  for is_first_round in [true, false] {
     invariant found.nodes.size - 1 <= names_read.used and names_read.limit == limits.entries
 
-    // A folder that's met again has been moved, perhaps to have a hard link in it counted twice.
-    if listed.has(identity) {
-      found.refuse(id, :swapped)
-      continue
-    }
+    // Each round goes shallowest first, and then by path. The second starts from the top again, so
+    // what's inside the first round's folders keeps its place in that order.
+    var waiting = Deque<NodeId>()
+    waiting.push_back(found.top())
+    while waiting.pop_front() is some(id) {
+      invariant found.nodes.size - 1 <= names_read.used and names_read.limit == limits.entries
 
-    listed.add(identity)
-    path = found.path_of(id)
-    (listed_as, entries) = @look_inside(path, identity, edit names_read) catch Refusal(reason) {
-      found.refuse(id, reason)
-      continue
-    }
+      if found.nodes[id].listed_as is none {
+        @list_folder(edit found, id, limits, edit names_read, edit listed)
+      }
 
-    found.mark_listed(id, listed_as)
-    is_too_deep = found.nodes[id].depth >= limits.depth
-    for at, (name, seen) in entries {
-      invariant found.nodes.size - 1 + entries.size - at <= names_read.used
+      for _, child in found.nodes[id].children {
+        if found.nodes[child].content is not :folder(_) { continue }
+        if is_first_round and not required.names_folder(documents, found.path_of(child)) {
+          continue
+        }
 
-      content = if is_too_deep { Content.refused(:too_deep) } else { seen }
-      child = found.add(id, name, content)
-      if content is :folder(stamp) { waiting.push_back((child, stamp.identity)) }
+        waiting.push_back(child)
+      }
     }
   }
 
   @look_again(edit found)
   found.refuse_escaping_hard_links()
   found
+}
+
+// Adds all of a folder's entries to the survey, or else refuses it.
+fn Upload.list_folder(
+  self,
+  edit found: Survey,
+  id: NodeId,
+  limits: Limits,
+  edit names_read: Allowance,
+  edit listed: Set<Identity>,
+) {
+  claim found.nodes.size - old found.nodes.size <= names_read.used - old names_read.used
+  claim names_read.limit == old names_read.limit
+
+  :folder(stamp) = found.nodes[id].content else return
+
+  // A folder that's met again has been moved, perhaps to have a hard link in it counted twice.
+  if listed.has(stamp.identity) { return found.refuse(id, :swapped) }
+
+  listed.add(stamp.identity)
+  path = found.path_of(id)
+  was_used_up = names_read.left() == 0 and id != found.top()
+  (listed_as, entries) = @look_inside(path, stamp.identity, edit names_read) catch Refusal(reason) {
+    is_starved = was_used_up and reason is :too_many_entries
+    return found.refuse(id, if is_starved { :entries_used_up } else { reason })
+  }
+
+  found.mark_listed(id, listed_as)
+  is_too_deep = found.nodes[id].depth >= limits.depth
+  for at, (name, seen) in entries {
+    invariant found.nodes.size == old found.nodes.size + at
+
+    found.add(id, name, if is_too_deep { :refused(:too_deep) } else { seen })
+  }
 }
 
 // Returns the folder's stamp from just before it was listed, and its entries.

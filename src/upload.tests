@@ -44,7 +44,7 @@ test "a folder with too many names is refused whole, and uses up the limit" {
   for path in ["a/1", "a/2", "a/3", "b/1"] { add_file(path, "") }
   add_folder("c")
   expect inspected(entries: 7) == ["/", "a/", "b/", "c/", "a/1", "a/2", "a/3", "b/1"]
-  expect inspected(entries: 5) == ["/", "a too_many_entries", "b too_many_entries", "c/"]
+  expect inspected(entries: 5) == ["/", "a too_many_entries", "b entries_used_up", "c/"]
   expect inspected(entries: 2) == [" too_many_entries"]
 }
 
