@@ -784,6 +784,53 @@ test "an empty folder that takes the name at any moment isn't replaced" with sce
   })
 }
 
+test "a run waits a minute for a locked store, and then gives up" with scenarios {
+  sim.set_max_delay(0ms)  // Only the lock takes any time.
+  with_tool(() => {
+    add_small_upload()
+    _lock = io.lock("store/")
+    started = Clock.monotonic()
+    process = start_command("up store job")
+    expect process.wait_for_exit(2m) == 2
+    expect Clock.monotonic() - started == 1m + 20ms  // Inspection has a short wait of its own.
+    expect process.stdout() == "" and stored().is_empty()
+    expect process.stderr() == "admit: STORE is locked by another process\n"
+  })
+}
+
+test "runs that wait for the store say nothing, and all go on once it's free" with scenarios {
+  with_tool(() => {
+    add_small_upload()
+    lock = io.lock("store/")
+    processes = [start_command("up store job"), start_command("up store next")]
+    expect processes[0].wait_for_exit(59s) is none
+    _ = take lock
+    for process in processes {
+      expect process.wait_for_exit(1s) == 0 and process.stderr() == ""
+    }
+
+    expect io.list_names("store") == ["job", "next"]
+  })
+}
+
+test "a signal ends the wait for the store" with scenarios {
+  with_tool(() => {
+    _lock = io.lock("store/")
+    process = start_command("up store job")
+    expect process.wait_for_exit(5s) is none
+    process.signal(:term)
+    expect process.wait_for_exit(1s) == 143
+    expect not process.stderr().contains("locked") and stored().is_empty()
+  })
+}
+
+test "a shared lock on the store delays nothing" with scenarios {
+  with_tool(() => {
+    _lock = io.lock("store/", shared: true)
+    expect start_command("up store job").wait_for_exit(1s) == 0
+  })
+}
+
 test "clearing up removes old drafts and nothing else" with scenarios {
   with_tool(() => {
     for name in [".admitting", ".keep", "admitting-1f"] { io.make_folders("store/{name}") }
