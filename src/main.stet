@@ -61,6 +61,13 @@ claim before io.Folder.create_new(_, _, replacing, mode, _) {
   replacing is none and mode is some(bits) and (bits & 0o7133) == 0
 }
 
+// Only the last lock that a run asks for may wait, and for a minute at most.
+claim before io.Folder.lock(_, wait, _) {
+  wait <= 1m
+    and every io.Folder.lock(_, earlier, _) returned _ { earlier == 0s }
+    and every io.Folder.lock(_, earlier, _) failed _ { earlier == 0s }
+}
+
 // Apart from the help, standard output gets only whole lines with no control character inside them.
 claim before io.write_stdout(written) {
   written.ends_with("\n") and report.is_inert(written[..written.size - 1])
