@@ -12,8 +12,6 @@
   else's file is admitted once that file's own name has been removed or replaced, since it's then only
   in the upload. Linux's fs.protected_hardlinks keeps suppliers from linking files that they can't
   read and write.
-- **Should a run give up on a locked STORE?** Anyone who can read STORE can `flock` it, and runs then
-  wait until it's released or they get a signal. They could fail with exit code 2 after a while instead.
 - **What becomes of a link to a folder?** The spec only speaks of turning links into files. Such a
   link becomes a plain folder with copies in it, and all of them count against the budgets.
 - **How large are the budgets?** The spec gives no numbers, so they're options. The defaults are
@@ -71,6 +69,9 @@
 - The report of an upload that's refused whole still says how each entry would have fared.
 - A file that another local process holds a lease on delays the run until the lease is broken. All
   such delays together take a minute at most, and after that a leased file is refused as unreadable.
+- A run waits for the store's lock after inspection, and says nothing while it waits. That minute is
+  apart from the one for leases. If it runs out, standard error says "STORE is locked by another
+  process". Another process's shared lock delays nothing.
 - A draft is a private folder STORE/.admitting-…. One that a kill leaves behind is removed by the
   next run that makes a draft while no other run is using the store.
 - If the disk fails just as the tree is published, the exit code is 2, and the whole tree may be

@@ -10,6 +10,8 @@ Build it with `stet release -o out/admit`.
     admit UPLOAD STORE NAME [--require PATH]... [--max-depth N] [--max-entries N] [--max-bytes SIZE]
 
 The new tree is STORE/NAME. STORE has to exist, and only trusted users should be able to write there.
+Runs can work side by side. Anyone who can read STORE can lock it, and a run then waits for a minute
+at most before it gives up with exit code 2.
 
 | Option | Default | Meaning |
 |-|-|-|
@@ -22,7 +24,7 @@ The new tree is STORE/NAME. STORE has to exist, and only trusted users should be
 |-|-|
 | 0 | Admitted, perhaps with repairs. |
 | 1 | Admitted, but some entries were refused, or the upload changed during the run and may be incomplete. |
-| 2 | It couldn't run, as with a wrong argument, a name that's taken or a full disk. There's no report. |
+| 2 | It couldn't run, as with a wrong argument, a name that's taken, a full disk or a STORE that stays locked. There's no report. |
 | 3 | Refused whole. Nothing was admitted. |
 | 4 | The report couldn't be written. Standard error says whether the upload was admitted. |
 
@@ -78,6 +80,7 @@ changed, and the exit code is 1. A change after this last look goes unnoticed.
 - An upload is admitted only with a last look, and nothing is copied after it. A report earns exit
   code 0 just when it admits the upload, refuses nothing and has no change from that look. What the
   look notices is only tested.
+- A run asks to wait for the store's lock once at most, and for no more than a minute.
 - No line of the report has a line break or any other ASCII control character in it, whatever the
   names are. Escaping quotes, Unicode's own separators and invisible characters is only tested.
 
@@ -106,6 +109,8 @@ program that refused every upload would pass them, so it's the tests that show t
 - That a signal stops a run at any stage before it publishes, and leaves no draft.
 - That leases delay a run for a minute in all, and a signal still stops it. The full minute is tested
   in simulation, and on a real disk by slow/leases.py, which is run by hand.
+- That a run gives up on a locked store after that minute and leaves nothing there, and that a signal
+  ends the wait. On a real disk that's slow/locked_store.py.
 
 A file that changes is noticed by its size and times. So a write that moves neither, as one through a
 memory mapping may, can go unnoticed. The checks for swaps and hard links, and the last look, need a

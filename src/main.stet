@@ -12,7 +12,7 @@ import ./budget { Limits }
 import ./names { CleanName }
 import ./report { Report }
 import ./required { Document }
-import ./store { Store }
+import ./store { Store, StoreLocked }
 import ./upload { Upload }
 
 // Each of these has one way in, and the claims there are about every use of it.
@@ -163,6 +163,8 @@ fn run_and_report(options: Options) -> u8 {
     return match e {
       cli.Error(mistake) => cli.report(mistake)
       io.Error(cause) => io.report(Exit.could_not_run.code, "admit: {cause}")
+      StoreLocked(_) =>
+        io.report(Exit.could_not_run.code, "admit: STORE is locked by another process")
     }
   }
 

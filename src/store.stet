@@ -12,6 +12,11 @@ import ./stopping { fail_if_stopped }
 
 const workspace_prefix = ".admitting-"
 
+// Anyone who can read the store can lock it, so a run can't count on ever getting its turn.
+const longest_lock_wait = 1m
+
+pub data StoreLocked {}
+
 // The folder that holds the admitted trees.
 pub type Store { folder: io.Folder }
 
@@ -24,10 +29,13 @@ pub fn Store.fail_if_taken(self, name: Str) {
   if @folder.exists(name) { fail @folder.error(name, :exists) }
 }
 
-// Calls `fill` with an empty draft, which is then thrown away unless it has been published.
+// Calls `fill` with an empty draft, which is then thrown away unless it has been published. Fails
+// with StoreLocked, and makes no draft, if another process keeps the store locked.
 pub fn Store.with_draft<E>(self, fill: fn(Draft) fails E) {
   @clear_leftovers()
-  _in_use = @folder.lock(shared: true)
+  _in_use = @folder.lock(longest_lock_wait, shared: true) catch io.Error { reason: :busy, .. } {
+    fail StoreLocked {}
+  }
 
   name = workspace_prefix + codec.hex(Random.bytes(16))
   fill(@new_draft(name)) catch e {
