@@ -1,21 +1,10 @@
 # Notes
 
 ## Open questions
-- **Does going over a budget refuse the whole upload?** The spec names only a failed required
-  document as a reason for that. So an entry that doesn't fit is refused by itself, the rest is
-  admitted, and the exit code says that something was left out.
-- **Should a file that a program has open for writing be refused?** It isn't now. So one that's
-  written through a memory mapping during the copy is accepted, with a mix of old and new bytes.
-  Refusing it would also turn away finished files that an unpacker hasn't closed, and Linux only tells
-  the file's owner or root.
-- **Should files have to belong to the supplier?** Owners aren't checked. So a hard link to someone
-  else's file is admitted once that file's own name has been removed or replaced, since it's then only
-  in the upload. Linux's fs.protected_hardlinks keeps suppliers from linking files that they can't
-  read and write.
-- **What becomes of a link to a folder?** The spec only speaks of turning links into files. Such a
-  link becomes a plain folder with copies in it, and all of them count against the budgets.
-- **How large are the budgets?** The spec gives no numbers, so they're options. The defaults are
-  in README.md.
+- **Should a `chmod` of a folder during the run count as a change?** It does, with exit code 1, and so
+  does any other change to a listed folder's own details, or a move of UPLOAD itself. Linux shows
+  those just as it does a change of entries after which the folder's time was put back, as tar does.
+  Letting them pass would let some of those pass too.
 
 ## Rules that must always hold
 1. The admitted tree holds only plain files and folders, with printable names and no risky modes.
@@ -31,7 +20,9 @@
 9. A folder that isn't named in any required path never takes the entries that those named need.
 
 ## Other rules
-- An upload is also refused whole if its top folder can't be listed within the limit on entries.
+- An entry that's over a budget is refused by itself, and the rest of the upload is admitted.
+- The default budgets are a depth of 32, 10,000 entries and 1 GiB.
+- An upload is refused whole if its top folder can't be listed within the limit on entries.
   That report has no totals.
 - The folders named in required paths get their entries first, and then the rest. In each group the
   shallowest goes first, and then they go by path, compared name by name.
@@ -44,6 +35,7 @@
   first, and then links' copies. Links also get only the entries that the upload's own leave.
 - A file that's too large for what's left isn't read. One that's refused midway still costs the
   bytes that were read. A sparse file counts at its full size.
+- A link to a folder becomes a plain folder with copies in it, which all count against the budgets.
 - A link is refused if it's absolute, or if it leaves the upload at any step, even to come back.
 - Inspection looks at each file and folder twice, at least 20 ms apart. A file that has changed by
   the second look is refused, and so is a folder that has been replaced.
@@ -51,11 +43,14 @@
 - An entry that arrives after its folder's listing isn't copied and gets no line. The last line that
   tells of a change replaces the one about refused entries. An upload that's refused whole gets no
   last look, and a disk failure during that look is exit code 2, like any other.
-- The last look also counts a change to a listed folder's own mode, owner or times, and a move of
-  UPLOAD itself, since Linux shows those just as it does a change of entries that was covered up. It
-  doesn't count a write to a file that has already been copied.
+- The last look counts an entry that came and went, a change to a listed folder's own mode, owner or
+  times, and a move of UPLOAD itself. It doesn't count a write to a file that has already been copied.
 - Both a link's copy and what it leads to have to be within the limit on depth.
 - A hard-linked file is admitted, as separate files, only if all its names were found in the upload.
+- Owners aren't checked, so a hard link to someone else's file is admitted once that file's other
+  names are gone.
+- A file isn't refused just for being open for writing. So one that's written through a memory mapping
+  during the copy can be accepted with a mix of old and new bytes.
 - UPLOAD itself can't be a link, STORE can't be inside it, and NAME has to be printable and can't
   start with a dot.
 - Files get mode 644 and folders 755, less the umask, whatever they had. Owners, times, ACLs and

@@ -13,6 +13,11 @@ The new tree is STORE/NAME. STORE has to exist, and only trusted users should be
 Runs can work side by side. Anyone who can read STORE can lock it, and a run then waits for a minute
 at most before it gives up with exit code 2.
 
+Keep Linux's `fs.protected_hardlinks` set to 1 on the machine that receives uploads. The program
+doesn't check who owns a file. Without that setting, a supplier could hard-link someone else's file
+into the upload, and it would be admitted once its own name had been removed or replaced. With it,
+suppliers can link only files that they own, or can already read and write.
+
 | Option | Default | Meaning |
 |-|-|-|
 | `--require PATH` | | Refuse the whole upload unless this file survives. It can be repeated. |
