@@ -35,7 +35,8 @@ suppliers can link only files that they own, or can already read and write.
 
 When entries run short, the folders named in `--require` paths get theirs first, such as a/ and a/b/
 for a/b/c.pdf. Only those go first. A folder that a required link leads into doesn't, so an oversized
-folder elsewhere can still fail such a document. If you know where the link leads, require that too.
+folder elsewhere can still fail such a document. So can an upload whose own entries leave none for
+following the link.
 
 ## Example
 
@@ -123,5 +124,5 @@ local disk whose times move on at least every 10 ms. One that keeps whole second
 can hide a change.
 
 The slowest upload that we could make within the default limits is 10,000 folders at the greatest
-depth, with the longest names, none of them UTF-8. In a setgid store it took 23 seconds and 640 MB.
-Such names can make a report of over 300 MB.
+depth, with the longest names, none of them UTF-8. In a setgid store it took about half a minute and
+640 MB. Such names can make a report of over 300 MB.
