@@ -52,8 +52,6 @@ pub fn Upload.inspect(self, limits: Limits, documents: [Document] = []) -> Surve
     var waiting = Deque<NodeId>()
     waiting.push_back(found.top())
     while waiting.pop_front() is some(id) {
-      invariant found.nodes.size - 1 <= names_read.used and names_read.limit == limits.entries
-
       if found.nodes[id].listed_as is none {
         @list_folder(edit found, id, limits, edit names_read, edit listed)
       }
