@@ -126,6 +126,9 @@ table Shelf | path: Str {
   b_a       | "b/a"
 }
 
+// This is already more than the limits below have room for, and longer lists are slow to build.
+type Shelves = List<Shelf> where it.size <= 40
+
 // Makes every shelf, with a file for each time that it's in `files`. Returns the required paths.
 fn fill_shelves(files: [Shelf], wanted: [Shelf]) -> List<Document> {
   io.make_folders("store")
@@ -148,8 +151,8 @@ fn Shelf.entry_count(self) -> Int { upload_folder().list_names(@path).size }
 const top_entry_count = 3
 
 test "required documents survive whenever their own folders fit, whatever else was sent" (
-  files: List<Shelf>,
-  wanted: List<Shelf>,
+  files: Shelves,
+  wanted: Shelves,
   spare: Small,
 ) {
   documents = fill_shelves(files, wanted)
@@ -161,8 +164,8 @@ test "required documents survive whenever their own folders fit, whatever else w
 }
 
 test "folders get their entries in the model's order, and the report says where they ran out" (
-  files: List<Shelf>,
-  wanted: List<Shelf>,
+  files: Shelves,
+  wanted: Shelves,
   below_top: Small,
 ) {
   documents = fill_shelves(files, wanted)
