@@ -1,23 +1,26 @@
 # Notes
 
 ## Open questions
-- **Should a `chmod` of a folder during the run count as a change?** It does, with exit code 1, and so
-  does any other change to a listed folder's own details, or a move of UPLOAD itself. Linux shows
-  those just as it does a change of entries after which the folder's time was put back, as tar does.
-  Letting them pass would let some of those pass too.
+- **Should a name that's both skipped and too deep count as a hard link that was found?** It does,
+  since the only exception that was asked for is a name inside a skipped folder. A name that's too
+  deep and isn't skipped doesn't count, so `--skip` can let in a file that would be refused without it.
 
 ## Rules that must always hold
 1. The admitted tree holds only plain files and folders, with printable names and no risky modes.
 2. Nothing from outside the upload gets into it, even if entries are swapped while the program runs.
 3. No upload gets past the limits on depth, entries or bytes read, whatever is required and whatever
    arrives late, and every expansion of a link counts against them.
-4. If a required document fails, nothing is admitted.
+4. If a required document fails, nothing is admitted. Nor is anything admitted unless the tree has a
+   nonempty match for each `--require-any`.
 5. A named pipe never stalls the run.
 6. The admitted tree appears whole or not at all, and never replaces anything.
 7. The report is true of the admitted tree, and no name can forge a line in it.
 8. Exit code 0 means that every entry in the upload when the last look began is in the report and
-   the tree.
+   the tree, apart from what's skipped.
 9. A folder that isn't named in any required path never takes the entries that those named need.
+10. With `--allow`, every file in the tree has an allowed path, and has the bytes of a file that was
+    sent under one, whatever is linked, repaired or swapped.
+11. Nothing that's skipped reaches the tree.
 
 ## Other rules
 - An entry that's over a budget is refused by itself, and the rest of the upload is admitted.
@@ -31,8 +34,10 @@
   was already used up", unless it's empty. After either refusal the report shows the whole limit as
   used, though links can still spend what the refused folders didn't get.
 - A refused folder has one line in the report, and what's in it has none.
-- When bytes run short, required documents get them first, then the upload's own files, shallowest
-  first, and then links' copies. Links also get only the entries that the upload's own leave.
+- When bytes run short, required documents get them first. Then each `--require-any` in turn, unless
+  a file that's been copied already meets it, tries its nonempty matches until one survives. The rest
+  follow. Each of these takes the upload's own files, shallowest first, and then links' copies.
+- Links get only the entries that the upload's own leave.
 - A file that's too large for what's left isn't read. One that's refused midway still costs the
   bytes that were read. A sparse file counts at its full size.
 - A link to a folder becomes a plain folder with copies in it, which all count against the budgets.
@@ -47,6 +52,8 @@
   times, and a move of UPLOAD itself. It doesn't count a write to a file that has already been copied.
 - Both a link's copy and what it leads to have to be within the limit on depth.
 - A hard-linked file is admitted, as separate files, only if all its names were found in the upload.
+  A name that's skipped or disallowed counts, unless it's inside a skipped folder or has changed by
+  the second look.
 - Owners aren't checked, so a hard link to someone else's file is admitted once that file's other
   names are gone.
 - A file isn't refused just for being open for writing. So one that's written through a memory mapping
@@ -62,6 +69,18 @@
 - A required document is named by its exact path as sent, and has to end up as a file, which may be
   empty. A file that was only renamed to that path doesn't count.
 - The report of an upload that's refused whole still says how each entry would have fared.
+- A skipped entry's line has no final slash, and takes the place of any refusal. The entry costs one
+  of the limit, and is never read, followed or listed, so a change inside it isn't a change to the
+  upload. It keeps its name from repaired ones, as a refused entry does.
+- An entry in a linked folder's copy is skipped if its original is, or if its own path through the
+  link matches. Only the first refuses a link that leads to or through it.
+- A required path that's skipped, or inside something skipped, fails because "it's skipped". One that
+  matches `--skip` but wasn't sent is missing.
+- A path as sent and as repaired may match different `--allow` patterns, but both have to match the
+  same `--require-any`. A link's copy meets `--require-any` by its own path.
+- A file that isn't allowed is left unread. The reasons from inspection, and from following a link,
+  come before that one. A link to a file whose sent path isn't allowed "leads to or through an entry
+  that's refused", but that file's copy in a linked folder "isn't an allowed kind of file".
 - A file that another local process holds a lease on delays the run until the lease is broken. All
   such delays together take a minute at most, and after that a leased file is refused as unreadable.
 - A run waits for the store's lock after inspection, and says nothing while it waits. That minute is
