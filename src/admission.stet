@@ -4,6 +4,7 @@ import io
 import ./budget { Allowance, Limits }
 import ./leases { LeaseWait }
 import ./names { CleanName }
+import ./patterns { Patterns }
 import ./plan { Entry, Plan }
 import ./refusals { Refusal }
 import ./report { Report }
@@ -12,12 +13,12 @@ import ./store { Draft, Store }
 import ./survey { Survey }
 import ./upload { Upload }
 
-// True if the draft was given the entry in full, unless it's refused.
+// True if the draft was given the entry in full, unless it's refused or skipped.
 spec fn is_written(entry: Entry) -> Bool {
   match entry.fate {
     :folder => Draft.add_folder(path: entry.path.join("/")) returned _
     :file(_) => Draft.add_file(path: entry.path.join("/")) returned _
-    :refused(_) => true
+    :refused(_) | :skipped => true
   }
 }
 
@@ -27,6 +28,7 @@ pub fn admit(
   name: CleanName,
   limits: Limits,
   documents: [Document],
+  patterns: Patterns,
 ) -> Report {
   claim before publish_if_admitted(judged, _, _, _) { judged.documents == documents }
   claim if succeeds { result.bytes_read.used <= limits.bytes }
@@ -41,7 +43,7 @@ pub fn admit(
   }
 
   claim before copy_entry(_, _, entry, _, _, _) {
-    entry.fate is :refused(_) or entry.path.size <= limits.depth
+    entry.fate is :refused(_) | :skipped or entry.path.size <= limits.depth
   }
 
   // The report says "admitted" just when the tree was published, and all that it keeps was written.
@@ -59,12 +61,19 @@ pub fn admit(
   }
 
   target.fail_if_taken(name)
-  found = source.inspect(limits, documents)
-  Plan { entries, entries_used } = plan.make(found, limits) catch Refusal(reason) {
-    return Report.of_refused_folder(reason, limits, documents)
+  found = source.inspect(limits, documents, patterns)
+  Plan { entries, entries_used } = plan.make(found, limits, patterns) catch Refusal(reason) {
+    return Report.of_refused_folder(reason, limits, documents, patterns)
   }
 
-  var findings = Report { documents, entries, entries_used, bytes_read: Allowance(limits.bytes) }
+  var findings = Report {
+    documents,
+    patterns,
+    entries,
+    entries_used,
+    bytes_read: Allowance(limits.bytes),
+  }
+
   findings.entries.sort_by_int(entry => turn_of(entry, documents))
   target.with_draft(draft => {
     copy_entries(source, found, edit findings.entries, draft, edit findings.bytes_read)
@@ -150,6 +159,6 @@ fn copy_entry(
     }) catch Refusal(reason) {
       entry.fate = :refused(reason)
     }
-    :refused(_) => {}
+    :refused(_) | :skipped => {}
   }
 }

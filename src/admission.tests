@@ -4,7 +4,7 @@ import io
 import sim
 import system { FakeDisk }
 import unix { FileControl }
-import ./fixtures { add_file, add_folder, add_link, add_pipe, stored, upload_folder }
+import ./fixtures { add_file, add_folder, add_link, add_pipe, patterns_of, stored, upload_folder }
 
 with Fs, Disk, FileInfo, FileControl = FakeDisk.new()
 
@@ -51,8 +51,12 @@ fn build(items: [(Folder, Name, Kind)]) {
   }
 }
 
-fn admit_with(limits: Limits, documents: [Document] = []) -> Report {
-  admit(Upload.open("up"), Store.open("store"), "job", limits, documents)
+fn admit_with(
+  limits: Limits,
+  documents: [Document] = [],
+  patterns: Patterns = Patterns {},
+) -> Report {
+  admit(Upload.open("up"), Store.open("store"), "job", limits, documents, patterns)
 }
 
 // The model. It leaves links to the library, which resolves them on the disk, and has no budgets.
@@ -281,7 +285,12 @@ Supplier is FileInfo {
   forward are_new_files_private
 }
 
-fn expect_secret_stays_out(names: [Spot], turns: [List<Move>], is_coarse: Bool) {
+fn expect_secret_stays_out(
+  names: [Spot],
+  turns: [List<Move>],
+  is_coarse: Bool,
+  skipped: [Spot] = [],
+) {
   sim.set_max_delay(0ms)  // The clock only ticks if the program waits for it.
   build([])
   var supplier = Supplier { is_coarse, last_move: Clock.now() }
@@ -290,7 +299,11 @@ fn expect_secret_stays_out(names: [Spot], turns: [List<Move>], is_coarse: Bool) 
   }
 
   for turn in turns { supplier.turns.push_back(turn) }
-  with FileInfo = edit supplier { _ = admit_with(Limits { depth: 9, entries: 99, bytes: 99 }) }
+  patterns = Patterns { skip: patterns_of(skipped.map(spot => copy spot.name)) }
+  with FileInfo = edit supplier {
+    _ = admit_with(Limits { depth: 9, entries: 99, bytes: 99 }, [], patterns)
+  }
+
   expect stored() == ["job/", "job/a/", "job/a/b/", "job/b/"]
 }
 
@@ -310,6 +323,26 @@ test "a name that's removed as it's looked at doesn't count towards its file's l
 test "a name that's moved ahead of every look isn't counted twice, even on a coarse clock" {
   turn: List<Move> = [:bring(:x), :bring(:y)]
   expect_secret_stays_out([:x], List.filled(each(0..12), turn), each(false, true))
+}
+
+test "a skipped name is no way to get in a file that has a name outside" (
+  names: List<Spot>,
+  turns: List<List<Move>>,
+  is_coarse: Bool,
+  skipped: Spot,
+) {
+  expect_secret_stays_out(names, turns, is_coarse, [skipped])
+}
+
+test "a skipped name that's removed or moved as it's looked at doesn't count as found" {
+  (count, is_coarse, skipped) = (each(0..12), each(false, true), [each(Spot.x, :y)])
+  if each(false, true) {
+    turns = List.filled(count, List<Move>()) + [[Move.remove(:x)]]
+    expect_secret_stays_out([:x, :y], turns, is_coarse, skipped)
+  } else {
+    turn: List<Move> = [:bring(:x), :bring(:y)]
+    expect_secret_stays_out([:x], List.filled(count, turn), is_coarse, skipped)
+  }
 }
 
 // Where an entry can be: in the upload, or outside it, where one of each kind is ready.

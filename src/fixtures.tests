@@ -3,6 +3,7 @@ import file_details
 import io
 import system
 import unix { FileControl }
+import ./patterns { Pattern }
 
 pub fn upload_folder() -> io.Folder { io.Folder.open_or_create("up") }
 
@@ -50,4 +51,8 @@ pub fn stored() -> List<Text> {
     expect entry.stat.kind is :file and mode == 0o644
     "{entry.name}={store.read_text(entry.name)}"
   })
+}
+
+pub fn patterns_of(texts: [Text]) -> List<Pattern> {
+  texts.map(text => Pattern.read(text) else panic("a test's patterns are valid"))
 }

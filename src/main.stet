@@ -10,6 +10,7 @@ import unix { FileControl }
 import ./admission
 import ./budget { Limits }
 import ./names { CleanName }
+import ./patterns { Pattern, Patterns }
 import ./report { Report }
 import ./required { Document }
 import ./store { Store, StoreLocked }
@@ -24,14 +25,15 @@ claim never uses Fs.read except [upload.read_chunk]
 claim never uses Disk.copy_range
 claim never uses FileControl.clone_file
 
-// There's one admission, under the limits and the required documents that the command line gave.
+// There's one admission, under the limits, documents and patterns that the command line gave.
 claim never uses upload.read_chunk except [admission.admit]
 claim never uses admission.publish_if_admitted except [admission.admit]
 
-claim before admission.admit(_, _, name, limits, documents) {
+claim before admission.admit(_, _, name, limits, documents, patterns) {
   not admission.admit called and any cli.read<Options>(_, _, _, _, _) returned options {
     name == options.name
       and documents == options.documents
+      and patterns.skip == options.skip
       and limits.depth == options.max_depth
       and limits.entries == options.max_entries
       and limits.bytes == options.max_bytes.bytes
@@ -81,6 +83,7 @@ data Options {
   store: cli.File,  // the folder that holds admitted trees
   name: TreeName,  // the name of the new tree
   documents: List<Document>,  // refuse the whole upload unless this file survives
+  skip: List<Pattern>,  // leave out what matches, without blame
   max_depth: Size = 32,  // the most names in a path
   max_entries: Size = 10_000,  // the most entries
   max_bytes: ByteCount = ByteCount { bytes: 1 << 30 },  // the most bytes to read, such as 200M
@@ -91,6 +94,7 @@ Options is cli.Cli {
   store as "STORE",
   name as "NAME",
   documents as "--require PATH",
+  skip as "--skip PATTERN",
   max_bytes as "--max-bytes SIZE"
 }
 
@@ -155,7 +159,8 @@ fn run(options: Options) -> Report {
     bytes: options.max_bytes.bytes,
   }
 
-  admission.admit(source, target, options.name, limits, options.documents)
+  patterns = Patterns { skip: options.skip }
+  admission.admit(source, target, options.name, limits, options.documents, patterns)
 }
 
 fn run_and_report(options: Options) -> u8 {

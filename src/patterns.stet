@@ -32,3 +32,8 @@ pub fn Pattern.matches(self, path: [Text]) -> Bool {
 
   true
 }
+
+// The patterns that the command line gave, by option.
+pub data Patterns { skip: List<Pattern> = [] }
+
+pub fn Patterns.skips(self, path: [Text]) -> Bool { @skip.any(pattern => pattern.matches(path)) }

@@ -3,18 +3,19 @@ import ./budget { Allowance, Limits }
 import ./links
 import ./modes { Risk }
 import ./names { CleanName, Namer }
+import ./patterns { Patterns }
 import ./refusals { Refusal }
 import ./survey { NodeId, Stamp, Survey }
 
 // The file that an entry's bytes come from.
 pub data Source { node: NodeId, stamp: Stamp }
 
-pub type Fate = folder | file(Source) | refused(Refusal)
+pub type Fate = folder | file(Source) | refused(Refusal) | skipped
 
 pub type Repair = copied_from(Text) | separated | renamed(Text) | stripped(List<Risk>)
 
-// One line of the report and, unless it's refused, one file or folder of the admitted tree. `sent`
-// is its path as the supplier spelled it, and `path` is the one in that tree.
+// One line of the report and, unless it's refused or skipped, one file or folder of the admitted
+// tree. `sent` is its path as the supplier spelled it, and `path` is the one in that tree.
 pub data Entry { sent: List<Text>, path: List<CleanName>, fate: Fate, repairs: List<Repair> = [] }
 
 // Each folder comes before the entries in it. The upload's own entries come before those that links
@@ -33,6 +34,7 @@ data Candidate {
 
 type Planner {
   limits: Limits,
+  patterns: Patterns,
   allowance: Allowance,
   own: Deque<Candidate> = Deque(),
   linked: Deque<Candidate> = Deque(),
@@ -47,13 +49,15 @@ spec fn copies_only_a_file(found: Survey, entry: Entry) -> Bool {
 }
 
 // Fails with a Refusal if the top folder itself is refused.
-pub fn make(found: Survey, limits: Limits) -> Plan {
+pub fn make(found: Survey, limits: Limits, patterns: Patterns) -> Plan {
   claim if succeeds {
     result.entries.size <= result.entries_used.used <= limits.entries
   }
 
   claim if succeeds {
-    every entry in result.entries { entry.fate is :refused(_) or entry.path.size <= limits.depth }
+    every entry in result.entries {
+      entry.fate is :refused(_) | :skipped or entry.path.size <= limits.depth
+    }
   }
 
   // A pipe, a device or anything else that inspection refused is never the source of a copy.
@@ -64,10 +68,15 @@ pub fn make(found: Survey, limits: Limits) -> Plan {
   top = found.top()
   if found.nodes[top].content is :refused(reason) { fail reason }
 
-  var planner = Planner { limits, allowance: Allowance(limits.entries) }
+  var planner = Planner { limits, patterns, allowance: Allowance(limits.entries) }
   planner.open_folder(found, top, Candidate { node: top })
   while (planner.own.pop_front() else planner.linked.pop_front()) is some(candidate) {
     invariant planner.decided.size + planner.waiting_count() <= planner.allowance.used
+
+    if is_skipped(found, patterns, candidate) {
+      planner.decided.push(Entry { sent: candidate.sent, path: candidate.path, fate: :skipped })
+      continue
+    }
 
     entry = planner.decide(found, candidate) catch Refusal(reason) {
       Entry { sent: candidate.sent, path: candidate.path, fate: :refused(reason) }
@@ -79,6 +88,11 @@ pub fn make(found: Survey, limits: Limits) -> Plan {
   // This comes last, since links may spend the entries that a refused folder used up in inspection.
   if found.has_run_out { planner.allowance.spend(planner.allowance.left()) }
   Plan { entries: planner.decided, entries_used: planner.allowance }
+}
+
+// In a linked folder's copy, an entry is skipped for its own path as well as for its original's.
+fn is_skipped(found: Survey, patterns: Patterns, candidate: Candidate) -> Bool {
+  found.nodes[candidate.node].content is :skipped(_) or patterns.skips(candidate.sent)
 }
 
 fn Planner.decide(edit self, found: Survey, candidate: Candidate) -> Entry {
@@ -101,7 +115,7 @@ fn Planner.decide(edit self, found: Survey, candidate: Candidate) -> Entry {
       (Fate.folder, modes.folder_risks(stamp.mode))
     }
     :refused(reason) => fail reason
-    :link(_) => panic("a resolved entry isn't a link")
+    :link(_) | :skipped(_) => panic("a resolved entry is neither a link nor skipped")
   }
 
   var repairs = List<Repair>()

@@ -18,5 +18,6 @@ pub table Refusal   | message: Str {
   link_dangles      | "the link leads to nothing"
   link_loops        | "the link goes round in a loop, or through more than 40 links"
   link_to_refused   | "the link leads to or through an entry that's refused"
+  link_to_skipped   | "the link leads to or through an entry that's skipped"
   contains_itself   | "a link would put this folder inside itself"
 }

@@ -2,6 +2,7 @@
 import system
 import ./budget { Allowance, Limits }
 import ./names
+import ./patterns { Patterns }
 import ./plan { Entry, Repair }
 import ./refusals { Refusal }
 import ./required { Document }
@@ -11,16 +12,23 @@ import ./required { Document }
 pub data Report {
   folder_refusal: Refusal? = none,
   documents: List<Document>,
+  patterns: Patterns,
   entries: List<Entry>,
   entries_used: Allowance,
   bytes_read: Allowance,
   has_changed: Bool = false,
 }
 
-pub fn Report.of_refused_folder(reason: Refusal, limits: Limits, documents: [Document]) -> Report {
+pub fn Report.of_refused_folder(
+  reason: Refusal,
+  limits: Limits,
+  documents: [Document],
+  patterns: Patterns,
+) -> Report {
   Report {
     folder_refusal: reason,
     documents,
+    patterns,
     entries: [],
     entries_used: Allowance(limits.entries),
     bytes_read: Allowance(limits.bytes),
@@ -32,10 +40,11 @@ pub fn Report.is_admitted(self) -> Bool {
     and @documents.all(document => required.failure_of(document, @entries) is none)
 }
 
-type Status = accepted | repaired | refused
+type Status = accepted | repaired | refused | skipped
 
 fn status_of(entry: Entry) -> Status {
   if entry.fate is :refused(_) { return :refused }
+  if entry.fate is :skipped { return :skipped }
   if entry.repairs.is_empty() { :accepted } else { :repaired }
 }
 
@@ -75,6 +84,7 @@ fn Report.outcome_of(self, document: Document) -> Text {
   match failure {
     :missing => "FAILED, it's missing"
     :is_folder => "FAILED, it's a folder"
+    :skipped => "FAILED, it's skipped"
     :refused(reason) => "FAILED, {reason.message}"
     :folder_refused(reason) => "FAILED, its folder is refused: {reason.message}"
   }
@@ -83,7 +93,8 @@ fn Report.outcome_of(self, document: Document) -> Text {
 fn Report.totals_line(self) -> Text {
   claim is_inert(result)
 
-  totals = Status.all.map(status => {
+  shown = Status.all.filter(status => status is not :skipped or not @patterns.skip.is_empty())
+  totals = shown.map(status => {
     count = @entries.count(entry => status_of(entry) == status)
     "{count.with_commas()} {status.name}"
   })

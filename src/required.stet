@@ -9,7 +9,7 @@ pub type Document = Text
   where system.fits_inside(it) and names.is_clean(it),
     "must be a printable path inside the upload, such as docs/spec.pdf"
 
-pub type Failure = missing | is_folder | refused(Refusal) | folder_refused(Refusal)
+pub type Failure = missing | is_folder | skipped | refused(Refusal) | folder_refused(Refusal)
 
 // A file whose name was only repaired into the document's doesn't count.
 pub fn is_entry_for(entry: Entry, document: Str) -> Bool { entry.sent.join("/") == document }
@@ -35,13 +35,19 @@ pub fn failure_of(document: Str, entries: [Entry]) -> Failure? {
 fn why_absent(document: Str, entries: [Entry]) -> Failure {
   for entry in entries {
     if is_entry_for(entry, document) {
+      if entry.fate is :skipped { return :skipped }
       return if entry.fate is :refused(reason) { :refused(reason) } else { :is_folder }
     }
 
-    if entry.fate is :refused(reason) and document.starts_with(entry.sent.join("/") + "/") {
+    if entry.fate is :skipped and is_above(entry, document) { return :skipped }
+    if entry.fate is :refused(reason) and is_above(entry, document) {
       return :folder_refused(reason)
     }
   }
 
   :missing
+}
+
+fn is_above(entry: Entry, document: Str) -> Bool {
+  document.starts_with(entry.sent.join("/") + "/")
 }

@@ -29,7 +29,12 @@ pub fn Stamp.of(metadata: Metadata) -> Stamp {
   }
 }
 
-pub type Content = file(Stamp) | folder(Stamp) | link(target: Text) | refused(Refusal)
+pub type Content =
+  | file(Stamp)
+  | folder(Stamp)
+  | link(target: Text)
+  | refused(Refusal)
+  | skipped(file: Stamp?)  // The stamp is there only to count the file's hard links by.
 
 pub type NodeId = index of Survey.nodes
 
@@ -62,8 +67,10 @@ pub fn Survey.mark_listed(edit self, folder: NodeId, stamp: Stamp) {
   @nodes[folder].listed_as = stamp
 }
 
+// A skipped entry stays skipped, but no longer counts as a hard link that was found.
 pub fn Survey.refuse(edit self, id: NodeId, reason: Refusal) {
-  @nodes[id].content = :refused(reason)
+  edit content = @nodes[id].content
+  content = if content is :skipped(_) { :skipped(none) } else { :refused(reason) }
   if reason is :too_many_entries | :entries_used_up { @has_run_out = true }
 }
 
@@ -73,7 +80,9 @@ pub fn Survey.refuse(edit self, id: NodeId, reason: Refusal) {
 pub fn Survey.refuse_escaping_hard_links(edit self) {
   var names_found = Map<Stamp, Int>()
   for node in @nodes {
-    if node.content is :file(stamp) and stamp.links > 1 { names_found.increment(stamp) }
+    if node.content is :file(stamp) | :skipped(some(stamp)) and stamp.links > 1 {
+      names_found.increment(stamp)
+    }
   }
 
   for edit node in @nodes {
@@ -84,12 +93,15 @@ pub fn Survey.refuse_escaping_hard_links(edit self) {
 }
 
 // Returns the entry's path below the top, which has no link in it. The top's own is empty.
-pub fn Survey.path_of(self, id: NodeId) -> Text {
-  var names = List<Str>(), at = id
+pub fn Survey.path_of(self, id: NodeId) -> Text { @names_of(id).join("/") }
+
+pub fn Survey.names_of(self, id: NodeId) -> List<Text> {
+  var names = List<Text>(), at = id
   while @nodes[at].parent is some(parent) {
     names.push(@nodes[at].name)
     at = parent
   }
 
-  names.reversed().join("/")
+  names.reverse()
+  names
 }

@@ -9,6 +9,7 @@ import tasks
 import unix { FileInfo }
 import ./budget { Allowance, Limits }
 import ./leases { LeaseWait }
+import ./patterns { Patterns }
 import ./refusals { Refusal }
 import ./required { Document }
 import ./stopping { fail_if_stopped }
@@ -39,7 +40,12 @@ pub fn Upload.open(path: Path) -> Upload {
 
 // Looks at every entry that the limits allow, and reads no file. The folders that the documents'
 // paths name go first, so that no other can take the entries that they need.
-pub fn Upload.inspect(self, limits: Limits, documents: [Document] = []) -> Survey {
+pub fn Upload.inspect(
+  self,
+  limits: Limits,
+  documents: [Document] = [],
+  patterns: Patterns = Patterns {},
+) -> Survey {
   claim if succeeds { result.nodes.size - 1 <= limits.entries }  // The top folder is free.
 
   var found = Survey(@stamp), names_read = Allowance(limits.entries)
@@ -53,7 +59,7 @@ pub fn Upload.inspect(self, limits: Limits, documents: [Document] = []) -> Surve
     waiting.push_back(found.top())
     while waiting.pop_front() is some(id) {
       if found.nodes[id].listed_as is none {
-        @list_folder(edit found, id, limits, edit names_read, edit listed)
+        @list_folder(edit found, id, limits, patterns, edit names_read, edit listed)
       }
 
       for _, child in found.nodes[id].children {
@@ -78,6 +84,7 @@ fn Upload.list_folder(
   edit found: Survey,
   id: NodeId,
   limits: Limits,
+  patterns: Patterns,
   edit names_read: Allowance,
   edit listed: Set<Identity>,
 ) {
@@ -90,9 +97,14 @@ fn Upload.list_folder(
   if listed.has(stamp.identity) { return found.refuse(id, :swapped) }
 
   listed.add(stamp.identity)
-  path = found.path_of(id)
+  path = found.names_of(id)
   was_used_up = names_read.left() == 0 and id != found.top()
-  (listed_as, entries) = @look_inside(path, stamp.identity, edit names_read) catch Refusal(reason) {
+  (listed_as, entries) = @look_inside(
+    path,
+    stamp.identity,
+    patterns,
+    edit names_read,
+  ) catch Refusal(reason) {
     is_starved = was_used_up and reason is :too_many_entries
     return found.refuse(id, if is_starved { :entries_used_up } else { reason })
   }
@@ -102,21 +114,33 @@ fn Upload.list_folder(
   for at, (name, seen) in entries {
     invariant found.nodes.size == old found.nodes.size + at
 
-    found.add(id, name, if is_too_deep { :refused(:too_deep) } else { seen })
+    found.add(
+      id,
+      name,
+      if is_too_deep and seen is not :skipped(_) { :refused(:too_deep) } else { seen },
+    )
   }
 }
 
 // Returns the folder's stamp from just before it was listed, and its entries.
 fn Upload.look_inside(
   self,
-  path: Str,
+  path: List<Text>,
   expected: Identity,
+  patterns: Patterns,
   edit names_read: Allowance,
 ) -> (Stamp, List<(Text, Content)>) {
-  @with_folder(path, expected, folder => {
+  @with_folder(path.join("/"), expected, folder => {
     stamp = Stamp.of(file_details.metadata_of(folder))
     names = blaming_entry(() => list_names(folder, edit names_read))
-    (stamp, names.map(name => (copy name, content_of(folder, name))))
+    var entry_path = path + [""]
+    entries = names.map(name => {
+      entry_path[path.size] = name
+      if patterns.skips(entry_path) { return (copy name, skipped_content_of(folder, name)) }
+      (copy name, content_of(folder, name))
+    })
+
+    (stamp, entries)
   })
 }
 
@@ -158,7 +182,8 @@ fn has_changed(folder: io.Folder, entry: Node) -> Bool {
     :file(_) => content_of(folder, entry.name) != entry.content
     :folder(before) =>
       not (content_of(folder, entry.name) is :folder(now) and now.identity == before.identity)
-    :link(_) | :refused(_) => false  // Nothing is copied from these.
+    :skipped(some(_)) => skipped_content_of(folder, entry.name) != entry.content
+    :link(_) | :refused(_) | :skipped(none) => false  // Nothing is copied from these.
   }
 }
 
@@ -253,6 +278,13 @@ fn read_names(folder: io.Folder, from_start: Bool) -> List<unix.Entry> {
 fn content_of(folder: io.Folder, name: Str) -> Content {
   fail_if_stopped(folder)
   look_at(folder, name) catch Refusal(reason) { :refused(reason) }
+}
+
+// All that matters of a skipped entry is whether it's a name of a file that may have others.
+fn skipped_content_of(folder: io.Folder, name: Str) -> Content {
+  fail_if_stopped(folder)
+  metadata = blaming_entry(() => file_details.metadata_in(folder, name)) catch Refusal(_) { none }
+  :skipped(if metadata is some(seen) and seen.kind is :file { Stamp.of(seen) } else { none })
 }
 
 fn look_at(folder: io.Folder, name: Str) -> Content {

@@ -1,5 +1,5 @@
 import system { FakeDisk }
-import ./fixtures { add_file, add_folder, add_link, add_pipe, set_mode, upload_folder }
+import ./fixtures { add_file, add_folder, add_link, add_pipe, patterns_of, set_mode, upload_folder }
 
 with Fs, Disk, FileInfo, FileControl = FakeDisk.new()
 
@@ -16,6 +16,7 @@ fn described(found: Survey) -> List<Text> {
       :folder(_) => "{found.path_of(id)}/"
       :link(target) => "{found.path_of(id)} -> {target}"
       :refused(reason) => "{found.path_of(id)} {reason.name}"
+      :skipped(_) => "{found.path_of(id)} skipped"
     })
   }
 
@@ -229,7 +230,7 @@ test "a folder that's swapped for another before it's listed is refused" {
   add_folder("d")
   var names_read = Allowance(9)
   expect Upload.open("up")
-    .look_inside("d", inspected_as.identity, edit names_read) fails Refusal.swapped
+    .look_inside(["d"], inspected_as.identity, Patterns {}, edit names_read) fails Refusal.swapped
 }
 
 test "a folder that's swapped after it's listed is refused, and nothing in it counts" {
@@ -247,6 +248,31 @@ test "a folder that's swapped after it's listed is refused, and nothing in it co
   source.look_again(edit found)
   expect described(found)
     == ["/", "d swapped", "empty swapped", "steady", "d/e swapped", "d/e/a swapped"]
+}
+
+test "a skipped entry isn't opened, listed or read as a link, even in the later looks" {
+  add_file("file.tmp", "")
+  add_file("folder.tmp/a", "")
+  add_link("link.tmp", "file.tmp")
+  source = Upload.open("up")
+  opens = Disk.open.calls.size
+  patterns = Patterns { skip: patterns_of(["*.tmp"]) }
+  found = source.inspect(Limits { depth: 9, entries: 3, bytes: 0 }, [], patterns)
+  expect not source.has_changed_since(found)
+  expect described(found) == ["/", "file.tmp skipped", "folder.tmp skipped", "link.tmp skipped"]
+  expect Disk.open.calls.size == opens and FileInfo.read_link_in.calls.is_empty()
+}
+
+test "a skipped name that's gone by the second look stays skipped, and no longer counts as found" {
+  add_file("d/junk", "")
+  source = Upload.open("up")
+  patterns = Patterns { skip: patterns_of(["junk"]) }
+  var found = source.inspect(Limits { depth: 9, entries: 9, bytes: 0 }, [], patterns)
+  expect found.nodes[2].content is :skipped(some(_))
+
+  if each(false, true) { io.remove("up/d/junk") } else { io.rename("up/d", "away") }
+  source.look_again(edit found)
+  expect found.nodes[2].content is :skipped(none)
 }
 
 test "the last look reads one batch of a flood of late entries, and looks at none of them" {
