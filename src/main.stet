@@ -34,6 +34,7 @@ claim before admission.admit(_, _, name, limits, documents, patterns) {
     name == options.name
       and documents == options.documents
       and patterns.skip == options.skip
+      and patterns.allow == options.allow
       and limits.depth == options.max_depth
       and limits.entries == options.max_entries
       and limits.bytes == options.max_bytes.bytes
@@ -84,6 +85,7 @@ data Options {
   name: TreeName,  // the name of the new tree
   documents: List<Document>,  // refuse the whole upload unless this file survives
   skip: List<Pattern>,  // leave out what matches, without blame
+  allow: List<Pattern>,  // refuse each file that matches none of these
   max_depth: Size = 32,  // the most names in a path
   max_entries: Size = 10_000,  // the most entries
   max_bytes: ByteCount = ByteCount { bytes: 1 << 30 },  // the most bytes to read, such as 200M
@@ -95,6 +97,7 @@ Options is cli.Cli {
   name as "NAME",
   documents as "--require PATH",
   skip as "--skip PATTERN",
+  allow as "--allow PATTERN",
   max_bytes as "--max-bytes SIZE"
 }
 
@@ -159,7 +162,7 @@ fn run(options: Options) -> Report {
     bytes: options.max_bytes.bytes,
   }
 
-  patterns = Patterns { skip: options.skip }
+  patterns = Patterns { skip: options.skip, allow: options.allow }
   admission.admit(source, target, options.name, limits, options.documents, patterns)
 }
 

@@ -34,6 +34,10 @@ pub fn Pattern.matches(self, path: [Text]) -> Bool {
 }
 
 // The patterns that the command line gave, by option.
-pub data Patterns { skip: List<Pattern> = [] }
+pub data Patterns { skip: List<Pattern> = [], allow: List<Pattern> = [] }
 
 pub fn Patterns.skips(self, path: [Text]) -> Bool { @skip.any(pattern => pattern.matches(path)) }
+
+pub fn Patterns.allows(self, path: [Text]) -> Bool {
+  @allow.is_empty() or @allow.any(pattern => pattern.matches(path))
+}

@@ -109,7 +109,10 @@ fn Planner.decide(edit self, found: Survey, candidate: Candidate) -> Entry {
 
   node = links.resolve(found, candidate.node, edit @allowance)
   (fate, risks) = match found.nodes[node].content {
-    :file(stamp) => (Fate.file(Source { node, stamp }), modes.file_risks(stamp.mode))
+    :file(stamp) => {
+      confirm_allowed(found, @patterns, candidate, node)
+      (Fate.file(Source { node, stamp }), modes.file_risks(stamp.mode))
+    }
     :folder(stamp) => {
       @open_folder(found, node, candidate)
       (Fate.folder, modes.folder_risks(stamp.mode))
@@ -131,6 +134,18 @@ fn Planner.decide(edit self, found: Survey, candidate: Candidate) -> Entry {
 
   if not risks.is_empty() { repairs.push(:stripped(risks)) }
   Entry { sent: candidate.sent, path: candidate.path, fate, repairs }
+}
+
+// `original` is the file that the candidate would get its bytes from. It's judged too, or a link
+// could bring in any file under an allowed name.
+fn confirm_allowed(found: Survey, patterns: Patterns, candidate: Candidate, original: NodeId) {
+  if not patterns.allows(found.names_of(original)) {
+    fail if original == candidate.node { Refusal.not_allowed } else { Refusal.link_to_refused }
+  }
+
+  if not patterns.allows(candidate.sent) or not patterns.allows(candidate.path) {
+    fail Refusal.not_allowed
+  }
 }
 
 // Pays for all of a folder's entries, or for none of them, and queues them. A folder that several

@@ -12,6 +12,7 @@ pub table Refusal   | message: Str {
   too_many_entries  | "it would go over the limit on entries"
   entries_used_up   | "the limit on entries was already used up"
   too_many_bytes    | "it would go over the limit on bytes"
+  not_allowed       | "it isn't an allowed kind of file"
   mount             | "it's a mount of something outside the upload"
   hard_link_escapes | "it has a hard link that wasn't found in the upload"
   link_escapes      | "the link leads out of the upload"
