@@ -35,6 +35,7 @@ claim before admission.admit(_, _, name, limits, documents, patterns) {
       and documents == options.documents
       and patterns.skip == options.skip
       and patterns.allow == options.allow
+      and patterns.require_any == options.require_any
       and limits.depth == options.max_depth
       and limits.entries == options.max_entries
       and limits.bytes == options.max_bytes.bytes
@@ -84,6 +85,7 @@ data Options {
   store: cli.File,  // the folder that holds admitted trees
   name: TreeName,  // the name of the new tree
   documents: List<Document>,  // refuse the whole upload unless this file survives
+  require_any: List<Pattern>,  // refuse the whole upload unless a nonempty match survives
   skip: List<Pattern>,  // leave out what matches, without blame
   allow: List<Pattern>,  // refuse each file that matches none of these
   max_depth: Size = 32,  // the most names in a path
@@ -96,6 +98,7 @@ Options is cli.Cli {
   store as "STORE",
   name as "NAME",
   documents as "--require PATH",
+  require_any as "--require-any PATTERN",
   skip as "--skip PATTERN",
   allow as "--allow PATTERN",
   max_bytes as "--max-bytes SIZE"
@@ -162,7 +165,7 @@ fn run(options: Options) -> Report {
     bytes: options.max_bytes.bytes,
   }
 
-  patterns = Patterns { skip: options.skip, allow: options.allow }
+  patterns = Patterns { skip: options.skip, allow: options.allow, require_any: options.require_any }
   admission.admit(source, target, options.name, limits, options.documents, patterns)
 }
 

@@ -581,7 +581,7 @@ test "a skipped folder costs one entry, whatever is in it" with scenarios {
     add_temporary_files("cache", 7)
     add_file("docs/spec.pdf", "spec\n")
     add_file("drawings/a.dwg", "dwg\n")
-    expect admit("--skip cache --max-entries 6") == CommandResult {
+    expect admit("--skip cache --require-any '*.dwg' --max-entries 6") == CommandResult {
       stdout: """
         skipped  "cache"
         accepted "docs/"
@@ -589,12 +589,18 @@ test "a skipped folder costs one entry, whatever is in it" with scenarios {
         accepted "drawings/"
         accepted "drawings/a.dwg"
 
+        required any "*.dwg": 1 survived
+
         4 accepted, 0 repaired, 0 refused, 1 skipped.
         Used 5 of 6 entries, and read 9 of 1,073,741,824 bytes.
         The upload is admitted.
 
         """,
     }
+
+    expect stored() == [
+      "job/", "job/docs/", "job/docs/spec.pdf=spec\n", "job/drawings/", "job/drawings/a.dwg=dwg\n",
+    ]
   })
 }
 
@@ -757,13 +763,15 @@ test "a path has to be allowed both as sent and as repaired" with scenarios {
       ("c\t.dwg", "c\n"),
     ])
 
-    expect admit("--allow '*revA.pdf' --allow c_.dwg") == CommandResult {
+    expect admit("--allow '*revA.pdf' --allow c_.dwg --require-any '*_revA.pdf'") == CommandResult {
       exit_code: 1,
       stdout: """
         refused  "a\\x09revA.pdf": it isn't an allowed kind of file
         accepted "a_revA.pdf"
         repaired "b\\x09revA.pdf": renamed to "b_revA.pdf"
         refused  "c\\x09.dwg": it isn't an allowed kind of file
+
+        required any "*_revA.pdf": 1 survived
 
         1 accepted, 1 repaired, 2 refused.
         Used 4 of 10,000 entries, and read 8 of 1,073,741,824 bytes.
@@ -832,10 +840,153 @@ test "the reasons from inspection come before a file's kind, and those from read
   })
 }
 
+test "a delivery is admitted without its junk, and its drawings are counted" with scenarios {
+  with_tool(() => {
+    add_files([
+      ("PO-17/Drawings/Bracket.PDF", "bracket\n"),
+      ("PO-17/Drawings/old/a.pdf", "old\n"),
+      ("PO-17/Drawings/Thumbs.db", "junk\n"),
+      ("PO-17/part.stp", "step\n"),
+      ("PO-17/._part.stp", "junk\n"),
+      ("__MACOSX/PO-17/._a.pdf", "junk\n"),
+    ])
+
+    options = "--skip __MACOSX --skip thumbs.db --skip '._*' --allow '*.pdf' --allow '*.stp'"
+    expect admit("{options} --require-any 'drawings/*.pdf' --require-any '*.stp'")
+      == CommandResult {
+        stdout: """
+          accepted "PO-17/"
+          skipped  "PO-17/._part.stp"
+          accepted "PO-17/Drawings/"
+          accepted "PO-17/Drawings/Bracket.PDF"
+          skipped  "PO-17/Drawings/Thumbs.db"
+          accepted "PO-17/Drawings/old/"
+          accepted "PO-17/Drawings/old/a.pdf"
+          accepted "PO-17/part.stp"
+          skipped  "__MACOSX"
+
+          required any "drawings/*.pdf": 1 survived
+          required any "*.stp": 1 survived
+
+          6 accepted, 0 repaired, 0 refused, 3 skipped.
+          Used 9 of 10,000 entries, and read 17 of 1,073,741,824 bytes.
+          The upload is admitted.
+
+          """,
+      }
+
+    expect stored() == [
+      "job/",
+      "job/PO-17/",
+      "job/PO-17/Drawings/",
+      "job/PO-17/Drawings/Bracket.PDF=bracket\n",
+      "job/PO-17/Drawings/old/",
+      "job/PO-17/Drawings/old/a.pdf=old\n",
+      "job/PO-17/part.stp=step\n",
+    ]
+  })
+}
+
+test "each pattern gets a line after the required documents', in the order given" with scenarios {
+  with_tool(() => {
+    add_files([
+      ("cert.pdf", ""),
+      ("docs/spec.pdf", "spec\n"),
+      ("model.stp", "step\n"),
+      ("notes.txt", "notes\n"),
+      ("old/list.pdf", "list\n"),
+    ])
+
+    first = "--require-any 'cert*.pdf' --require old/list.pdf --require notes.txt"
+    rest = "--require-any '*.pdf' --require-any '*.stp' --skip old --allow '*.pdf'"
+    expect admit("{first} {rest}") == CommandResult {
+      exit_code: 3,
+      stdout: """
+        accepted "cert.pdf"
+        accepted "docs/"
+        accepted "docs/spec.pdf"
+        refused  "model.stp": it isn't an allowed kind of file
+        refused  "notes.txt": it isn't an allowed kind of file
+        skipped  "old"
+
+        required "old/list.pdf": FAILED, it's skipped
+        required "notes.txt": FAILED, it isn't an allowed kind of file
+        required any "cert*.pdf": FAILED, no match with content survived
+        required any "*.pdf": 1 survived
+        required any "*.stp": FAILED, no match with content survived
+
+        3 accepted, 0 repaired, 2 refused, 1 skipped.
+        Used 6 of 10,000 entries, and read 5 of 1,073,741,824 bytes.
+        The upload is refused whole: a required document failed.
+
+        """,
+    }
+
+    expect stored().is_empty()
+  })
+}
+
+test "a pattern whose only match is empty refuses the upload whole" with scenarios {
+  with_tool(() => {
+    add_files([("a/Thumbs.db", "junk\n"), ("a/setup.exe", "program\n"), ("cert.pdf", "")])
+    add_file("spec.pdf", "spec\n")
+    expect admit("--require-any 'cert*.pdf' --skip Thumbs.db --allow '*.pdf' --max-depth 1")
+      == CommandResult {
+        exit_code: 3,
+        stdout: """
+          accepted "a/"
+          skipped  "a/Thumbs.db"
+          refused  "a/setup.exe": it's deeper than the limit
+          accepted "cert.pdf"
+          accepted "spec.pdf"
+
+          required any "cert*.pdf": FAILED, no match with content survived
+
+          3 accepted, 0 repaired, 1 refused, 1 skipped.
+          Used 5 of 10,000 entries, and read 5 of 1,073,741,824 bytes.
+          The upload is refused whole: a required document failed.
+
+          """,
+      }
+
+    expect stored().is_empty()
+  })
+}
+
+test "a link's copy meets a pattern, but a folder or a name that's renamed from it doesn't"
+    with scenarios {
+  with_tool(() => {
+    add_files([("folder/a", "1"), ("\tz", "1"), ("_z", "")])
+    add_link("link", "folder/a")
+    (pattern, code) = each(("link", 0), ("folder", 3), ("*z", 3), ("_z~1", 3))
+    expect admit("--require-any '{pattern}'").exit_code == code
+  })
+}
+
+test "no folder gets its entries first for a pattern" with scenarios {
+  with_tool(() => {
+    add_temporary_files("cache", 7)
+    add_file("docs/spec.pdf", "spec\n")
+    expect admit("--require-any docs/spec.pdf --max-entries 6").exit_code == 3
+  })
+}
+
+test "patterns are reported, and quoted, even if the top folder is refused" with scenarios {
+  with_tool(() => {
+    add_file("spec", "1")
+    expect admit(`--require-any '*"' --skip spec --max-entries 0`).stdout == """
+      required any "*\\"": FAILED, nothing was inspected
+
+      The upload is refused whole: it would go over the limit on entries.
+
+      """
+  })
+}
+
 test "a wrong pattern admits nothing" with scenarios {
   with_tool(() => {
     add_file("a.pdf", "a\n")
-    option = each("--skip", "--allow")
+    option = each("--skip", "--allow", "--require-any")
     ended = admit("{option} '{each("cache/", "", "/a", "a//b", ".", "../a", "a\tb")}'")
     expect ended.exit_code == 2 and ended.stdout == "" and ended.stderr.contains(option)
     expect stored().is_empty()

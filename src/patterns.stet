@@ -34,7 +34,11 @@ pub fn Pattern.matches(self, path: [Text]) -> Bool {
 }
 
 // The patterns that the command line gave, by option.
-pub data Patterns { skip: List<Pattern> = [], allow: List<Pattern> = [] }
+pub data Patterns {
+  skip: List<Pattern> = [],
+  allow: List<Pattern> = [],
+  require_any: List<Pattern> = [],
+}
 
 pub fn Patterns.skips(self, path: [Text]) -> Bool { @skip.any(pattern => pattern.matches(path)) }
 

@@ -2,7 +2,7 @@
 import system
 import ./budget { Allowance, Limits }
 import ./names
-import ./patterns { Patterns }
+import ./patterns { Pattern, Patterns }
 import ./plan { Entry, Repair }
 import ./refusals { Refusal }
 import ./required { Document }
@@ -38,6 +38,9 @@ pub fn Report.of_refused_folder(
 pub fn Report.is_admitted(self) -> Bool {
   @folder_refusal is none
     and @documents.all(document => required.failure_of(document, @entries) is none)
+    and @patterns.require_any.all(
+      pattern => @entries.any(entry => required.is_match_for(entry, pattern))
+    )
 }
 
 type Status = accepted | repaired | refused | skipped
@@ -65,7 +68,11 @@ pub fn Report.each_line<E>(self, print: fn(Str) fails E) {
     print("required {quoted(document)}: {@outcome_of(document)}")
   }
 
-  if not @documents.is_empty() { print("") }
+  for pattern in @patterns.require_any {
+    print("required any {quoted(pattern.text)}: {@outcome_of_any(pattern)}")
+  }
+
+  if not @documents.is_empty() or not @patterns.require_any.is_empty() { print("") }
 
   if @folder_refusal is none {
     print(@totals_line())
@@ -75,10 +82,12 @@ pub fn Report.each_line<E>(self, print: fn(Str) fails E) {
   print(@verdict_line())
 }
 
+const uninspected = "FAILED, nothing was inspected"
+
 fn Report.outcome_of(self, document: Document) -> Text {
   claim is_inert(result)
 
-  if @folder_refusal is not none { return "FAILED, nothing was inspected" }
+  if @folder_refusal is not none { return uninspected }
 
   failure = required.failure_of(document, @entries) else return "survived"
   match failure {
@@ -87,6 +96,19 @@ fn Report.outcome_of(self, document: Document) -> Text {
     :skipped => "FAILED, it's skipped"
     :refused(reason) => "FAILED, {reason.message}"
     :folder_refused(reason) => "FAILED, its folder is refused: {reason.message}"
+  }
+}
+
+fn Report.outcome_of_any(self, pattern: Pattern) -> Text {
+  claim is_inert(result)
+
+  if @folder_refusal is not none { return uninspected }
+
+  count = @entries.count(entry => required.is_match_for(entry, pattern))
+  if count == 0 {
+    "FAILED, no match with content survived"
+  } else {
+    "{count.with_commas()} survived"
   }
 }
 

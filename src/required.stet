@@ -1,6 +1,7 @@
 // The documents without which an upload is refused whole.
 import system
 import ./names
+import ./patterns { Pattern }
 import ./plan { Entry }
 import ./refusals { Refusal }
 
@@ -13,6 +14,12 @@ pub type Failure = missing | is_folder | skipped | refused(Refusal) | folder_ref
 
 // A file whose name was only repaired into the document's doesn't count.
 pub fn is_entry_for(entry: Entry, document: Str) -> Bool { entry.sent.join("/") == document }
+
+// True if the entry is one of the files that `--require-any` asks for.
+pub fn is_match_for(entry: Entry, pattern: Pattern) -> Bool {
+  :file(source) = entry.fate else return false
+  source.stamp.size > 0 and pattern.matches(entry.sent) and pattern.matches(entry.path)
+}
 
 // True if a document's path goes through `folder`, as a/b/c.pdf does through a and a/b.
 pub fn names_folder(documents: [Document], folder: Str) -> Bool {
