@@ -4,7 +4,7 @@ import io
 import ./budget { Allowance, Limits }
 import ./leases { LeaseWait }
 import ./names { CleanName }
-import ./patterns { Patterns }
+import ./patterns { Pattern, Patterns }
 import ./plan { Entry, Plan }
 import ./refusals { Refusal }
 import ./report { Report }
@@ -74,9 +74,9 @@ pub fn admit(
     bytes_read: Allowance(limits.bytes),
   }
 
-  findings.entries.sort_by_int(entry => turn_of(entry, documents))
+  turns = turns_for(documents, patterns)
   target.with_draft(draft => {
-    copy_entries(source, found, edit findings.entries, draft, edit findings.bytes_read)
+    copy_entries(source, found, edit findings.entries, turns, draft, edit findings.bytes_read)
     if findings.is_admitted() { findings.has_changed = source.has_changed_since(found) }
     publish_if_admitted(findings, target, draft, name)
   })
@@ -84,11 +84,27 @@ pub fn admit(
   findings
 }
 
-// Required documents are copied before other files, which could otherwise use up the bytes. The
-// plan's order holds within each turn.
-fn turn_of(entry: Entry, documents: [Document]) -> Int {
-  if entry.fate is :folder { return 0 }
-  if documents.any(document => required.is_entry_for(entry, document)) { 1 } else { 2 }
+// What's required is copied before other files, which could otherwise use up the bytes. The plan's
+// order holds within each turn.
+type Turn = folders | documents(List<Document>) | one_match(Pattern) | rest
+
+fn turns_for(documents: [Document], patterns: Patterns) -> List<Turn> {
+  matches = patterns.require_any.map(pattern => Turn.one_match(pattern))
+  [Turn.folders, :documents(documents)] + matches + [Turn.rest]
+}
+
+fn Turn.includes(self, entry: Entry) -> Bool {
+  match self {
+    :folders => entry.fate is :folder
+    :documents(documents) => documents.any(document => required.is_entry_for(entry, document))
+    :one_match(pattern) => required.is_match_for(entry, pattern)
+    :rest => true
+  }
+}
+
+// True if the turn needs nothing more once this entry has been tried.
+fn Turn.is_met_by(self, tried: Entry) -> Bool {
+  self is :one_match(pattern) and required.is_match_for(tried, pattern)
 }
 
 fn publish_if_admitted(findings: Report, target: Store, draft: Draft, name: CleanName) {
@@ -107,6 +123,7 @@ fn copy_entries(
   source: Upload,
   found: Survey,
   edit entries: [Entry],
+  turns: [Turn],
   draft: Draft,
   edit bytes_read: Allowance,
 ) {
@@ -116,11 +133,21 @@ fn copy_entries(
     old bytes_read.used + upload.bytes_received() + into.size <= old bytes_read.limit
   }
 
-  var lease_wait = LeaseWait()
-  for edit entry in entries {
+  var lease_wait = LeaseWait(), is_tried = List.filled(entries.size, false)
+  for turn in turns {
     invariant bytes_read.used == old bytes_read.used + upload.bytes_received()
 
-    copy_entry(source, found, edit entry, draft, edit bytes_read, edit lease_wait)
+    if any at in 0..entries.size { is_tried[at] and turn.is_met_by(entries[at]) } { continue }
+
+    for at, edit entry in entries {
+      invariant bytes_read.used == old bytes_read.used + upload.bytes_received()
+
+      if is_tried[at] or not turn.includes(entry) { continue }
+
+      is_tried[at] = true
+      copy_entry(source, found, edit entry, draft, edit bytes_read, edit lease_wait)
+      if turn.is_met_by(entry) { break }
+    }
   }
 }
 

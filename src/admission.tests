@@ -201,6 +201,76 @@ test "folders get their entries in the model's order, and the report says where 
   expect reasons.sorted() == refused.map(((shelf, reason)) => "{shelf.path}: {reason}").sorted()
 }
 
+// The files of an upload that's short of bytes, in the order that they get them when nothing is
+// required. The last is a link to the first.
+table Sheet | path: Str {
+  a_pdf     | "a.pdf"
+  a_stp     | "a.stp"
+  b_pdf     | "b.pdf"
+  inner_pdf | "a/b.pdf"
+  inner_stp | "a/b.stp"
+  link      | "0.stp"
+}
+
+table Wish | pattern: Str {
+  pdf      | "*.pdf"
+  stp      | "*.stp"
+  inner    | "a/*"
+}
+
+fn Wish.covers(self, sheet: Sheet) -> Bool {
+  if self is :inner { sheet.path.starts_with("a/") } else { sheet.path.ends_with(@name) }
+}
+
+type SheetSize = Size where it <= 4
+type FewSheets = List<Sheet> where it.size <= 2
+type Wishes = List<Wish> where it.size <= 4
+
+// The model of who gets the bytes.
+type Purse { sizes: List<Int>, left: Int, kept: Set<Sheet> = Set() }
+
+fn Purse.offer(edit self, sheet: Sheet) {
+  if @kept.has(sheet) or @sizes[Int(sheet)] > @left { return }
+  @left -= @sizes[Int(sheet)]
+  @kept.add(sheet)
+}
+
+fn Purse.counts(self, wish: Wish, sheet: Sheet) -> Bool {
+  wish.covers(sheet) and @sizes[Int(sheet)] > 0
+}
+
+fn Purse.meets(self, wish: Wish) -> Bool { @kept.any(sheet => @counts(wish, sheet)) }
+
+test "files get their bytes in the model's order" (
+  own_sizes: [SheetSize; 5],
+  wanted: FewSheets,
+  wishes: Wishes,
+  bytes: Small,
+) {
+  io.make_folders("store")
+  for at, size in own_sizes { add_file(Sheet.all[at].path, "x".repeat(size)) }
+  add_link(Sheet.link.path, Sheet.a_pdf.path)
+
+  var purse = Purse { sizes: own_sizes.map(size => Int(size)) + [Int(own_sizes[0])], left: bytes }
+  for sheet in Sheet.all.filter(sheet => wanted.has(sheet)) { purse.offer(sheet) }
+  for wish in wishes {
+    for sheet in Sheet.all {
+      if not purse.meets(wish) and purse.counts(wish, sheet) { purse.offer(sheet) }
+    }
+  }
+
+  for sheet in Sheet.all { purse.offer(sheet) }
+
+  patterns = Patterns { require_any: patterns_of(wishes.map(wish => copy wish.pattern)) }
+  documents = wanted.map(sheet => Document(sheet.path))
+  findings = admit_with(Limits { depth: 9, entries: 99, bytes }, documents, patterns)
+  files = findings.entries.filter(entry => entry.fate is :file(_))
+  expect Set.of(files.map(entry => entry.path.join("/")))
+    == Set.of(purse.kept.map(sheet => copy sheet.path))
+  expect io.exists("store/job")
+    == (purse.kept.has_all(Set.of(wanted)) and wishes.all(wish => purse.meets(wish)))
+}
+
 // The names that a supplier gives to the outside file "secret".
 table Spot | folder: Str {
   x        | "up/a"

@@ -963,6 +963,58 @@ test "a link's copy meets a pattern, but a folder or a name that's renamed from 
   })
 }
 
+test "bytes go to required documents, then to one match of each unmet pattern, then to the rest"
+    with scenarios {
+  with_tool(() => {
+    add_files([
+      ("a.txt", "aaaa\n"),
+      ("big.dwg", "0123456789abcdef\n"),
+      ("docs/spec.pdf", "spec\n"),
+      ("docs/z.pdf", "z\n"),
+      ("empty.dwg", ""),
+      ("parts/1.dwg", "one\n"),
+      ("parts/2.dwg", "two\n"),
+      ("b.pdf", "bbbbb\n"),
+    ])
+
+    patterns = "--require-any '*.pdf' --require-any '*.dwg'"
+    expect admit("{patterns} --require docs/spec.pdf --max-bytes 11") == CommandResult {
+      exit_code: 1,
+      stdout: """
+        refused  "a.txt": it would go over the limit on bytes
+        refused  "b.pdf": it would go over the limit on bytes
+        refused  "big.dwg": it would go over the limit on bytes
+        accepted "docs/"
+        accepted "docs/spec.pdf"
+        accepted "docs/z.pdf"
+        accepted "empty.dwg"
+        accepted "parts/"
+        accepted "parts/1.dwg"
+        refused  "parts/2.dwg": it would go over the limit on bytes
+
+        required "docs/spec.pdf": survived
+        required any "*.pdf": 2 survived
+        required any "*.dwg": 1 survived
+
+        6 accepted, 0 repaired, 4 refused.
+        Used 10 of 10,000 entries, and read 11 of 11 bytes.
+        The upload is admitted without its refused entries.
+
+        """,
+    }
+
+    expect stored() == [
+      "job/",
+      "job/docs/",
+      "job/docs/spec.pdf=spec\n",
+      "job/docs/z.pdf=z\n",
+      "job/empty.dwg=",
+      "job/parts/",
+      "job/parts/1.dwg=one\n",
+    ]
+  })
+}
+
 test "no folder gets its entries first for a pattern" with scenarios {
   with_tool(() => {
     add_temporary_files("cache", 7)
@@ -1170,6 +1222,25 @@ test "a change to what's skipped isn't a change to the upload" with scenarios {
     })
 
     expect exit_code == 0 and lines.last() == "The upload is admitted."
+  })
+}
+
+test "a match that's changed after inspection doesn't count, and the next gets its turn"
+    with scenarios {
+  with_tool(() => {
+    add_files([("bulk", "1"), ("x.pdf", "2"), ("y.pdf", "3")])
+    is_last_emptied = each(false, true)
+    (exit_code, lines) = admit_changed("--require-any '*.pdf' --max-bytes 1", () => {
+      io.open_to_write("up/x.pdf").resize(0)
+      if is_last_emptied { io.open_to_write("up/y.pdf").resize(0) }
+    })
+
+    if is_last_emptied {
+      expect exit_code == 3 and stored().is_empty()
+    } else {
+      expect exit_code == 1 and lines.has(`required any "*.pdf": 1 survived`)
+      expect stored() == ["job/", "job/y.pdf=3"]
+    }
   })
 }
 
