@@ -30,7 +30,10 @@ pub fn admit(
   documents: [Document],
   patterns: Patterns,
 ) -> Report {
-  claim before publish_if_admitted(judged, _, _, _) { judged.documents == documents }
+  claim before publish_if_admitted(judged, _, _, _) {
+    judged.documents == documents and judged.patterns == patterns
+  }
+
   claim if succeeds { result.bytes_read.used <= limits.bytes }
 
   // No read asks for more than the run has left, and the report shows exactly what was read.
@@ -45,6 +48,10 @@ pub fn admit(
   claim before copy_entry(_, _, entry, _, _, _) {
     entry.fate is :refused(_) | :skipped or entry.path.size <= limits.depth
   }
+
+  // It gets nothing that's skipped, and no file that isn't allowed or is copied from one that
+  // isn't.
+  claim before copy_entry(_, survey, entry, _, _, _) { plan.obeys(patterns, survey, entry) }
 
   // The report says "admitted" just when the tree was published, and all that it keeps was written.
   claim if succeeds { result.is_admitted() == (Store.publish returned _) }
@@ -114,6 +121,17 @@ fn publish_if_admitted(findings: Report, target: Store, draft: Draft, name: Clea
     }
   }
 
+  claim before Store.publish(_, _, _) {
+    every pattern in findings.patterns.require_any {
+      any entry in findings.entries {
+        entry.fate is :file(original)
+          and original.stamp.size > 0
+          and pattern.matches(entry.sent)
+          and pattern.matches(entry.path)
+      }
+    }
+  }
+
   claim if succeeds { findings.is_admitted() == (Store.publish returned _) }
 
   if findings.is_admitted() { target.publish(draft, name) }
@@ -133,14 +151,46 @@ fn copy_entries(
     old bytes_read.used + upload.bytes_received() + into.size <= old bytes_read.limit
   }
 
+  // Each entry is tried once at most, as it was planned, and the turn for the rest leaves none out.
+  claim Draft.add_file.calls.size + Draft.add_folder.calls.size <= entries.size
+  claim before copy_entry(_, survey, entry, _, _, _) {
+    identical(survey, found) and any planned in old entries { identical(planned, entry) }
+  }
+
+  claim if succeeds and turns.has(:rest) {
+    every entry in entries { is_written(entry) }
+  }
+
   var lease_wait = LeaseWait(), is_tried = List.filled(entries.size, false)
-  for turn in turns {
+  for turns_taken, turn in turns {
     invariant bytes_read.used == old bytes_read.used + upload.bytes_received()
+    invariant Draft.add_file.calls.size + Draft.add_folder.calls.size
+      <= is_tried.count(tried => tried)
+    invariant every i in 0..entries.size {
+      if is_tried[i] { is_written(entries[i]) } else { identical(entries[i], (old entries)[i]) }
+    }
+
+    invariant if turns[..turns_taken].has(:rest) {
+      every tried in is_tried { tried }
+    }
 
     if any at in 0..entries.size { is_tried[at] and turn.is_met_by(entries[at]) } { continue }
 
     for at, edit entry in entries {
       invariant bytes_read.used == old bytes_read.used + upload.bytes_received()
+      invariant Draft.add_file.calls.size + Draft.add_folder.calls.size
+        <= is_tried.count(tried => tried)
+      invariant every i in 0..entries.size {
+        if is_tried[i] { is_written(entries[i]) } else { identical(entries[i], (old entries)[i]) }
+      }
+
+      invariant if turns[..turns_taken].has(:rest) {
+        every tried in is_tried { tried }
+      }
+
+      invariant if turn is :rest {
+        every i in 0..at { is_tried[i] }
+      }
 
       if is_tried[at] or not turn.includes(entry) { continue }
 
@@ -167,6 +217,10 @@ fn copy_entry(
   // A file stays in the report only if its checks passed against the stamp that the plan gave.
   claim if succeeds and entry.fate is :file(original) {
     Upload.read_file(expected: original.stamp) returned _
+  }
+
+  claim before Upload.read_file(_, path, _, _, _, _) {
+    old entry.fate is :file(original) and path == found.path_of(original.node)
   }
 
   claim Draft.add_file.calls.size + Draft.add_folder.calls.size <= 1

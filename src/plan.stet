@@ -3,7 +3,7 @@ import ./budget { Allowance, Limits }
 import ./links
 import ./modes { Risk }
 import ./names { CleanName, Namer }
-import ./patterns { Patterns }
+import ./patterns { Pattern, Patterns }
 import ./refusals { Refusal }
 import ./survey { NodeId, Stamp, Survey }
 
@@ -48,6 +48,23 @@ spec fn copies_only_a_file(found: Survey, entry: Entry) -> Bool {
   found.nodes.get(Int(source.node)) is some(node) and node.content is :file(_)
 }
 
+spec fn matches_one_of(choices: [Pattern], path: [Text]) -> Bool {
+  any pattern in choices { pattern.matches(path) }
+}
+
+// True if the entry stays out of the tree, or `--skip` and `--allow` have nothing against it.
+pub spec fn obeys(patterns: Patterns, found: Survey, entry: Entry) -> Bool {
+  match entry.fate {
+    :folder => not matches_one_of(patterns.skip, entry.sent)
+    :file(source) => not matches_one_of(patterns.skip, entry.sent)
+      and (patterns.allow.is_empty()
+        or (matches_one_of(patterns.allow, entry.sent)
+          and matches_one_of(patterns.allow, entry.path)
+          and matches_one_of(patterns.allow, found.names_of(source.node))))
+    :refused(_) | :skipped => true
+  }
+}
+
 // Fails with a Refusal if the top folder itself is refused.
 pub fn make(found: Survey, limits: Limits, patterns: Patterns) -> Plan {
   claim if succeeds {
@@ -63,6 +80,10 @@ pub fn make(found: Survey, limits: Limits, patterns: Patterns) -> Plan {
   // A pipe, a device or anything else that inspection refused is never the source of a copy.
   claim if succeeds {
     every entry in result.entries { copies_only_a_file(found, entry) }
+  }
+
+  claim if succeeds {
+    every entry in result.entries { obeys(patterns, found, entry) }
   }
 
   top = found.top()
