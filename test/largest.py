@@ -33,7 +33,7 @@ def make_deepest_folder(upload):
 
 
 os.umask(0o022)
-for name in ["store", "full", "deep", "folders", "crowded", "bomb", "winding"]:
+for name in ["store", "full", "deep", "folders", "crowded", "sifted", "bomb", "winding"]:
     os.mkdir(name)
 
 # Exactly as many entries and bytes as are allowed, with names that all clean up to the same one.
@@ -72,6 +72,27 @@ admit(
     'refused  "drawings": the limit on entries was already used up',
     "Used 10,000 of 10,000 entries",
     options=["--require", "docs/spec.pdf"],
+)
+
+# Patterns on the longest paths. Each match is too large but the last, and a skipped folder is over
+# the limit by itself.
+os.mkdir("sifted/cache")
+for number in range(10_001):
+    create(f"sifted/cache/{number}")
+folder = make_deepest_folder("sifted")
+for number in range(9_967):
+    create(f"{number:0251}.{['pdf', 'exe', 'tmp'][number % 3]}", 2, folder)
+create("z.PDF", 1, folder)
+longest = "*d/" * 31 + "*.pdf"
+admit(
+    "sifted",
+    1,
+    f'required any "{longest}": 1 survived',
+    "32 accepted, 0 repaired, 6,645 refused, 3,323 skipped.",
+    "Used 10,000 of 10,000 entries",
+    options=["--skip=cache", "--skip=*.tmp", f"--allow={longest}", f"--require-any={longest}"]
+    + [f"--skip={'*0' * count}*y*" for count in range(25)]
+    + ["--max-bytes=1"],
 )
 
 # This would expand to a billion files.
