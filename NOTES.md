@@ -76,6 +76,8 @@
   link matches. Only the first refuses a link that leads to or through it.
 - A required path that's skipped, or inside something skipped, fails because "it's skipped". One that
   matches `--skip` but wasn't sent is missing.
+- A path as sent is the one that inspection finds an entry under, even if it has just been moved
+  there. A name that's only repaired into a match for `--skip` isn't skipped.
 - A path as sent and as repaired may match different `--allow` patterns, but both have to match the
   same `--require-any`. A link's copy meets `--require-any` by its own path.
 - A file that isn't allowed is left unread. The reasons from inspection, and from following a link,

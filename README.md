@@ -7,7 +7,8 @@ run and entries over a limit are refused. It runs on Linux.
 
 Build it with `stet release -o out/admit`.
 
-    admit UPLOAD STORE NAME [--require PATH]... [--max-depth N] [--max-entries N] [--max-bytes SIZE]
+    admit UPLOAD STORE NAME [--require PATH]... [--require-any PATTERN]...
+      [--skip PATTERN]... [--allow PATTERN]... [--max-depth N] [--max-entries N] [--max-bytes SIZE]
 
 The new tree is STORE/NAME. STORE has to exist, and only trusted users should be able to write there.
 Runs can work side by side. Anyone who can read STORE can lock it, and a run then waits for a minute
@@ -21,13 +22,16 @@ suppliers can link only files that they own, or can already read and write.
 | Option | Default | Meaning |
 |-|-|-|
 | `--require PATH` | | Refuse the whole upload unless this file survives. It can be repeated. |
+| `--require-any PATTERN` | | Refuse the whole upload unless a nonempty file survives that matches, both as sent and as repaired. It can be repeated, and each has to be met. |
+| `--skip PATTERN` | | Leave out, unread and without blame, each entry whose path as sent matches, and all that's in it. It can be repeated. |
+| `--allow PATTERN` | any file | Refuse each file whose path, as sent or as repaired, matches none of these. Folders aren't judged. It can be repeated. |
 | `--max-depth N` | 32 | The most names in a path. A file at the top has one. |
 | `--max-entries N` | 10000 | The most entries. Each link that's followed, and each entry that it adds, counts too. |
 | `--max-bytes SIZE` | 1G | The most bytes to read from files, again for each copy. K, M and G are powers of 1,024. |
 
 | Exit code | Meaning |
 |-|-|
-| 0 | Admitted, perhaps with repairs. |
+| 0 | Everything is admitted but what's skipped, perhaps with repairs. |
 | 1 | Admitted, but some entries were refused, or the upload changed during the run and may be incomplete. |
 | 2 | It couldn't run, as with a wrong argument, a name that's taken, a full disk or a STORE that stays locked. There's no report. |
 | 3 | Refused whole. Nothing was admitted. |
@@ -62,6 +66,50 @@ prints this, and exits with 1:
     Used 7 of 10,000 entries, and read 16 of 1,073,741,824 bytes.
     The upload is admitted without its refused entries.
 
+## Patterns
+
+A pattern is one or more names joined by `/`, and matches a path's last names. So `drawings/*.pdf`
+matches PO-17/Drawings/a.PDF, but not drawings/old/a.pdf. `*` stands for any run of characters within
+a name, even none or a leading dot. ASCII letters match in either case, and other characters match
+only themselves. A pattern has to be printable, and none of its names can be empty, `.` or `..`.
+
+    mkdir -p delivery/PO-17/Drawings delivery/__MACOSX/PO-17 store
+    echo bracket > delivery/PO-17/Drawings/Bracket.PDF
+    echo junk > delivery/PO-17/Drawings/Thumbs.db
+    echo step > delivery/PO-17/part.stp
+    echo program > delivery/PO-17/setup.exe
+    echo junk > delivery/__MACOSX/PO-17/._part.stp
+    chmod -R go-w delivery
+    out/admit delivery store order-18 --skip __MACOSX --skip thumbs.db \
+      --allow '*.pdf' --allow '*.stp' --require-any 'drawings/*.pdf'
+
+prints this, and exits with 1 because of setup.exe:
+
+    accepted "PO-17/"
+    accepted "PO-17/Drawings/"
+    accepted "PO-17/Drawings/Bracket.PDF"
+    skipped  "PO-17/Drawings/Thumbs.db"
+    accepted "PO-17/part.stp"
+    refused  "PO-17/setup.exe": it isn't an allowed kind of file
+    skipped  "__MACOSX"
+
+    required any "drawings/*.pdf": 1 survived
+
+    4 accepted, 0 repaired, 1 refused, 2 skipped.
+    Used 7 of 10,000 entries, and read 13 of 1,073,741,824 bytes.
+    The upload is admitted without its refused entries.
+
+A link can't bring in a file that's skipped or isn't allowed. When bytes run short, `--require`
+documents get them first, and then one match of each `--require-any` that isn't met yet.
+
+Patterns have these limits:
+- Names are judged, never contents. A program that's sent as drawing.pdf is allowed by `*.pdf`, and
+  meets it.
+- Accents that are spelled differently don't match. An é that's one character isn't an e with a
+  combining accent, as a Mac may send it.
+- No folder gets its entries first for a pattern, so an oversized folder that isn't skipped can still
+  fail a `--require-any`.
+
 ## How sure it is
 
 The program inspects the upload, plans the tree in memory, and then copies what the plan says. Before
@@ -80,7 +128,12 @@ changed, and the exit code is 1. A change after this last look goes unnoticed.
   only if the check for a swap passes again after the last read. What those checks notice is only tested.
 - The program makes only files and folders, and never with a risky mode. A draft's folder is made
   with mode 700. The modes that end up on the disk, as in a setgid store, are only tested.
-- Nothing is published unless the report has each `--require` path as a file that wasn't refused.
+- Nothing is published unless the report has each `--require` path as a file that was kept.
+  It also has to keep a file for each `--require-any` that matches both as sent and as repaired, and
+  wasn't empty at inspection.
+- No entry is written whose own path as sent matches `--skip`. With `--allow`, a file is written only
+  if its path as sent, its repaired path and the path that it's read from are all allowed. What a
+  pattern matches is only tested.
 - An upload counts as admitted just when its tree was published, and each entry that the report
   keeps was written before that. Publishing is a sync and then a rename that replaces nothing.
 - An upload is admitted only with a last look, and nothing is copied after it. A report earns exit
@@ -102,14 +155,19 @@ program that refused every upload would pass them, so it's the tests that show t
   and that a refused file leaves nothing behind. Some of this is on random uploads on a real disk.
 - That the folders in required paths get their entries first, and why each other folder is refused,
   against a model.
+- What a pattern matches, and who gets the bytes when they run short, against models. Whole reports
+  and trees with random patterns are compared with a model's on a real disk.
+- That nothing gets in from inside a skipped folder or by a link to what's skipped, and that no swap
+  passes off a skipped or disallowed file as another, at every file operation on a simulated disk.
 - Where links lead, against a model and against Linux. Hard links and clashing names.
 - That nothing from outside gets in and no pipe stalls the run: thirteen kinds of swap at every file
   operation on a simulated disk, two of them of UPLOAD itself, and a race on a real one. Mounts and
   devices are tested only in simulation.
 - That a file with a name outside stays out while its other names are added, moved and removed, in a
-  race on a real disk. Coarse file times are tested only in simulation.
-- That with exit code 0 nothing is missing that was in the upload when the last look began: with
-  entries moved at every moment on a simulated disk with coarse times, and during a copy on a real one.
+  race on a real disk. Coarse file times, and skipped names in that race, are tested only in simulation.
+- That with exit code 0 nothing is missing that was in the upload when the last look began, unless
+  it's skipped: with entries moved at every moment on a simulated disk with coarse times, and during a
+  copy on a real one.
 - That the tree appears whole or not at all through kills, power cuts, disk failures and two runs
   at once, and that a draft is private at every moment.
 - That a signal stops a run at any stage before it publishes, and leaves no draft.
