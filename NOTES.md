@@ -1,9 +1,10 @@
 # Notes
 
 ## Open questions
-- **Should a name that's both skipped and too deep count as a hard link that was found?** It does,
-  since the only exception that was asked for is a name inside a skipped folder. A name that's too
-  deep and isn't skipped doesn't count, so `--skip` can let in a file that would be refused without it.
+- **Should a folder that a pattern names be dropped as a wrapper?** It is, since only a `--require`
+  path was asked to keep one. Rules 4 and 10 are about the tree, so a pattern then has to match without
+  the wrapper's name too. With `--unwrap`, a delivery of drawings/a.pdf alone becomes a.pdf, which
+  fails `--require-any 'drawings/*.pdf'` and is refused by `--allow 'drawings/*.pdf'`.
 
 ## Rules that must always hold
 1. The admitted tree holds only plain files and folders, with printable names and no risky modes.
@@ -16,11 +17,15 @@
 6. The admitted tree appears whole or not at all, and never replaces anything.
 7. The report is true of the admitted tree, and no name can forge a line in it.
 8. Exit code 0 means that every entry in the upload when the last look began is in the report and
-   the tree, apart from what's skipped.
-9. A folder that isn't named in any required path never takes the entries that those named need.
+   the tree, apart from what's skipped. A wrapper is only in the report.
+9. A folder that isn't named in any required path never takes the entries that those named need. A
+   wrapper counts as named, since those paths start inside it.
 10. With `--allow`, every file in the tree has an allowed path, and has the bytes of a file that was
     sent under one, whatever is linked, repaired or swapped.
 11. Nothing that's skipped reaches the tree.
+12. If a wrapper is dropped, each admitted file is at its path below the wrapper, with only the usual
+    repairs to its names, and has the bytes that were sent.
+13. Without a wrapper, `--unwrap` changes nothing.
 
 ## Other rules
 - An entry that's over a budget is refused by itself, and the rest of the upload is admitted.
@@ -53,7 +58,7 @@
 - Both a link's copy and what it leads to have to be within the limit on depth.
 - A hard-linked file is admitted, as separate files, only if all its names were found in the upload.
   A name that's skipped or disallowed counts, unless it's inside a skipped folder or has changed by
-  the second look.
+  the second look. One that's too deep counts only if it's also skipped.
 - Owners aren't checked, so a hard link to someone else's file is admitted once that file's other
   names are gone.
 - A file isn't refused just for being open for writing. So one that's written through a memory mapping
@@ -83,6 +88,16 @@
 - A file that isn't allowed is left unread. The reasons from inspection, and from following a link,
   come before that one. A link to a file whose sent path isn't allowed "leads to or through an entry
   that's refused", but that file's copy in a linked folder "isn't an allowed kind of file".
+- With `--unwrap`, the wrapper is the top's only entry that isn't skipped, if inspection found it to
+  be a folder and no `--require` path starts with its exact name and a slash. A refused entry beside it
+  means that there's no wrapper, and one that arrives after the top's listing is only a change.
+- A wrapper's line says "unwrapped" and nothing else, whatever its name and mode. It costs one entry
+  and one name of depth. The other lines have their paths as sent, and so does "a plain copy of".
+- A wrapper that's refused, for any reason, has its usual line, and each `--require` fails because
+  "its folder is refused". If nothing is required, an empty tree is admitted with exit code 1.
+- A path as sent has the wrapper's name in it, and a repaired path doesn't. A `--require` path starts
+  inside the wrapper, so it never means a skipped entry beside it.
+- A link in a wrapper may still lead out of it and back in, as ../PO-17/a.pdf does.
 - A file that another local process holds a lease on delays the run until the lease is broken. All
   such delays together take a minute at most, and after that a leased file is refused as unreadable.
 - A run waits for the store's lock after inspection, and says nothing while it waits. That minute is
