@@ -47,6 +47,12 @@ pub data Node {
   content: Content,
   children: Map<Text, NodeId> = Map(),
   listed_as: Stamp? = none,
+  is_refused_folder: Bool = false,
+}
+
+// True if inspection found a folder here, even one that it refused.
+pub fn Node.is_folder(self) -> Bool {
+  if @content is :refused(_) { @is_refused_folder } else { @content is :folder(_) }
 }
 
 // `has_run_out` is set once a folder has been refused for the limit on entries.
@@ -58,9 +64,11 @@ pub fn Survey.new(top: Stamp) -> Survey {
 
 pub fn Survey.top(self) -> NodeId { NodeId.at(@nodes, 0) }
 
-pub fn Survey.add(edit self, folder: NodeId, name: Str, take content: Content) {
+pub fn Survey.add(edit self, folder: NodeId, name: Str, take content: Content) -> NodeId {
   @nodes.push(Node { name, parent: folder, depth: @nodes[folder].depth + 1, content })
-  @nodes[folder].children[name] = NodeId.at(@nodes, @nodes.size - 1)
+  id = NodeId.at(@nodes, @nodes.size - 1)
+  @nodes[folder].children[name] = id
+  id
 }
 
 pub fn Survey.mark_listed(edit self, folder: NodeId, stamp: Stamp) {
@@ -69,8 +77,9 @@ pub fn Survey.mark_listed(edit self, folder: NodeId, stamp: Stamp) {
 
 // A skipped entry stays skipped, but no longer counts as a hard link that was found.
 pub fn Survey.refuse(edit self, id: NodeId, reason: Refusal) {
-  edit content = @nodes[id].content
-  content = if content is :skipped(_) { :skipped(none) } else { :refused(reason) }
+  edit node = @nodes[id]
+  node.is_refused_folder = node.is_folder()
+  node.content = if node.content is :skipped(_) { :skipped(none) } else { :refused(reason) }
   if reason is :too_many_entries | :entries_used_up { @has_run_out = true }
 }
 

@@ -114,11 +114,8 @@ fn Upload.list_folder(
   for at, (name, seen) in entries {
     invariant found.nodes.size == old found.nodes.size + at
 
-    found.add(
-      id,
-      name,
-      if is_too_deep and seen is not :skipped(_) { :refused(:too_deep) } else { seen },
-    )
+    child = found.add(id, name, seen)
+    if is_too_deep and seen is not :skipped(_) { found.refuse(child, :too_deep) }
   }
 }
 

@@ -1,0 +1,66 @@
+import system { FakeDisk }
+import ./budget { Limits }
+import ./fixtures { add_file, add_folder, add_link, add_pipe, patterns_of, set_mode, upload_folder }
+import ./patterns { Patterns }
+import ./upload { Upload }
+
+with Fs, Disk, FileInfo, FileControl = FakeDisk.new()
+
+fn inspected(depth: Size = 9, entries: Size = 99) -> Survey {
+  patterns = Patterns { skip: patterns_of(["*.tmp"]) }
+  Upload.open("up").inspect(Limits { depth, entries, bytes: 0 }, [], patterns)
+}
+
+type Kind = file | folder | pipe | link_to_folder
+
+fn add(name: Str, kind: Kind) {
+  match kind {
+    :file => add_file(name, "")
+    :folder => add_folder(name)
+    :pipe => add_pipe(name)
+    :link_to_folder => add_link(name, ".")
+  }
+}
+
+test "a lone entry is a wrapper only if it's a folder, and unwrapping was asked for" {
+  (kind, should_unwrap) = (each(Kind.all), each(false, true))
+  add("PO-17", kind)
+  wrapper = find(inspected(depth: each(0, 1)), [], should_unwrap)
+  if kind is :folder and should_unwrap { expect wrapper == "PO-17" } else { expect wrapper is none }
+}
+
+test "any other entry at the top means that there's no wrapper, unless it's skipped" {
+  add_folder("m")
+  (name, kind) = (each("a", "z"), each(Kind.all))
+  add("{name}.tmp", kind)
+  expect find(inspected(), [], true) == "m"
+
+  add(name, kind)
+  expect find(inspected(), [], true) is none
+}
+
+test "an upload with nothing but what's skipped has no wrapper" {
+  _ = upload_folder()
+  if each(false, true) { add_folder("cache.tmp") }
+  expect find(inspected(), [], true) is none
+}
+
+test "a folder is kept only by a required path that starts with its exact name and a slash" {
+  add_folder("docs")
+  expect find(inspected(), ["a.pdf", each(Document("docs/a.pdf"), "docs/a/b.pdf")], true) is none
+
+  document = each(Document("docs"), "docs2/a.pdf", "doc/a.pdf", "Docs/a.pdf", "a/docs/b.pdf")
+  expect find(inspected(), [document], true) == "docs"
+}
+
+test "a folder that's refused is still a wrapper" {
+  add_file("PO-17/a", "")
+  expect find(inspected(entries: 1), [], true) == "PO-17"
+
+  if each(false, true) { set_mode("PO-17", 0) } else { Fs.mount("up/PO-17") }
+  var found = inspected()
+  expect found.nodes[1].content is :refused(_) and find(found, [], true) == "PO-17"
+
+  found.refuse(found.nodes[found.top()].children.values()[0], :swapped)
+  expect find(found, [], true) == "PO-17"
+}
