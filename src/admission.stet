@@ -12,13 +12,14 @@ import ./required { Document }
 import ./store { Draft, Store }
 import ./survey { Survey }
 import ./upload { Upload }
+import ./wrappers
 
-// True if the draft was given the entry in full, unless it's refused or skipped.
+// True if the draft was given the entry in full, unless it stays out of the tree.
 spec fn is_written(entry: Entry) -> Bool {
   match entry.fate {
     :folder => Draft.add_folder(path: entry.path.join("/")) returned _
     :file(_) => Draft.add_file(path: entry.path.join("/")) returned _
-    :refused(_) | :skipped => true
+    :wrapper | :refused(_) | :skipped => true
   }
 }
 
@@ -29,6 +30,7 @@ pub fn admit(
   limits: Limits,
   documents: [Document],
   patterns: Patterns,
+  should_unwrap: Bool,
 ) -> Report {
   claim before publish_if_admitted(judged, _, _, _) {
     judged.documents == documents and judged.patterns == patterns
@@ -69,19 +71,23 @@ pub fn admit(
 
   target.fail_if_taken(name)
   found = source.inspect(limits, documents, patterns)
-  Plan { entries, entries_used } = plan.make(found, limits, patterns) catch Refusal(reason) {
+  wrapper = wrappers.find(found, documents, should_unwrap)
+  Plan { entries, entries_used } = plan.make(
+    found, limits, patterns, wrapper,
+  ) catch Refusal(reason) {
     return Report.of_refused_folder(reason, limits, documents, patterns)
   }
 
   var findings = Report {
     documents,
     patterns,
+    wrapper,
     entries,
     entries_used,
     bytes_read: Allowance(limits.bytes),
   }
 
-  turns = turns_for(documents, patterns)
+  turns = turns_for(required.paths_as_sent(documents, wrapper), patterns)
   target.with_draft(draft => {
     copy_entries(source, found, edit findings.entries, turns, draft, edit findings.bytes_read)
     if findings.is_admitted() { findings.has_changed = source.has_changed_since(found) }
@@ -93,17 +99,17 @@ pub fn admit(
 
 // What's required is copied before other files, which could otherwise use up the bytes. The plan's
 // order holds within each turn.
-type Turn = folders | documents(List<Document>) | one_match(Pattern) | rest
+type Turn = folders | documents(paths_as_sent: List<Text>) | one_match(Pattern) | rest
 
-fn turns_for(documents: [Document], patterns: Patterns) -> List<Turn> {
+fn turns_for(required_paths: [Text], patterns: Patterns) -> List<Turn> {
   matches = patterns.require_any.map(pattern => Turn.one_match(pattern))
-  [Turn.folders, :documents(documents)] + matches + [Turn.rest]
+  [Turn.folders, :documents(required_paths)] + matches + [Turn.rest]
 }
 
 fn Turn.includes(self, entry: Entry) -> Bool {
   match self {
     :folders => entry.fate is :folder
-    :documents(documents) => documents.any(document => required.is_entry_for(entry, document))
+    :documents(paths) => paths.any(path => required.is_entry_for(entry, path))
     :one_match(pattern) => required.is_match_for(entry, pattern)
     :rest => true
   }
@@ -117,7 +123,10 @@ fn Turn.is_met_by(self, tried: Entry) -> Bool {
 fn publish_if_admitted(findings: Report, target: Store, draft: Draft, name: CleanName) {
   claim before Store.publish(_, _, _) {
     every document in findings.documents {
-      any entry in findings.entries { entry.sent.join("/") == document and entry.fate is :file(_) }
+      any entry in findings.entries {
+        entry.sent.join("/") == required.path_as_sent(document, findings.wrapper)
+          and entry.fate is :file(_)
+      }
     }
   }
 
@@ -237,6 +246,6 @@ fn copy_entry(
     }) catch Refusal(reason) {
       entry.fate = :refused(reason)
     }
-    :refused(_) | :skipped => {}
+    :wrapper | :refused(_) | :skipped => {}
   }
 }

@@ -55,8 +55,9 @@ fn admit_with(
   limits: Limits,
   documents: [Document] = [],
   patterns: Patterns = Patterns {},
+  should_unwrap: Bool = false,
 ) -> Report {
-  admit(Upload.open("up"), Store.open("store"), "job", limits, documents, patterns)
+  admit(Upload.open("up"), Store.open("store"), "job", limits, documents, patterns, should_unwrap)
 }
 
 // The model. It leaves links to the library, which resolves them on the disk, and has no budgets.

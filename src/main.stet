@@ -25,17 +25,18 @@ claim never uses Fs.read except [upload.read_chunk]
 claim never uses Disk.copy_range
 claim never uses FileControl.clone_file
 
-// There's one admission, under the limits, documents and patterns that the command line gave.
+// There's one admission, under the options that the command line gave.
 claim never uses upload.read_chunk except [admission.admit]
 claim never uses admission.publish_if_admitted except [admission.admit]
 
-claim before admission.admit(_, _, name, limits, documents, patterns) {
+claim before admission.admit(_, _, name, limits, documents, patterns, should_unwrap) {
   not admission.admit called and any cli.read<Options>(_, _, _, _, _) returned options {
     name == options.name
       and documents == options.documents
       and patterns.skip == options.skip
       and patterns.allow == options.allow
       and patterns.require_any == options.require_any
+      and should_unwrap == options.unwrap
       and limits.depth == options.max_depth
       and limits.entries == options.max_entries
       and limits.bytes == options.max_bytes.bytes
@@ -88,6 +89,7 @@ data Options {
   require_any: List<Pattern>,  // refuse the whole upload unless a nonempty match survives
   skip: List<Pattern>,  // leave out what matches, without blame
   allow: List<Pattern>,  // refuse each file that matches none of these
+  unwrap: Bool,  // if all that isn't skipped is in one folder, put what's in it at the top
   max_depth: Size = 32,  // the most names in a path
   max_entries: Size = 10_000,  // the most entries
   max_bytes: ByteCount = ByteCount { bytes: 1 << 30 },  // the most bytes to read, such as 200M
@@ -166,7 +168,7 @@ fn run(options: Options) -> Report {
   }
 
   patterns = Patterns { skip: options.skip, allow: options.allow, require_any: options.require_any }
-  admission.admit(source, target, options.name, limits, options.documents, patterns)
+  admission.admit(source, target, options.name, limits, options.documents, patterns, options.unwrap)
 }
 
 fn run_and_report(options: Options) -> u8 {

@@ -1045,6 +1045,200 @@ test "a wrong pattern admits nothing" with scenarios {
   })
 }
 
+test "what's in a wrapper goes at the top, where required paths start" with scenarios {
+  with_tool(() => {
+    add_files([("PO-17/docs/spec.pdf", "spec\n"), ("PO-17/part.stp", "step\n")])
+    expect admit("--unwrap --require docs/spec.pdf") == CommandResult {
+      stdout: """
+        repaired "PO-17/": unwrapped
+        accepted "PO-17/docs/"
+        accepted "PO-17/docs/spec.pdf"
+        accepted "PO-17/part.stp"
+
+        required "docs/spec.pdf": survived
+
+        3 accepted, 1 repaired, 0 refused.
+        Used 4 of 10,000 entries, and read 10 of 1,073,741,824 bytes.
+        The upload is admitted.
+
+        """,
+    }
+
+    expect stored() == ["job/", "job/docs/", "job/docs/spec.pdf=spec\n", "job/part.stp=step\n"]
+  })
+}
+
+test "skipped entries beside a wrapper don't stop it from being dropped" with scenarios {
+  with_tool(() => {
+    add_files([
+      (".DS_Store", "junk\n"),
+      ("PO-17/Drawings/Bracket.PDF", "bracket\n"),
+      ("PO-17/cert.pdf", "cert\n"),
+      ("PO-17/setup.exe", "program\n"),
+      ("__MACOSX/PO-17/._cert.pdf", "junk\n"),
+    ])
+    options = "--unwrap --skip __MACOSX --skip .DS_Store --allow '*.pdf'"
+    expect admit("{options} --require cert.pdf --require-any 'drawings/*.pdf'") == CommandResult {
+      exit_code: 1,
+      stdout: """
+        skipped  ".DS_Store"
+        repaired "PO-17/": unwrapped
+        accepted "PO-17/Drawings/"
+        accepted "PO-17/Drawings/Bracket.PDF"
+        accepted "PO-17/cert.pdf"
+        refused  "PO-17/setup.exe": it isn't an allowed kind of file
+        skipped  "__MACOSX"
+
+        required "cert.pdf": survived
+        required any "drawings/*.pdf": 1 survived
+
+        3 accepted, 1 repaired, 1 refused, 2 skipped.
+        Used 7 of 10,000 entries, and read 13 of 1,073,741,824 bytes.
+        The upload is admitted without its refused entries.
+
+        """,
+    }
+
+    expect stored()
+      == ["job/", "job/Drawings/", "job/Drawings/Bracket.PDF=bracket\n", "job/cert.pdf=cert\n"]
+  })
+}
+
+test "a refused entry beside a folder means that there's no wrapper" with scenarios {
+  with_tool(() => {
+    add_files([("PO-17/cert.pdf", "cert\n"), ("setup.exe", "program\n")])
+    expect admit("--unwrap --allow '*.pdf' --require cert.pdf") == CommandResult {
+      exit_code: 3,
+      stdout: """
+        accepted "PO-17/"
+        accepted "PO-17/cert.pdf"
+        refused  "setup.exe": it isn't an allowed kind of file
+
+        required "cert.pdf": FAILED, it's missing
+
+        2 accepted, 0 repaired, 1 refused.
+        Used 3 of 10,000 entries, and read 5 of 1,073,741,824 bytes.
+        The upload is refused whole: a required document failed.
+
+        """,
+    }
+
+    expect stored().is_empty()
+  })
+}
+
+test "a folder that a required path starts with isn't dropped" with scenarios {
+  with_tool(() => {
+    add_file("docs/spec.pdf", "spec\n")
+    expect admit("--unwrap --require docs/spec.pdf") == CommandResult {
+      stdout: """
+        accepted "docs/"
+        accepted "docs/spec.pdf"
+
+        required "docs/spec.pdf": survived
+
+        2 accepted, 0 repaired, 0 refused.
+        Used 2 of 10,000 entries, and read 5 of 1,073,741,824 bytes.
+        The upload is admitted.
+
+        """,
+    }
+
+    expect stored() == ["job/", "job/docs/", "job/docs/spec.pdf=spec\n"]
+  })
+}
+
+test "a wrapper's name isn't repaired, and still costs a name of depth" with scenarios {
+  with_tool(() => {
+    add_files([
+      ("PO\u{200b}17/inner/a\u{200b}.pdf", "one\n"),
+      ("PO\u{200b}17/inner/old/b.pdf", "two\n"),
+    ])
+    expect admit("--unwrap --max-depth 3") == CommandResult {
+      exit_code: 1,
+      stdout: """
+        repaired "PO\\xe2\\x80\\x8b17/": unwrapped
+        accepted "PO\\xe2\\x80\\x8b17/inner/"
+        repaired "PO\\xe2\\x80\\x8b17/inner/a\\xe2\\x80\\x8b.pdf": renamed to "a_.pdf"
+        accepted "PO\\xe2\\x80\\x8b17/inner/old/"
+        refused  "PO\\xe2\\x80\\x8b17/inner/old/b.pdf": it's deeper than the limit
+
+        2 accepted, 2 repaired, 1 refused.
+        Used 5 of 10,000 entries, and read 4 of 1,073,741,824 bytes.
+        The upload is admitted without its refused entries.
+
+        """,
+    }
+
+    expect stored() == ["job/", "job/inner/", "job/inner/a_.pdf=one\n", "job/inner/old/"]
+  })
+}
+
+test "a wrapper may have a required document's name" with scenarios {
+  with_tool(() => {
+    add_file("spec.pdf/spec.pdf", "spec\n")
+    expect admit("--unwrap --require spec.pdf") == CommandResult {
+      stdout: """
+        repaired "spec.pdf/": unwrapped
+        accepted "spec.pdf/spec.pdf"
+
+        required "spec.pdf": survived
+
+        1 accepted, 1 repaired, 0 refused.
+        Used 2 of 10,000 entries, and read 5 of 1,073,741,824 bytes.
+        The upload is admitted.
+
+        """,
+    }
+
+    expect stored() == ["job/", "job/spec.pdf=spec\n"]
+  })
+}
+
+test "required documents fail with a wrapper that's refused" with scenarios {
+  with_tool(() => {
+    add_files([("PO-17/a.pdf", "a\n"), ("PO-17/b.pdf", "b\n"), ("PO-17/c.pdf", "c\n")])
+    expect admit("--unwrap --require a.pdf --max-entries 3") == CommandResult {
+      exit_code: 3,
+      stdout: """
+        refused  "PO-17": it would go over the limit on entries
+
+        required "a.pdf": FAILED, its folder is refused: it would go over the limit on entries
+
+        0 accepted, 0 repaired, 1 refused.
+        Used 3 of 3 entries, and read 0 of 1,073,741,824 bytes.
+        The upload is refused whole: a required document failed.
+
+        """,
+    }
+
+    expect stored().is_empty()
+  })
+}
+
+test "only one wrapper is dropped" with scenarios {
+  with_tool(() => {
+    add_file("PO-17/PO-17/cert.pdf", "cert\n")
+    expect admit("--unwrap --require cert.pdf") == CommandResult {
+      exit_code: 3,
+      stdout: """
+        repaired "PO-17/": unwrapped
+        accepted "PO-17/PO-17/"
+        accepted "PO-17/PO-17/cert.pdf"
+
+        required "cert.pdf": FAILED, it's missing
+
+        2 accepted, 1 repaired, 0 refused.
+        Used 3 of 10,000 entries, and read 5 of 1,073,741,824 bytes.
+        The upload is refused whole: a required document failed.
+
+        """,
+    }
+
+    expect stored().is_empty()
+  })
+}
+
 fn add_small_upload() {
   add_file("d/a", "1")
   add_link("l", "d/a")

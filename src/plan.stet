@@ -10,12 +10,12 @@ import ./survey { NodeId, Stamp, Survey }
 // The file that an entry's bytes come from.
 pub data Source { node: NodeId, stamp: Stamp }
 
-pub type Fate = folder | file(Source) | refused(Refusal) | skipped
+pub type Fate = folder | file(Source) | wrapper | refused(Refusal) | skipped
 
-pub type Repair = copied_from(Text) | separated | renamed(Text) | stripped(List<Risk>)
+pub type Repair = copied_from(Text) | separated | renamed(Text) | stripped(List<Risk>) | unwrapped
 
-// One line of the report and, unless it's refused or skipped, one file or folder of the admitted
-// tree. `sent` is its path as the supplier spelled it, and `path` is the one in that tree.
+// One line of the report and, if its fate is a file or a folder, one entry of the admitted tree.
+// `sent` is its path as the supplier spelled it, and `path` is the one in that tree.
 pub data Entry { sent: List<Text>, path: List<CleanName>, fate: Fate, repairs: List<Repair> = [] }
 
 // Each folder comes before the entries in it. The upload's own entries come before those that links
@@ -35,6 +35,7 @@ data Candidate {
 type Planner {
   limits: Limits,
   patterns: Patterns,
+  wrapper: Text?,
   allowance: Allowance,
   own: Deque<Candidate> = Deque(),
   linked: Deque<Candidate> = Deque(),
@@ -61,12 +62,12 @@ pub spec fn obeys(patterns: Patterns, found: Survey, entry: Entry) -> Bool {
         or (matches_one_of(patterns.allow, entry.sent)
           and matches_one_of(patterns.allow, entry.path)
           and matches_one_of(patterns.allow, found.names_of(source.node))))
-    :refused(_) | :skipped => true
+    :wrapper | :refused(_) | :skipped => true
   }
 }
 
-// Fails with a Refusal if the top folder itself is refused.
-pub fn make(found: Survey, limits: Limits, patterns: Patterns) -> Plan {
+// Fails with a Refusal if the top folder itself is refused. `wrapper` names the folder to drop.
+pub fn make(found: Survey, limits: Limits, patterns: Patterns, wrapper: Text?) -> Plan {
   claim if succeeds {
     result.entries.size <= result.entries_used.used <= limits.entries
   }
@@ -89,7 +90,7 @@ pub fn make(found: Survey, limits: Limits, patterns: Patterns) -> Plan {
   top = found.top()
   if found.nodes[top].content is :refused(reason) { fail reason }
 
-  var planner = Planner { limits, patterns, allowance: Allowance(limits.entries) }
+  var planner = Planner { limits, patterns, wrapper, allowance: Allowance(limits.entries) }
   planner.open_folder(found, top, Candidate { node: top })
   while (planner.own.pop_front() else planner.linked.pop_front()) is some(candidate) {
     invariant planner.decided.size + planner.waiting_count() <= planner.allowance.used
@@ -126,13 +127,18 @@ fn Planner.decide(edit self, found: Survey, candidate: Candidate) -> Entry {
     @waiting_count() - (old self).waiting_count() < @allowance.used - old @allowance.used
   }
 
-  if candidate.path.size > @limits.depth { fail Refusal.too_deep }
+  // This goes by the path as sent, since a wrapper costs a name of depth too.
+  if candidate.sent.size > @limits.depth { fail Refusal.too_deep }
 
   node = links.resolve(found, candidate.node, edit @allowance)
   (fate, risks) = match found.nodes[node].content {
     :file(stamp) => {
       confirm_allowed(found, @patterns, candidate, node)
       (Fate.file(Source { node, stamp }), modes.file_risks(stamp.mode))
+    }
+    :folder(_) if candidate.sent is [name] and @wrapper == name => {
+      @open_folder(found, node, Candidate { ..candidate, path: [] })
+      return Entry { sent: candidate.sent, path: [], fate: :wrapper, repairs: [:unwrapped] }
     }
     :folder(stamp) => {
       @open_folder(found, node, candidate)

@@ -8,12 +8,13 @@ with Fs, Disk, FileInfo, FileControl = FakeDisk.new()
 fn planned(depth: Size = 9, entries: Size = 999) -> Map<Text, Text> {
   limits = Limits { depth, entries, bytes: 0 }
   found = Upload.open("up").inspect(limits)
-  Map.of(make(found, limits, Patterns {}).entries, entry => {
+  Map.of(make(found, limits, Patterns {}, none).entries, entry => {
     fate: Text = match entry.fate {
       :folder => "/"
       :file(source) => found.path_of(source.node)
       :refused(reason) => reason.name
       :skipped => "skipped"
+      :wrapper => "wrapper"
     }
 
     (entry.path.join("/"), fate)

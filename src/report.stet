@@ -8,11 +8,13 @@ import ./refusals { Refusal }
 import ./required { Document }
 
 // `folder_refusal` is set if the top folder itself was refused, and there are then no entries.
+// `wrapper` is the name of the folder that the documents' paths start in, if that isn't the top.
 // `has_changed` is set if the last look found that the upload is no longer as it was listed.
 pub data Report {
   folder_refusal: Refusal? = none,
   documents: List<Document>,
   patterns: Patterns,
+  wrapper: Text? = none,
   entries: List<Entry>,
   entries_used: Allowance,
   bytes_read: Allowance,
@@ -37,10 +39,14 @@ pub fn Report.of_refused_folder(
 
 pub fn Report.is_admitted(self) -> Bool {
   @folder_refusal is none
-    and @documents.all(document => required.failure_of(document, @entries) is none)
+    and @documents.all(document => @failure_of(document) is none)
     and @patterns.require_any.all(
       pattern => @entries.any(entry => required.is_match_for(entry, pattern))
     )
+}
+
+fn Report.failure_of(self, document: Document) -> required.Failure? {
+  required.failure_of(required.path_as_sent(document, @wrapper), @entries)
 }
 
 type Status = accepted | repaired | refused | skipped
@@ -89,7 +95,7 @@ fn Report.outcome_of(self, document: Document) -> Text {
 
   if @folder_refusal is not none { return uninspected }
 
-  failure = required.failure_of(document, @entries) else return "survived"
+  failure = @failure_of(document) else return "survived"
   match failure {
     :missing => "FAILED, it's missing"
     :is_folder => "FAILED, it's a folder"
@@ -149,7 +155,7 @@ fn usage(allowance: Allowance) -> Text {
 fn entry_line(entry: Entry) -> Text {
   claim is_inert(result)
 
-  slash = if entry.fate is :folder { "/" } else { "" }
+  slash = if entry.fate is :folder | :wrapper { "/" } else { "" }
   start = "{status_of(entry).name.pad_end(8)} {quoted(entry.sent.join("/") + slash)}"
   if entry.fate is :refused(reason) { return "{start}: {reason.message}" }
   if entry.repairs.is_empty() { start } else { "{start}: {entry.repairs.map(describe).join("; ")}" }
@@ -160,6 +166,7 @@ fn describe(repair: Repair) -> Text {
 
   match repair {
     :copied_from(path) => "a plain copy of {quoted(path)}"
+    :unwrapped => "unwrapped"
     :separated => "no longer a hard link"
     :renamed(name) => "renamed to {quoted(name)}"
     :stripped(risks) => "no longer {risks.map(risk => risk.label).join(", ")}"

@@ -5,15 +5,24 @@ import ./patterns { Pattern }
 import ./plan { Entry }
 import ./refusals { Refusal }
 
-// It has only clean names, so it's spelled the same in the upload and in the admitted tree.
+// A path in the admitted tree. It has only clean names, so none of them was repaired.
 pub type Document = Text
   where system.fits_inside(it) and names.is_clean(it),
     "must be a printable path inside the upload, such as docs/spec.pdf"
 
 pub type Failure = missing | is_folder | skipped | refused(Refusal) | folder_refused(Refusal)
 
-// A file whose name was only repaired into the document's doesn't count.
-pub fn is_entry_for(entry: Entry, document: Str) -> Bool { entry.sent.join("/") == document }
+// A document's path starts inside the wrapper, if there is one.
+pub fn path_as_sent(document: Document, wrapper: Text?) -> Text {
+  if wrapper is some(name) { "{name}/{document}" } else { document }
+}
+
+pub fn paths_as_sent(documents: [Document], wrapper: Text?) -> List<Text> {
+  documents.map(document => path_as_sent(document, wrapper))
+}
+
+// `path` is a document's as sent. A file whose name was only repaired into it doesn't count.
+pub fn is_entry_for(entry: Entry, path: Str) -> Bool { entry.sent.join("/") == path }
 
 // True if the entry is one of the files that `--require-any` asks for.
 pub fn is_match_for(entry: Entry, pattern: Pattern) -> Bool {
@@ -27,34 +36,30 @@ pub fn names_folder(documents: [Document], folder: Str) -> Bool {
   documents.any(document => document.starts_with(start))
 }
 
-// Returns none if the document survived.
-pub fn failure_of(document: Str, entries: [Entry]) -> Failure? {
+// Returns none if the document that was sent as `path` survived.
+pub fn failure_of(path: Str, entries: [Entry]) -> Failure? {
   claim (result is none)
-    == any entry in entries { entry.sent.join("/") == document and entry.fate is :file(_) }
+    == any entry in entries { entry.sent.join("/") == path and entry.fate is :file(_) }
 
   for entry in entries {
-    if is_entry_for(entry, document) and entry.fate is :file(_) { return none }
+    if is_entry_for(entry, path) and entry.fate is :file(_) { return none }
   }
 
-  why_absent(document, entries)
+  why_absent(path, entries)
 }
 
-fn why_absent(document: Str, entries: [Entry]) -> Failure {
+fn why_absent(path: Str, entries: [Entry]) -> Failure {
   for entry in entries {
-    if is_entry_for(entry, document) {
+    if is_entry_for(entry, path) {
       if entry.fate is :skipped { return :skipped }
       return if entry.fate is :refused(reason) { :refused(reason) } else { :is_folder }
     }
 
-    if entry.fate is :skipped and is_above(entry, document) { return :skipped }
-    if entry.fate is :refused(reason) and is_above(entry, document) {
-      return :folder_refused(reason)
-    }
+    if entry.fate is :skipped and is_above(entry, path) { return :skipped }
+    if entry.fate is :refused(reason) and is_above(entry, path) { return :folder_refused(reason) }
   }
 
   :missing
 }
 
-fn is_above(entry: Entry, document: Str) -> Bool {
-  document.starts_with(entry.sent.join("/") + "/")
-}
+fn is_above(entry: Entry, path: Str) -> Bool { path.starts_with(entry.sent.join("/") + "/") }
