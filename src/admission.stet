@@ -70,7 +70,7 @@ pub fn admit(
   }
 
   target.fail_if_taken(name)
-  found = source.inspect(limits, documents, patterns)
+  found = source.inspect(limits, documents, patterns, should_unwrap)
   wrapper = wrappers.find(found, documents, should_unwrap)
   Plan { entries, entries_used } = plan.make(
     found, limits, patterns, wrapper,

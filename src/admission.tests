@@ -4,7 +4,9 @@ import io
 import sim
 import system { FakeDisk }
 import unix { FileControl }
-import ./fixtures { add_file, add_folder, add_link, add_pipe, patterns_of, stored, upload_folder }
+import ./fixtures {
+  add_file, add_folder, add_link, add_pipe, patterns_of, stored, upload_folder, wrap_upload,
+}
 
 with Fs, Disk, FileInfo, FileControl = FakeDisk.new()
 
@@ -118,6 +120,34 @@ test "under any limits, the tree keeps the rules and the report is true of it" (
   expect kept.map(entry => entry.path.join("/")).sorted() == tree.map(entry => copy entry.name)
 }
 
+// Admits the upload, and then again inside a wrapper, with one more entry and one more name of
+// depth.
+fn expect_wrapper_changes_nothing(limits: Limits, documents: [Document]) {
+  bare = admit_with(limits, documents)
+  if bare.folder_refusal is not none { return }  // A wrapper is refused by itself instead.
+
+  tree = stored()
+  io.remove_tree("store/job")
+  wrap_upload("PO\t17")
+  roomier = Limits { ..limits, depth: limits.depth + 1, entries: limits.entries + 1 }
+  wrapped = admit_with(roomier, documents, should_unwrap: true)
+  expect stored() == tree
+  expect wrapped.entries_used.used == bare.entries_used.used + 1
+  expect wrapped.bytes_read == bare.bytes_read
+}
+
+test "under any limits, a wrapped upload gives the tree that a bare one does" (
+  items: List<(Folder, Name, Kind)>,
+  depth: Small,
+  entries: Small,
+  bytes: Small,
+  needs_document: Bool,
+) {
+  build(items)
+  documents: List<Document> = if needs_document { ["a/c"] } else { [] }
+  expect_wrapper_changes_nothing(Limits { depth, entries, bytes }, documents)
+}
+
 // The folders of an upload that's short of entries. "a-b" starts like "a", and sorts between it and
 // "a/a" as text, but not name by name.
 table Shelf | path: Str {
@@ -200,6 +230,16 @@ test "folders get their entries in the model's order, and the report says where 
   })
 
   expect reasons.sorted() == refused.map(((shelf, reason)) => "{shelf.path}: {reason}").sorted()
+}
+
+test "inside a wrapper, folders get their entries in the same order" (
+  files: Shelves,
+  wanted: Shelves,
+  below_top: Small,
+) {
+  documents = fill_shelves(files, wanted)
+  limits = Limits { depth: 9, entries: top_entry_count + below_top, bytes: 0 }
+  expect_wrapper_changes_nothing(limits, documents)
 }
 
 // The files of an upload that's short of bytes, in the order that they get them when nothing is

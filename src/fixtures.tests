@@ -33,6 +33,13 @@ pub fn add_link(path: Str, target: Str) {
   })
 }
 
+// Moves all that's in the upload down into a new folder.
+pub fn wrap_upload(wrapper: Str) {
+  io.rename("up", "bare")
+  io.make_folders("up")
+  io.rename("bare", "up/{wrapper}")
+}
+
 pub fn set_mode(path: Str, mode: Int) {
   file_details.set_metadata(upload_folder(), path, mode: mode)
 }

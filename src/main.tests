@@ -1239,6 +1239,15 @@ test "only one wrapper is dropped" with scenarios {
   })
 }
 
+test "a required document inside a wrapper gets its entries and its bytes first" with scenarios {
+  with_tool(() => {
+    add_temporary_files("PO-17/cache", 7)
+    add_files([("PO-17/a.txt", "bulk"), ("PO-17/docs/spec.pdf", "spec")])
+    expect admit("--unwrap --require docs/spec.pdf --max-entries 6 --max-bytes 4").exit_code == 1
+    expect stored() == ["job/", "job/docs/", "job/docs/spec.pdf=spec"]
+  })
+}
+
 fn add_small_upload() {
   add_file("d/a", "1")
   add_link("l", "d/a")

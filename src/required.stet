@@ -31,9 +31,9 @@ pub fn is_match_for(entry: Entry, pattern: Pattern) -> Bool {
 }
 
 // True if a document's path goes through `folder`, as a/b/c.pdf does through a and a/b.
-pub fn names_folder(documents: [Document], folder: Str) -> Bool {
+pub fn names_folder(paths: [Text], folder: Str) -> Bool {
   start = "{folder}/"
-  documents.any(document => document.starts_with(start))
+  paths.any(path => path.starts_with(start))
 }
 
 // Returns none if the document that was sent as `path` survived.

@@ -14,6 +14,7 @@ import ./refusals { Refusal }
 import ./required { Document }
 import ./stopping { fail_if_stopped }
 import ./survey { Content, Identity, Node, NodeId, Stamp, Survey }
+import ./wrappers
 
 const chunk_size = 256 * 1024
 
@@ -45,11 +46,14 @@ pub fn Upload.inspect(
   limits: Limits,
   documents: [Document] = [],
   patterns: Patterns = Patterns {},
+  should_unwrap: Bool = false,
 ) -> Survey {
   claim if succeeds { result.nodes.size - 1 <= limits.entries }  // The top folder is free.
 
   var found = Survey(@stamp), names_read = Allowance(limits.entries)
   var listed = Set<Identity>()
+  @list_folder(edit found, found.top(), limits, patterns, edit names_read, edit listed)
+  required_paths = required.paths_as_sent(documents, wrappers.find(found, documents, should_unwrap))
   for is_first_round in [true, false] {
     invariant found.nodes.size - 1 <= names_read.used and names_read.limit == limits.entries
 
@@ -64,7 +68,7 @@ pub fn Upload.inspect(
 
       for _, child in found.nodes[id].children {
         if found.nodes[child].content is not :folder(_) { continue }
-        if is_first_round and not required.names_folder(documents, found.path_of(child)) {
+        if is_first_round and not required.names_folder(required_paths, found.path_of(child)) {
           continue
         }
 
