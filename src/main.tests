@@ -1248,6 +1248,118 @@ test "a required document inside a wrapper gets its entries and its bytes first"
   })
 }
 
+test "an empty wrapper gives an empty tree, and its mode is neither kept nor reported"
+    with scenarios {
+  with_tool(() => {
+    add_folder("PO-17")
+    set_mode("PO-17", 0o3777)
+    expect admit("--unwrap") == CommandResult {
+      stdout: """
+        repaired "PO-17/": unwrapped
+
+        0 accepted, 1 repaired, 0 refused.
+        Used 1 of 10,000 entries, and read 0 of 1,073,741,824 bytes.
+        The upload is admitted.
+
+        """,
+    }
+
+    expect stored() == ["job/"]
+  })
+}
+
+test "links in a wrapper lead where they would without --unwrap" with scenarios {
+  with_tool(() => {
+    add_files([("PO-17/d/a", "1"), ("junk", "2")])
+    for (name, target) in [
+      ("back", "../PO-17/d"),
+      ("out", "../../up"),
+      ("over", "../junk"),
+      ("short", "../d"),
+      ("top", ".."),
+    ] {
+      add_link("PO-17/{name}", target)
+    }
+
+    expect admit("--unwrap --skip junk").stdout.lines()[..9] == [
+      `repaired "PO-17/": unwrapped`,
+      `repaired "PO-17/back/": a plain copy of "PO-17/d"`,
+      `repaired "PO-17/back/a": a plain copy of "PO-17/d/a"`,
+      `accepted "PO-17/d/"`,
+      `accepted "PO-17/d/a"`,
+      `refused  "PO-17/out": the link leads out of the upload`,
+      `refused  "PO-17/over": the link leads to or through an entry that's skipped`,
+      `refused  "PO-17/short": the link leads to nothing`,
+      `refused  "PO-17/top": a link would put this folder inside itself`,
+    ]
+    expect stored() == ["job/", "job/back/", "job/back/a=1", "job/d/", "job/d/a=1"]
+  })
+}
+
+test "a wrapper costs a name of depth in a link's copy too" with scenarios {
+  with_tool(() => {
+    add_file("PO-17/a/f", "1")
+    add_link("PO-17/b/l", "../a")
+    ended = admit("--unwrap --max-depth 3")
+    expect ended.stdout.lines().has(`refused  "PO-17/b/l/f": it's deeper than the limit`)
+    expect stored() == ["job/", "job/a/", "job/a/f=1", "job/b/", "job/b/l/"]
+  })
+}
+
+test "a wrapper that's refused for any reason fails each required document with it" with scenarios {
+  with_tool(() => {
+    add_file("PO\t17/docs/a", "1")
+    (options, mode, reason) = each(
+      ("--max-depth 0", 0o755, "it's deeper than the limit"),
+      ("--max-entries 1", 0o755, "the limit on entries was already used up"),
+      ("", 0, "it can't be read"),
+    )
+
+    set_mode("PO\t17", mode)
+    expect admit("--unwrap {options} --require docs/a --require absent").stdout.lines()[..4] == [
+      "refused  \"PO\\x0917\": {reason}",
+      "",
+      "required \"docs/a\": FAILED, its folder is refused: {reason}",
+      "required \"absent\": FAILED, its folder is refused: {reason}",
+    ]
+    expect stored().is_empty()
+    expect admit("--unwrap {options}").exit_code == 1 and stored() == ["job/"]
+  })
+}
+
+test "a required path means nothing beside the wrapper, nor a name that's repaired into it"
+    with scenarios {
+  with_tool(() => {
+    add_files([("old/a", ""), ("PO-17/b\t", ""), ("PO-17/c/old/a", "")])
+    ended = admit("--unwrap --skip old --require old/a --require b_ --require c/old/a --require c")
+    expect ended.stdout.lines().filter(line => line.starts_with("required")) == [
+      `required "old/a": FAILED, it's missing`,
+      `required "b_": FAILED, it's missing`,
+      `required "c/old/a": FAILED, it's skipped`,
+      `required "c": FAILED, it's a folder`,
+    ]
+  })
+}
+
+test "the tree has to meet --allow and --require-any without the wrapper's name" with scenarios {
+  with_tool(() => {
+    add_files([("cad/a.dwg", "1"), ("cad/cad/b.dwg", "2"), ("cad/junk", "3")])
+    expect admit("--unwrap --require-any cad/a.dwg").exit_code == 3 and stored().is_empty()
+
+    ended = admit("--unwrap --allow 'cad/*.dwg' --require-any 'cad/*.dwg' --skip cad/junk")
+    expect ended.stdout.lines()[..7] == [
+      `repaired "cad/": unwrapped`,
+      `refused  "cad/a.dwg": it isn't an allowed kind of file`,
+      `accepted "cad/cad/"`,
+      `accepted "cad/cad/b.dwg"`,
+      `skipped  "cad/junk"`,
+      "",
+      `required any "cad/*.dwg": 1 survived`,
+    ]
+    expect stored() == ["job/", "job/cad/", "job/cad/b.dwg=2"]
+  })
+}
+
 fn add_small_upload() {
   add_file("d/a", "1")
   add_link("l", "d/a")
@@ -1333,9 +1445,13 @@ test "after a signal at any moment, the run does little more than remove its dra
 
 // Runs the tool once for each of its file operations, and calls `interfere` just before that one.
 // Returns what `interfere` did, or none if the run had ended by then.
-fn admit_interrupted<T: Owned>(interfere: concurrent fn() -> T) -> (CommandResult, T?) {
+fn admit_interrupted<T: Owned>(
+  interfere: concurrent fn() -> T,
+  options: Str = "",
+) -> (CommandResult, T?) {
   operation = each(1..=140)
-  (ended, result) = sim.pause_at_file_operation(operation, 1m, () => admit(), _ => interfere())
+  (ended, result) =
+    sim.pause_at_file_operation(operation, 1m, () => admit(options), _ => interfere())
   if operation == 140 { expect result is none }  // So no operation was left out.
   (ended, result)
 }
@@ -1425,6 +1541,15 @@ test "a change to what's skipped isn't a change to the upload" with scenarios {
     })
 
     expect exit_code == 0 and lines.last() == "The upload is admitted."
+  })
+}
+
+test "an entry that arrives beside a wrapper or in it is a change to the upload" with scenarios {
+  with_tool(() => {
+    add_file("PO-17/a", "1")
+    (exit_code, lines) = admit_changed("--unwrap", () => add_file(each("late", "PO-17/late"), "2"))
+    expect exit_code == 1 and lines.last() == changed_verdict
+    expect stored() == ["job/", "job/a=1"]
   })
 }
 
@@ -1696,5 +1821,26 @@ test "an upload that's itself swapped at any moment lets nothing in from outside
     }
 
     expect stored() == if ended.exit_code == 2 { [] } else { small_tree }
+  })
+}
+
+test "a wrapper that's swapped at any moment lets nothing in from outside" with scenarios {
+  with_tool(() => {
+    add_file("PO-17/d/a", "1")
+    io.make_folders("private/d")
+    io.save("private/d/a", "secret")
+
+    is_for_pipe = each(false, true)
+    (ended, _) = admit_interrupted(() => {
+      io.rename("up/PO-17", "moved")
+      if is_for_pipe { add_pipe("PO-17") } else { add_link("PO-17", "../private") }
+    }, "--unwrap --require d/a")
+
+    if ended.exit_code == 3 {
+      expect ended.stdout.contains(`required "d/a": FAILED`) and stored().is_empty()
+    } else {
+      expect ended.exit_code == if ended.stdout.lines().last() == changed_verdict { 1 } else { 0 }
+      expect stored() == ["job/", "job/d/", "job/d/a=1"]
+    }
   })
 }
