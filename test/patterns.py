@@ -1,6 +1,8 @@
 #!/usr/bin/env python3
 # Admits random uploads with random patterns on a real disk, with room to spare. The whole report and
-# the tree have to be those of a model, which matches by regular expressions.
+# the tree have to be those of a model, which matches by regular expressions. Half of the runs are
+# with --unwrap, on uploads that are mostly in one folder.
+import itertools
 import os
 import random
 import re
@@ -19,10 +21,14 @@ class Refused(Exception):
     pass
 
 
-def build(rng):
+def build(rng, is_wrapped):
     folders, paths, files = ["up"], ["up"], []
+    if is_wrapped:
+        folders = [f"up/{rng.choice(NAMES)}"]
+        os.mkdir(folders[0])
+        paths += folders
     for number in range(25):
-        parent = rng.choice(folders)
+        parent = "up" if is_wrapped and rng.random() < 0.02 else rng.choice(folders)
         path = f"{parent}/{rng.choice(NAMES)}"
         if os.path.lexists(path):
             continue
@@ -67,10 +73,13 @@ def repaired_names(names):
 
 
 class Model:
-    def __init__(self, skip, allow):
+    def __init__(self, skip, allow, unwrap):
         self.skip, self.allow = skip, allow or ["*"]
         self.lines, self.tree, self.nonempty, self.links_followed = [], {}, [], 0
         self.inodes_found = list(self.inodes_below([]))
+        top = [entry for entry in os.scandir("up") if not matches(skip, [entry.name])]
+        has_wrapper = unwrap and len(top) == 1 and top[0].is_dir(follow_symlinks=False)
+        self.wrapper = [top[0].name] if has_wrapper else None
         self.copy_folder([[]], [], [])
 
     def inodes_below(self, folder):
@@ -112,6 +121,9 @@ class Model:
     def copy(self, inside, real, sent, path):
         if matches(self.skip, real) or matches(self.skip, sent):
             return self.lines.append(f"skipped  {quoted(sent)}")
+        if sent == self.wrapper:
+            self.lines.append(f"repaired {quoted(sent, '/')}: unwrapped")
+            return self.copy_folder(inside + [real], sent, [])
         real = self.follow(real)
         is_file = on_disk(real).is_file()
         if reason := self.refusal(real):
@@ -164,19 +176,20 @@ class Model:
 
 
 os.umask(0o022)
-for seed in range(int(sys.argv[1]) if sys.argv[1:] else 200):
+seeds = range(int(sys.argv[1]) if sys.argv[1:] else 200)
+for seed, unwrap in itertools.product(seeds, [False, True]):
     rng = random.Random(seed)
     os.mkdir("up")
     os.mkdir("store")
-    build(rng)
+    build(rng, unwrap)
     skip, allow, require_any = [rng.sample(PATTERNS, rng.randint(0, most)) for most in (2, 3, 2)]
     options = [f"--skip={each}" for each in skip] + [f"--allow={each}" for each in allow]
     options += [f"--require-any={each}" for each in require_any]
-    command = [os.environ["PROGRAM"], "up", "store", "job", *options]
+    command = [os.environ["PROGRAM"], *["--unwrap"] * unwrap, "up", "store", "job", *options]
     run = subprocess.run(command, capture_output=True, text=True, timeout=60)
 
     tree = {path: None if path.is_dir() else path.read_text() for path in Path("store/job").rglob("*")}
-    expected = Model(skip, allow).outcome(require_any)
+    expected = Model(skip, allow, unwrap).outcome(require_any)
     assert (run.returncode, run.stdout.splitlines(), tree) == expected, (seed, run, expected)
     assert os.listdir("store") == ([] if run.returncode == 3 else ["job"]), seed
     shutil.rmtree("up")
