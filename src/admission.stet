@@ -48,12 +48,23 @@ pub fn admit(
   }
 
   claim before copy_entry(_, _, entry, _, _, _) {
-    entry.fate is :refused(_) | :skipped or entry.path.size <= limits.depth
+    entry.fate is :refused(_) | :skipped or entry.path.size <= entry.sent.size <= limits.depth
   }
 
   // It gets nothing that's skipped, and no file that isn't allowed or is copied from one that
   // isn't.
   claim before copy_entry(_, survey, entry, _, _, _) { plan.obeys(patterns, survey, entry) }
+
+  // Each entry goes to its own path below the wrapper, and the report knows which folder that is.
+  claim before copy_entry(_, survey, entry, _, _, _) {
+    plan.is_in_place(wrappers.find(survey, documents, should_unwrap), entry)
+  }
+
+  claim before publish_if_admitted(judged, _, _, _) {
+    any Upload.inspect(_, _, _, _, _) returned survey {
+      judged.wrapper == wrappers.find(survey, documents, should_unwrap)
+    }
+  }
 
   // The report says "admitted" just when the tree was published, and all that it keeps was written.
   claim if succeeds { result.is_admitted() == (Store.publish returned _) }
@@ -124,7 +135,8 @@ fn publish_if_admitted(findings: Report, target: Store, draft: Draft, name: Clea
   claim before Store.publish(_, _, _) {
     every document in findings.documents {
       any entry in findings.entries {
-        entry.sent.join("/") == required.path_as_sent(document, findings.wrapper)
+        entry.sent.join("/")
+            == (if findings.wrapper is some(folder) { "{folder}/{document}" } else { document })
           and entry.fate is :file(_)
       }
     }

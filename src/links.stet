@@ -9,6 +9,8 @@ const max_links_followed = 40  // Linux's limit for one path
 // Returns the file or folder that `node` stands for, which is itself unless it's a link. Each link
 // that's followed on the way costs one entry, so a long chain can't be reused for free.
 pub fn resolve(found: Survey, node: NodeId, edit entries: Allowance) -> NodeId {
+  claim if succeeds and found.nodes.get(Int(node))?.content is not some(:link(_)) { result == node }
+
   var links_followed = Allowance(max_links_followed)
   follow(found, node, edit links_followed, edit entries)
 }
@@ -21,6 +23,7 @@ fn follow(
 ) -> NodeId {
   claim if succeeds { found.nodes[result].content is not :link(_) }
   claim if succeeds and found.nodes[node].content is :link(_) { entries.used > old entries.used }
+  claim if succeeds and found.nodes.get(Int(node))?.content is not some(:link(_)) { result == node }
   claim entries.used >= old entries.used and entries.limit == old entries.limit
 
   :link(target) = found.nodes[node].content else return node

@@ -6,6 +6,7 @@ import ./names { CleanName, Namer }
 import ./patterns { Pattern, Patterns }
 import ./refusals { Refusal }
 import ./survey { NodeId, Stamp, Survey }
+import ./wrappers
 
 // The file that an entry's bytes come from.
 pub data Source { node: NodeId, stamp: Stamp }
@@ -66,16 +67,55 @@ pub spec fn obeys(patterns: Patterns, found: Survey, entry: Entry) -> Bool {
   }
 }
 
+// True if `path` is `sent` less the wrapper's name, and differs only in names that aren't clean.
+spec fn is_moved_up(wrapper: Text?, sent: [Text], path: [CleanName]) -> Bool {
+  dropped = if wrapper is none { 0 } else { 1 }
+  sent.size == dropped + path.size
+    and (wrapper is none or wrapper == sent[0])
+    and every i in 0..path.size {
+      if names.is_clean(sent[dropped + i]) { path[i] == sent[dropped + i] }
+    }
+}
+
+// True if the entry is at its own path below the wrapper, or is the wrapper, or stays out.
+pub spec fn is_in_place(wrapper: Text?, entry: Entry) -> Bool {
+  match entry.fate {
+    :folder | :file(_) => is_moved_up(wrapper, entry.sent, entry.path) and entry.path.size > 0
+    :wrapper => entry.sent.size == 1 and wrapper == entry.sent[0]
+    :refused(_) | :skipped => true
+  }
+}
+
+// A candidate is below the wrapper, unless it's the wrapper itself or is skipped beside it.
+spec fn Candidate.is_in_place(self, found: Survey, wrapper: Text?) -> Bool {
+  if wrapper is none or @sent.size != 1 {
+    return is_moved_up(wrapper, @sent, @path) and @path.size > 0
+  }
+
+  node = found.nodes.get(Int(@node)) else return false
+  if wrapper == @sent[0] { node.is_folder() } else { node.content is :skipped(_) }
+}
+
+spec fn Planner.are_waiting_in_place(self, found: Survey) -> Bool {
+  every candidate in @own { candidate.is_in_place(found, @wrapper) }
+    and every candidate in @linked { candidate.is_in_place(found, @wrapper) }
+}
+
 // Fails with a Refusal if the top folder itself is refused. `wrapper` names the folder to drop.
 pub fn make(found: Survey, limits: Limits, patterns: Patterns, wrapper: Text?) -> Plan {
+  proved require if wrapper is some(name) { wrappers.is_lone_folder(found, name) }
   claim if succeeds {
     result.entries.size <= result.entries_used.used <= limits.entries
   }
 
   claim if succeeds {
     every entry in result.entries {
-      entry.fate is :refused(_) | :skipped or entry.path.size <= limits.depth
+      entry.fate is :refused(_) | :skipped or entry.path.size <= entry.sent.size <= limits.depth
     }
+  }
+
+  claim if succeeds {
+    every entry in result.entries { is_in_place(wrapper, entry) }
   }
 
   // A pipe, a device or anything else that inspection refused is never the source of a copy.
@@ -94,6 +134,7 @@ pub fn make(found: Survey, limits: Limits, patterns: Patterns, wrapper: Text?) -
   planner.open_folder(found, top, Candidate { node: top })
   while (planner.own.pop_front() else planner.linked.pop_front()) is some(candidate) {
     invariant planner.decided.size + planner.waiting_count() <= planner.allowance.used
+    invariant planner.are_waiting_in_place(found)
 
     if is_skipped(found, patterns, candidate) {
       planner.decided.push(Entry { sent: candidate.sent, path: candidate.path, fate: :skipped })
@@ -118,9 +159,12 @@ fn is_skipped(found: Survey, patterns: Patterns, candidate: Candidate) -> Bool {
 }
 
 fn Planner.decide(edit self, found: Survey, candidate: Candidate) -> Entry {
+  proved require @are_waiting_in_place(found) and candidate.is_in_place(found, @wrapper)
+  proved require not is_skipped(found, @patterns, candidate)
   claim @waiting_count() - (old self).waiting_count() <= @allowance.used - old @allowance.used
   claim @allowance.limit == old @allowance.limit
   claim if succeeds { copies_only_a_file(found, result) }
+  claim @are_waiting_in_place(found) and if succeeds { is_in_place(@wrapper, result) }
 
   // A link costs something beyond the entries that it adds.
   claim if succeeds and found.nodes.get(Int(candidate.node))?.content is some(:link(_)) {
@@ -178,8 +222,16 @@ fn confirm_allowed(found: Survey, patterns: Patterns, candidate: Candidate, orig
 // Pays for all of a folder's entries, or for none of them, and queues them. A folder that several
 // links lead to is paid for each time.
 fn Planner.open_folder(edit self, found: Survey, folder: NodeId, place: Candidate) {
+  proved require @are_waiting_in_place(found)
+  proved require if @wrapper is some(name) and place.sent.is_empty() {
+    folder == found.top() and place.path.is_empty() and wrappers.is_lone_folder(found, name)
+  } else {
+    is_moved_up(@wrapper, place.sent, place.path)
+  }
+
   claim @waiting_count() - (old self).waiting_count() == @allowance.used - old @allowance.used
   claim @allowance.limit == old @allowance.limit
+  claim @are_waiting_in_place(found)
 
   if place.inside.has(folder) { fail Refusal.contains_itself }
 
@@ -190,6 +242,7 @@ fn Planner.open_folder(edit self, found: Survey, folder: NodeId, place: Candidat
   var namer = Namer(sent_names)
   for at, name in sent_names {
     invariant @waiting_count() == (old self).waiting_count() + at
+    invariant @are_waiting_in_place(found)
 
     node = children.get(name) else panic("it's one of the keys")
     child = Candidate {

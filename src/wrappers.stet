@@ -2,13 +2,44 @@
 import ./required { Document }
 import ./survey { Survey }
 
+// True if `name` is a folder at the top, and all else there is skipped.
+pub spec fn is_lone_folder(found: Survey, name: Str) -> Bool {
+  top = found.nodes.get(0) else return false
+  top.children.has(name) and every other, id in top.children {
+    found.nodes.get(Int(id)) is some(node)
+      and if other == name { node.is_folder() } else { node.content is :skipped(_) }
+  }
+}
+
 // Returns the wrapper's name as sent. The answer is settled once the top has been listed, since a
 // folder that's refused is still a wrapper, and what's skipped stays skipped.
 pub fn find(found: Survey, documents: [Document], should_unwrap: Bool) -> Text? {
+  claim every name: Text {
+    (result == name)
+      == (should_unwrap
+        and is_lone_folder(found, name)
+        and every document in documents { not document.starts_with("{name}/") })
+  }
+
   if not should_unwrap { return none }
 
   var wrapper: Text? = none
-  for name, id in found.nodes[found.top()].children {
+  children = found.nodes[found.top()].children
+  for name, id in children {
+    invariant every seen, at in children {
+      _rest.has(seen)
+        or (found.nodes.get(Int(at)) is some(node)
+          and (wrapper == seen or node.content is :skipped(_)))
+    }
+
+    invariant if wrapper is some(seen) {
+      not _rest.has(seen)
+        and children.get(seen) is some(at)
+        and found.nodes.get(Int(at)) is some(node)
+        and node.is_folder()
+        and not required.names_folder(documents, seen)
+    }
+
     node = found.nodes[id]
     if node.content is :skipped(_) { continue }
     if wrapper is not none or not node.is_folder() or required.names_folder(documents, name) {
