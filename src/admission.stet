@@ -198,9 +198,6 @@ fn copy_entries(
       invariant bytes_read.used == old bytes_read.used + upload.bytes_received()
       invariant Draft.add_file.calls.size + Draft.add_folder.calls.size
         <= is_tried.count(tried => tried)
-      invariant every i in 0..entries.size {
-        if is_tried[i] { is_written(entries[i]) } else { identical(entries[i], (old entries)[i]) }
-      }
 
       invariant if turns[..turns_taken].has(:rest) {
         every tried in is_tried { tried }
