@@ -7,7 +7,7 @@ run and entries over a limit are refused. It runs on Linux.
 
 Build it with `stet release -o out/admit`.
 
-    admit UPLOAD STORE NAME [--require PATH]... [--require-any PATTERN]...
+    admit UPLOAD STORE NAME [--require PATH]... [--require-any PATTERN]... [--unwrap]
       [--skip PATTERN]... [--allow PATTERN]... [--max-depth N] [--max-entries N] [--max-bytes SIZE]
 
 The new tree is STORE/NAME. STORE has to exist, and only trusted users should be able to write there.
@@ -25,6 +25,7 @@ suppliers can link only files that they own, or can already read and write.
 | `--require-any PATTERN` | | Refuse the whole upload unless a nonempty file survives that matches, both as sent and as repaired. It can be repeated, and each has to be met. |
 | `--skip PATTERN` | | Leave out, unread and without blame, each entry whose path as sent matches, and all that's in it. It can be repeated. |
 | `--allow PATTERN` | any file | Refuse each file whose path, as sent or as repaired, matches none of these. Folders aren't judged. It can be repeated. |
+| `--unwrap` | off | If all that isn't skipped is in one folder, put what's in that folder at the top of the tree. |
 | `--max-depth N` | 32 | The most names in a path. A file at the top has one. |
 | `--max-entries N` | 10000 | The most entries. Each link that's followed, and each entry that it adds, counts too. |
 | `--max-bytes SIZE` | 1G | The most bytes to read from files, again for each copy. K, M and G are powers of 1,024. |
@@ -110,6 +111,39 @@ Patterns have these limits:
 - No folder gets its entries first for a pattern, so an oversized folder that isn't skipped can still
   fail a `--require-any`.
 
+## A wrapping folder
+
+Some suppliers send docs/spec.pdf, and others PO-17/docs/spec.pdf. With `--unwrap`, both give the same
+tree. If the top of UPLOAD has just one entry that isn't skipped, and it's a folder and not a link,
+that's the wrapper. What's in it goes at the top of the tree, and `--require` paths start inside it.
+
+    mkdir -p order/PO-17/docs order/__MACOSX store
+    echo spec > order/PO-17/docs/spec.pdf
+    echo step > order/PO-17/part.stp
+    chmod -R go-w order
+    out/admit order store order-19 --unwrap --skip __MACOSX --require docs/spec.pdf
+
+makes store/order-19/docs/spec.pdf and store/order-19/part.stp, and prints this:
+
+    repaired "PO-17/": unwrapped
+    accepted "PO-17/docs/"
+    accepted "PO-17/docs/spec.pdf"
+    accepted "PO-17/part.stp"
+    skipped  "__MACOSX"
+
+    required "docs/spec.pdf": survived
+
+    3 accepted, 1 repaired, 0 refused, 1 skipped.
+    Used 5 of 10,000 entries, and read 10 of 1,073,741,824 bytes.
+    The upload is admitted.
+
+Only one level is dropped, and the wrapper still costs one entry and one name of depth.
+
+The program can't tell a wrapper from a lone folder that was meant to stay. A delivery of drawings/
+alone loses that folder, unless a `--require` path starts with `drawings/`. A pattern doesn't keep it.
+A file's repaired path is the one in the tree, so drawings/a.pdf, once it's a.pdf, is refused by
+`--allow 'drawings/*.pdf'` and doesn't meet `--require-any 'drawings/*.pdf'`.
+
 ## How sure it is
 
 The program inspects the upload, plans the tree in memory, and then copies what the plan says. Before
@@ -122,20 +156,28 @@ changed, and the exit code is 1. A change after this last look goes unnoticed.
   the total that its reads returned. What a failed read may have fetched isn't counted.
 - Inspection records no more entries than `--max-entries`, and a run that ends with a report has
   written no more, links' copies included. Each link that's expanded costs at least one entry beyond
-  those that it adds. No path that's written is made of more names than `--max-depth`.
+  those that it adds. No path that's written is made of more names than `--max-depth`, even
+  counting a wrapper's.
 - The plan copies only from entries that inspection recorded as regular files.
 - A file is read only after the checks for a swap and a mount have passed, and the report keeps it
   only if the check for a swap passes again after the last read. What those checks notice is only tested.
 - The program makes only files and folders, and never with a risky mode. A draft's folder is made
   with mode 700. The modes that end up on the disk, as in a setgid store, are only tested.
-- Nothing is published unless the report has each `--require` path as a file that was kept.
-  It also has to keep a file for each `--require-any` that matches both as sent and as repaired, and
-  wasn't empty at inspection.
+- There's a wrapper just when `--unwrap` is given, inspection recorded one folder at the top and all
+  else there as skipped, and no `--require` path starts with that folder's name and a slash. That a
+  refused folder is still recorded as a folder is only tested.
+- Each file and folder is written at its path as sent, less the wrapper's name, and no clean name in
+  that path changes. With a wrapper, every such path was sent inside it. What an unclean name becomes
+  is only tested.
+- Nothing is published unless the report has each `--require` path, inside any wrapper, as a file
+  that was kept. It also has to keep a file for each `--require-any` that matches both as sent and as
+  repaired, and wasn't empty at inspection.
 - No entry is written whose own path as sent matches `--skip`. With `--allow`, a file is written only
   if its path as sent, its repaired path and the path that it's read from are all allowed. What a
   pattern matches is only tested.
 - An upload counts as admitted just when its tree was published, and each entry that the report
-  keeps was written before that. Publishing is a sync and then a rename that replaces nothing.
+  keeps, apart from a wrapper, was written before that. Publishing is a sync and then a rename that
+  replaces nothing.
 - An upload is admitted only with a last look, and nothing is copied after it. A report earns exit
   code 0 just when it admits the upload, refuses nothing and has no change from that look. What the
   look notices is only tested.
@@ -156,7 +198,11 @@ program that refused every upload would pass them, so it's the tests that show t
 - That the folders in required paths get their entries first, and why each other folder is refused,
   against a model.
 - What a pattern matches, and who gets the bytes when they run short, against models. Whole reports
-  and trees with random patterns are compared with a model's on a real disk.
+  and trees with random patterns, with and without `--unwrap`, are compared with a model's on a real
+  disk.
+- That a wrapped upload gives the tree that a bare one does, under random limits, once it has one more
+  entry and one more name of depth. That a swap of the wrapper lets nothing in from outside, at every
+  file operation on a simulated disk.
 - That nothing gets in from inside a skipped folder or by a link to what's skipped, and that no swap
   passes off a skipped or disallowed file as another, at every file operation on a simulated disk.
 - Where links lead, against a model and against Linux. Hard links and clashing names.
