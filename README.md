@@ -149,44 +149,50 @@ A file's repaired path is the one in the tree, so drawings/a.pdf, once it's a.pd
 The program inspects the upload, plans the tree in memory, and then copies what the plan says. Before
 it publishes the tree, it takes a last look at every folder that it listed in full. If one has gained,
 lost or renamed an entry, or can no longer be looked at, the report's last line says that the upload
-changed, and the exit code is 1. A change after this last look goes unnoticed.
+changed, and the exit code is 1. A change after this last look goes unnoticed. So does a write to a
+file that has already been copied, so let an upload finish before you run the program.
 
 **Proved**
-- A run never asks to read more bytes than are left of `--max-bytes`, and the report shows exactly
-  the total that its reads returned. What a failed read may have fetched isn't counted.
+
+These rules are about the plan and the steps that the program takes. They rely on two things that are
+only tested: that the plan has each entry's true path as sent, and that writing an entry puts it on the
+disk at the planned path.
+- A run never asks to read more bytes than are left of `--max-bytes`, and the report counts exactly
+  the bytes that it got. A read that fails counts as none.
 - Inspection records no more entries than `--max-entries`, and a run that ends with a report has
   written no more, links' copies included. Each link that's expanded costs at least one entry beyond
-  those that it adds. No path that's written is made of more names than `--max-depth`, even
-  counting a wrapper's.
+  those that it adds.
+- No path that's written has more names than `--max-depth`, even counting a wrapper's.
 - The plan copies only from entries that inspection recorded as regular files.
 - A file is read only after the checks for a swap and a mount have passed, and the report keeps it
   only if the check for a swap passes again after the last read. What those checks notice is only tested.
 - The program makes only files and folders, and never with a risky mode. A draft's folder is made
   with mode 700. The modes that end up on the disk, as in a setgid store, are only tested.
-- There's a wrapper just when `--unwrap` is given, inspection recorded one folder at the top and all
-  else there as skipped, and no `--require` path starts with that folder's name and a slash. That a
-  refused folder is still recorded as a folder is only tested.
-- Each file and folder is written at its path as sent, less the wrapper's name, and no clean name in
-  that path changes. With a wrapper, every such path was sent inside it. What an unclean name becomes
-  is only tested.
-- Nothing is published unless the report has each `--require` path, inside any wrapper, as a file
-  that was kept. It also has to keep a file for each `--require-any` that matches both as sent and as
-  repaired, and wasn't empty at inspection.
+- A folder is the wrapper if three things hold, and only then: `--unwrap` is given, it's the only entry
+  at the top that inspection didn't skip, and no `--require` path starts with its name and a slash.
+  That a refused folder still counts as a folder is only tested.
+- Each file and folder is planned at its path as sent, less the wrapper's name, and printable names
+  stay as they are. If there's a wrapper, nothing beside it is written. What an unprintable name
+  becomes is only tested.
+- Nothing is published unless the report keeps a file at each `--require` path, inside any wrapper.
+  For each `--require-any`, it also has to keep a file that wasn't empty at inspection, and whose path
+  matches both as sent and as repaired.
 - No entry is written whose own path as sent matches `--skip`. With `--allow`, a file is written only
   if its path as sent, its repaired path and the path that it's read from are all allowed. What a
   pattern matches is only tested.
-- An upload counts as admitted just when its tree was published, and each entry that the report
-  keeps, apart from a wrapper, was written before that. Publishing is a sync and then a rename that
-  replaces nothing.
-- An upload is admitted only with a last look, and nothing is copied after it. A report earns exit
-  code 0 just when it admits the upload, refuses nothing and has no change from that look. What the
-  look notices is only tested.
+- A report admits the upload if its tree was published, and only then. Each entry that it keeps, apart
+  from a wrapper, was written before that. Publishing is a sync and then a rename that replaces nothing.
+  This doesn't cover a run with no report: if the disk fails just as the tree is published, the exit
+  code is 2, and the whole tree may be there.
+- An upload is admitted only after a last look, and nothing is copied after that look. A report earns
+  exit code 0 if it admits the upload, refuses nothing and the look found no change, and only then.
+  What the look notices is only tested.
 - A run asks to wait for the store's lock once at most, and for no more than a minute.
 - No line of the report has a line break or any other ASCII control character in it, whatever the
   names are. Escaping quotes, Unicode's own separators and invisible characters is only tested.
 
-These proofs are about the calls that the program makes, and take the library and Linux on trust. A
-program that refused every upload would pass them, so it's the tests that show that good files get in.
+The proofs take the library and Linux on trust. A program that refused every upload would pass them,
+so it's the tests that show that good files get in.
 
 **Checked at run time**
 - Every admitted name is printable, NAME included.
