@@ -79,3 +79,71 @@ each entry is written at its path as sent and that no clean name changes:
 
 The claim that "admitted" means published also leaves out a run that ends with no report. And README.md
 didn't say that a write to a copied file goes unnoticed. The next commit corrects it on all of these.
+
+## 2027-01-07, a second look at the same program
+
+I found one more bug of speed, which needs a raised `--max-entries` and thousands of `--require` paths.
+I saw no panic, no wrong report and nothing from outside the folder that UPLOAD led to. The bug and
+the questions above still stand, since no code has changed.
+
+### What I tried
+- About 4,400 runs under strace, each with an error or a kill forced on one system call, and about 200
+  with SIGTERM sent while one call was held up. No partial tree was published, and a failed sync gave
+  exit code 2. Three left a folder setgid, but only when told that a folder in the draft wasn't there.
+- Leases: released, held to the end of the minute, and with the file written, moved or swapped for a
+  pipe or a link meanwhile. Locks on the upload. The mounts and devices that /dev already has.
+- Every Unicode character in names and link targets, and 2,400 short names made of dots, backslashes
+  and the like. Hostile names for UPLOAD, and in error messages.
+- Six real trees of up to 23,000 files, each compared with its source and then admitted again.
+- A file of over 4 GiB, partly cached files on an exact budget, the largest limits, few file
+  descriptors, a default ACL, and link bombs. The worst at the default limits was 99 links to one deep
+  folder with the longest names. It took 15 s and 806 MB, and its report was 640 MB.
+- 2,100 runs while a hard link to an outside file moved between skipped and other names. It never got in.
+
+I didn't try new mounts, another user's account, real power cuts or a network disk.
+
+### Bug: requiring a large delivery's list of files takes minutes
+The input is 90,000 one-byte files, of which every third is required:
+
+    mkdir upload store
+    python3 -c "
+    import os
+    for i in range(90000):
+        folder = 'upload/drawings/assembly-%02d' % (i % 100)
+        os.makedirs(folder, exist_ok=True)
+        open('%s/bracket-%06d.pdf' % (folder, i), 'w').write('x')"
+    (cd upload; find drawings -type f | sort | awk 'NR % 3 == 0 { print "--require=" $0 }') > list
+    admit upload store job --max-entries 100000 $(cat list)
+
+It should take a few seconds, since the same upload takes 3 s with nothing required, and the list only
+has to be checked against it. The program admitted it, but the release build took 186 s, with other
+runs beside it. With 10,000 of those paths it took 58 s. At the default limit, 9,000 files that were all
+required took 5 s.
+
+A signal goes unheard for much of that time, though README.md says that one stops a run at any stage
+and leaves no draft. I sent SIGTERM 2 s after the last file was copied. The run went on for 30 s, ended
+with "the grace period after a signal ran out", and left its draft in the store.
+
+### For the owner to decide
+I saw each of these happen. The ones that could hurt most are first.
+
+1. **A link earlier in UPLOAD's path is followed.** With upload/PO-17 as a link to another supplier's
+   folder, `admit upload/PO-17 …` is refused, but `admit upload/PO-17/drawings …` admits the other
+   supplier's files with exit code 0. That matters if the portal ever points inside a delivery.
+   README.md doesn't warn that suppliers must control no earlier part of the path.
+2. **A signal can leave a published tree with no report.** SIGTERM just before the rename, or while the
+   report waited for its reader, left the whole tree and none or part of the report. The run ended by
+   the signal, just as one that published nothing does, and not with exit code 4. Only standard error
+   says that it was admitted, and a retry fails because NAME is taken.
+3. **An UPLOAD inside STORE/.admitting-… is deleted.** I gave a killed run's draft as UPLOAD, to rescue
+   its 2,019 files. The run removed them as leftovers, refused them all and published an empty tree
+   with exit code 1. A folder of my own, store/.admitting-mine, went the same way.
+4. **A clashing name's number splits a double extension.** Mä.tar.gz and Mö.tar.gz, sent in Latin-1, become
+   M_.tar.gz and M_.tar~1.gz. With `--allow '*.tar.gz'` the second "isn't an allowed kind of file",
+   which doesn't tell the supplier what to mend.
+5. **Exit code 0 doesn't always mean that something arrived.** An empty upload, one of only skipped
+   files, and one whose required spec.pdf has no bytes are all admitted. And a NAME of `-h` prints the
+   help and exits with 0, so a portal that passes on a supplier's name needs `--` before it.
+6. **One blank character is kept, and one everyday space isn't.** spec.pdf followed by U+2800, the
+   blank Braille pattern, is accepted beside spec.pdf. The Japanese space U+3000 becomes `_`, and
+   `--require` refuses a path that has it.
