@@ -52,13 +52,14 @@ for change in [
     "rm up/cover.pdf",
     "mv up/cover.pdf up/renamed.pdf",
     "rmdir up/empty",
+    "echo 2 >> up/cover.pdf",
     # As tar does, this replaces a file, perhaps with the same inode, and puts the folder's time back.
     "touch -r up then && rm up/cover.pdf && echo 2 > up/cover.pdf && touch -r then up",
 ]:
     ended = admit_during(change)
     assert ended == (1, REPORT + CHANGED), (change, ended)
 
-# Neither of these changes which entries a folder has.
-for change in ["ls -R up > listing", "echo 2 >> up/cover.pdf"]:
+# Reading changes nothing.
+for change in ["ls -R up > listing", "cat up/cover.pdf > contents"]:
     ended = admit_during(change)
     assert ended == (0, REPORT + "The upload is admitted.\n"), (change, ended)
