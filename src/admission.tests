@@ -598,6 +598,100 @@ test "a late entry isn't missed by being moved into a folder that has just been 
   expect_nothing_is_missed([(arrival, :spare_file, :last_free), (departure, :last_free, :top_free)])
 }
 
+type Touch = appended | overwritten | emptied | dated | overwritten_and_dated_back | read
+
+// A supplier who touches one file just after the copy with this number has been made.
+type Writer { file: io.File, before: unix.Metadata, touch: Touch, after_copy: Int, copies: Int = 0 }
+
+fn Writer.touch_file(self) {
+  match @touch {
+    :appended => expect Disk.write_at(@file.handle, @before.size, "more") is :done
+    :overwritten | :overwritten_and_dated_back =>
+      expect Disk.write_at(@file.handle, 0, "?") is :done
+    :emptied => expect Disk.resize(@file.handle, 0) is :done
+    :dated => file_details.set_metadata(@file, modified: system.FileTime.from_nanos(1))
+    :read => {
+      var byte = [u8(0)]
+      expect Disk.read_at(@file.handle, 0, edit byte) is :ok(_)
+    }
+  }
+
+  if @touch is :overwritten_and_dated_back {
+    file_details.set_metadata(@file, modified: @before.modified)
+  }
+}
+
+Writer is Disk {
+  fn close(edit self, f: system.OpenFile) -> Disk.close {
+    @copies += 1
+    if @copies == @after_copy {
+      @touch_file() catch e { panic("{e}") }
+    }
+
+    Disk.close(f)
+  }
+
+  forward open, open_like, open_to_change, open_above, save_target, draft, draft_in_turn, draft_like
+  forward create_to_replace, publish, copy_range, read_at, read_at_yielding, write_at, sync
+  forward sync_yielding, resize, reserve, truncate_and_reopen, size, stat_file, lock, is_locked
+  forward sync_parent, unlink, keep_open, free_space, real_path
+}
+
+// The upload has changed if the touched file is different and has a copy in the tree, and only
+// then.
+fn expect_touch_is_judged(
+  path: Str,
+  touch: Touch,
+  after_copy: Int,
+  bytes: Size,
+  documents: [Document],
+  patterns: Patterns,
+) {
+  file = upload_folder().open_to_write(path)
+  before = file_details.metadata_of(file)
+  var writer = Writer { file, before, touch, after_copy }
+  with Disk = edit writer {
+    findings = admit_with(Limits { depth: 9, entries: 999, bytes }, documents, patterns)
+    has_copy = findings.entries.any(entry => {
+      entry.fate is :file(original) and original.stamp.identity.inode == before.inode
+    })
+
+    after = file_details.metadata_in(upload_folder(), path) else panic("it's still there")
+    is_different =
+      (after.size, after.modified, after.changed) != (before.size, before.modified, before.changed)
+    expect findings.is_admitted() and findings.has_changed == (has_copy and is_different)
+  }
+}
+
+test "a file that's touched during the copying is a change just if the tree has a copy of it" (
+  items: List<(Folder, Name, Kind)>,
+  which: Small,
+  touch: Touch,
+  after_copy: Small,
+  bytes: Small,
+) {
+  build(items)
+  add_file("a/b/empty", "")
+  files = upload_folder().walk(enter: _ => true).filter(entry => entry.stat.kind is :file)
+  path = files[which % files.size].name
+  expect_touch_is_judged(path, touch, 1 + after_copy % files.size, bytes, [], Patterns {})
+}
+
+test "a touch counts by any of a copied file's names, and not for one that's left out" {
+  io.make_folders("store")
+  paths: List<Text> = ["a.pdf", "d/empty.pdf", "d/linked.pdf", "junk", "large.pdf", "run.exe"]
+  add_file("a.pdf", "1")
+  add_file("d/empty.pdf", "")
+  add_file("d/linked.pdf", "123")  // Only the required link's copy of this gets the bytes.
+  add_link("link.pdf", "d/linked.pdf")
+  for name in ["junk", "large.pdf", "run.exe"] { add_file(name, "12") }
+  file_details.make_hard_link("up/a.pdf", "up/d/junk")
+
+  patterns = Patterns { skip: patterns_of(["junk"]), allow: patterns_of(["*.pdf"]) }
+  path = each(paths + ["d/junk"])
+  expect_touch_is_judged(path, each(Touch.all), each(1..=3), 4, ["link.pdf"], patterns)
+}
+
 // A disk on which the file "leasedN" is busy until N times `hold` has passed.
 type Leases { started: MonotonicTime, hold: Duration }
 
