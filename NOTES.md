@@ -17,7 +17,8 @@
 6. The admitted tree appears whole or not at all, and never replaces anything.
 7. The report is true of the admitted tree, and no name can forge a line in it.
 8. Exit code 0 means that every entry in the upload when the last look began is in the report and
-   the tree, apart from what's skipped. A wrapper is only in the report.
+   the tree, apart from what's skipped. A wrapper is only in the report. It also means that no
+   admitted file's size or times changed between inspection and the start of the last look.
 9. A folder that isn't named in any required path never takes the entries that those named need. A
    wrapper counts as named, since those paths start inside it.
 10. With `--allow`, every file in the tree has an allowed path, and has the bytes of a file that was
@@ -54,7 +55,9 @@
   tells of a change replaces the one about refused entries. An upload that's refused whole gets no
   last look, and a disk failure during that look is exit code 2, like any other.
 - The last look counts an entry that came and went, a change to a listed folder's own mode, owner or
-  times, and a move of UPLOAD itself. It doesn't count a write to a file that has already been copied.
+  times, and a move of UPLOAD itself.
+- It also counts a change to a file that has a copy in the tree, even if only a link's. A new mode,
+  owner or hard link counts, since each moves one of the file's times, but a read doesn't.
 - Both a link's copy and what it leads to have to be within the limit on depth.
 - A hard-linked file is admitted, as separate files, only if all its names were found in the upload.
   A name that's skipped or disallowed counts, unless it's inside a skipped folder or has changed by

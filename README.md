@@ -147,10 +147,11 @@ A file's repaired path is the one in the tree, so drawings/a.pdf, once it's a.pd
 ## How sure it is
 
 The program inspects the upload, plans the tree in memory, and then copies what the plan says. Before
-it publishes the tree, it takes a last look at every folder that it listed in full. If one has gained,
-lost or renamed an entry, or can no longer be looked at, the report's last line says that the upload
-changed, and the exit code is 1. A change after this last look goes unnoticed. So does a write to a
-file that has already been copied, so let an upload finish before you run the program.
+it publishes the tree, it takes a last look at every folder that it listed in full, and at every file
+that has a copy in the tree. If a folder has gained, lost or renamed an entry, or can no longer be
+looked at, or a file's size or times have changed since inspection, the report's last line says that
+the upload changed, and the exit code is 1. A change after this last look goes unnoticed, so let an
+upload finish before you run the program.
 
 **Proved**
 
@@ -184,9 +185,10 @@ disk at the planned path.
   from a wrapper, was written before that. Publishing is a sync and then a rename that replaces nothing.
   This doesn't cover a run with no report: if the disk fails just as the tree is published, the exit
   code is 2, and the whole tree may be there.
-- An upload is admitted only after a last look, and nothing is copied after that look. A report earns
-  exit code 0 if it admits the upload, refuses nothing and the look found no change, and only then.
-  What the look notices is only tested.
+- An upload is admitted only after a last look, and nothing is copied after that look. The look is
+  given the original of every file that the report keeps. A report earns exit code 0 if it admits the
+  upload, refuses nothing and the look found no change, and only then. What the look notices is only
+  tested.
 - A run asks to wait for the store's lock once at most, and for no more than a minute.
 - No line of the report has a line break or any other ASCII control character in it, whatever the
   names are. Escaping quotes, Unicode's own separators and invisible characters is only tested.
@@ -220,6 +222,8 @@ so it's the tests that show that good files get in.
 - That with exit code 0 nothing is missing that was in the upload when the last look began, unless
   it's skipped: with entries moved at every moment on a simulated disk with coarse times, and during a
   copy on a real one.
+- That a file that's written or given new times during the copying is a change if the tree has a copy
+  of it, and only then, on random uploads.
 - That the tree appears whole or not at all through kills, power cuts, disk failures and two runs
   at once, and that a draft is private at every moment.
 - That a signal stops a run at any stage before it publishes, and leaves no draft.

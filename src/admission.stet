@@ -10,7 +10,7 @@ import ./refusals { Refusal }
 import ./report { Report }
 import ./required { Document }
 import ./store { Draft, Store }
-import ./survey { Survey }
+import ./survey { NodeId, Survey }
 import ./upload { Upload }
 import ./wrappers
 
@@ -74,10 +74,13 @@ pub fn admit(
 
   claim before copy_entry(_, _, _, _, _, _) { Store.publish never called }
 
-  // An admitted upload had a last look after all the copying, and the report has what it found.
+  // An admitted upload had a last look after all the copying, which was given the original of each
+  // file that's kept, and the report has what it found.
   claim before copy_entry(_, _, _, _, _, _) { Upload.has_changed_since never called }
   claim if succeeds and result.is_admitted() {
-    any Upload.has_changed_since(_, _) returned has_changed { has_changed == result.has_changed }
+    any Upload.has_changed_since(_, _, copied) returned has_changed {
+      has_changed == result.has_changed and copied == originals_of(result.entries)
+    }
   }
 
   target.fail_if_taken(name)
@@ -101,11 +104,28 @@ pub fn admit(
   turns = turns_for(required.paths_as_sent(documents, wrapper), patterns)
   target.with_draft(draft => {
     copy_entries(source, found, edit findings.entries, turns, draft, edit findings.bytes_read)
-    if findings.is_admitted() { findings.has_changed = source.has_changed_since(found) }
+    if findings.is_admitted() {
+      findings.has_changed = source.has_changed_since(found, originals_of(findings.entries))
+    }
+
     publish_if_admitted(findings, target, draft, name)
   })
 
   findings
+}
+
+// The upload's files that have a copy among `entries`.
+fn originals_of(entries: [Entry]) -> Set<NodeId> {
+  claim every entry in entries {
+    if entry.fate is :file(original) { result.has(original.node) }
+  }
+
+  var originals = Set<NodeId>()
+  for entry in entries {
+    if entry.fate is :file(original) { originals.add(original.node) }
+  }
+
+  originals
 }
 
 // What's required is copied before other files, which could otherwise use up the bytes. The plan's

@@ -623,9 +623,12 @@ fn Writer.touch_file(self) {
 
 Writer is Disk {
   fn close(edit self, f: system.OpenFile) -> Disk.close {
-    @copies += 1
-    if @copies == @after_copy {
-      @touch_file() catch e { panic("{e}") }
+    // Publishing closes folders, but that's after the last look.
+    if FileInfo.stat_of(f) is :ok(closed) and closed.kind is :file {
+      @copies += 1
+      if @copies == @after_copy {
+        @touch_file() catch e { panic("{e}") }
+      }
     }
 
     Disk.close(f)

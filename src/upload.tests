@@ -258,7 +258,7 @@ test "a skipped entry isn't opened, listed or read as a link, even in the later 
   opens = Disk.open.calls.size
   patterns = Patterns { skip: patterns_of(["*.tmp"]) }
   found = source.inspect(Limits { depth: 9, entries: 3, bytes: 0 }, [], patterns)
-  expect not source.has_changed_since(found)
+  expect not source.has_changed_since(found, Set())
   expect described(found) == ["/", "file.tmp skipped", "folder.tmp skipped", "link.tmp skipped"]
   expect Disk.open.calls.size == opens and FileInfo.read_link_in.calls.is_empty()
 }
@@ -279,11 +279,11 @@ test "the last look reads one batch of a flood of late entries, and looks at non
   add_file("a", "")
   source = Upload.open("up")
   found = source.inspect(Limits { depth: 9, entries: 9999, bytes: 0 })
-  expect not source.has_changed_since(found)
+  expect not source.has_changed_since(found, Set())
 
   for number in 0..2000 { Fs.write_file("up/{number}", "") }
   (listings, looks) = (FileInfo.read_names.calls.size, FileInfo.stat.calls.size)
-  expect source.has_changed_since(found)
+  expect source.has_changed_since(found, Set())
   expect FileInfo.read_names.calls.size == listings + 1 and FileInfo.stat.calls.size == looks
 }
 
@@ -293,7 +293,7 @@ test "the last look notices a rename that the folder's stamp doesn't show" {
   var found = source.inspect(Limits { depth: 9, entries: 9, bytes: 0 })
   io.rename("up/a", "up/b")
   found.mark_listed(found.top(), Stamp.of(file_details.metadata_of(upload_folder())))
-  expect source.has_changed_since(found)
+  expect source.has_changed_since(found, Set())
 }
 
 test "a disk that fails in the last look isn't blamed on the supplier" {
@@ -301,5 +301,5 @@ test "a disk that fails in the last look isn't blamed on the supplier" {
   source = Upload.open("up")
   found = source.inspect(Limits { depth: 9, entries: 9, bytes: 0 })
   FileInfo.read_names.answer_next(:failed(:other))
-  expect source.has_changed_since(found) fails io.Error { reason: :other, .. }
+  expect source.has_changed_since(found, Set()) fails io.Error { reason: :other, .. }
 }
