@@ -1668,6 +1668,34 @@ test "clearing up removes old drafts and nothing else" with scenarios {
   })
 }
 
+fn add_stored_file(path: Str, contents: Str) {
+  store = io.Folder.open_to_edit("store")
+  if path.cut_last('/') is (parent, some(_)) { store.make_folders(parent) }
+  store.save(path, contents)
+}
+
+const in_draft = CommandResult { exit_code: 2, stderr: "admit: UPLOAD is in a draft in STORE\n" }
+
+test "a killed run's draft can be rescued, but only into another store" with scenarios {
+  with_tool(() => {
+    add_stored_file(".admitting-1f2e/tree/a.pdf", "drawing\n")
+    add_stored_file("old/.admitting-1f2e/b.pdf", "other\n")
+    before = stored()
+    expect run_command("store/.admitting-1f2e/tree store job") == in_draft
+    expect stored() == before
+
+    io.make_folders("rescue")
+    expect run_command("store/.admitting-1f2e/tree rescue job").exit_code == 0
+    expect io.read_text("rescue/job/a.pdf") == "drawing\n" and stored() == before
+
+    expect run_command("store/old/.admitting-1f2e store job").exit_code == 0
+    expect stored() == [
+      "job/", "job/b.pdf=other\n", "old/", "old/.admitting-1f2e/",
+      "old/.admitting-1f2e/b.pdf=other\n",
+    ]
+  })
+}
+
 test "two runs at once leave each other's drafts alone, and only one gets a name" with scenarios {
   with_tool(() => {
     add_small_upload()
