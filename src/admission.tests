@@ -732,6 +732,21 @@ test "leases delay the run for one minute in all, and other files are still read
   expect stored() == ["job/"] + List.filled_by(kept, at => "job/leased{at + 1}=") + ["job/plain="]
 }
 
+// A mount can hide a draft from UPLOAD's path too, but the simulated disk has none like that.
+test "an upload isn't cleared up even if its path didn't show that it's in a draft" {
+  add_file("a", "1")
+  for draft in [".admitting-0", ".admitting-2"] { io.make_folders("store/{draft}/tree/d") }
+  source = Upload.open("up")
+  store = io.Folder.open_to_edit("store")
+  place = each(".admitting-1", ".admitting-0/up", ".admitting-2/tree/d/up")
+  io.Folder.open_to_edit(".").rename("up", place, into: store)
+
+  before = stored()
+  limits = Limits { depth: 9, entries: 9, bytes: 9 }
+  expect admit(source, Store.open("store"), "job", limits, [], Patterns {}, false) fails _
+  expect stored() == before
+}
+
 test "a write that only fails when the file is closed admits nothing" {
   io.make_folders("store")
   add_file("a", "1")

@@ -1696,6 +1696,48 @@ test "a killed run's draft can be rescued, but only into another store" with sce
   })
 }
 
+// Where an upload can be, in and around the store. store/.admitting-link leads to `elsewhere`.
+table Home        | path: Str                      | is_in_draft: Bool {
+  draft           | "store/.admitting-1f"          | true
+  draft_tree      | "store/.admitting-1f/tree"     | true
+  below_tree      | "store/.admitting-1f/tree/d/e" | true
+  only_the_prefix | "store/.admitting-"            | true
+  shorter_name    | "store/.admitting"             | false
+  admitted_tree   | "store/old"                    | false
+  below_top       | "store/old/.admitting-1f"      | false
+  other_store     | "store2/.admitting-1f/tree"    | false
+  beside_store    | "store.admitting-1f"           | false
+  elsewhere       | "elsewhere"                    | false
+}
+
+test "wherever UPLOAD is, and however it's spelled, a run leaves it as it was" with scenarios {
+  with_tool(() => {
+    home = each(Home.all)
+    here = io.Folder.open_to_edit(".")
+    here.make_folders(home.path)
+    here.save("{home.path}/a", "1")
+    add_stored_file(".admitting-2e/tree/b", "2")
+    file_details.make_symlink(".", "alias")
+    file_details.make_symlink("store", "shop")
+    file_details.make_symlink("../elsewhere", "store/.admitting-link")
+
+    everything = here.walk(enter: _ => true)
+    before = (file_details.metadata_in(here, home.path)?.changed, here.list(home.path))
+    (start, end) =
+      each(("", ""), ("/here/", "/"), ("alias/", "/."), ("store/.admitting-2e/../../", ""))
+    store = each("store", "/here//store/.", "shop", "store/.admitting-2e/..")
+    _other_run = if each(false, true) { some(io.lock("store/", shared: true)) } else { none }
+    ended = run_command("{start}{home.path}{end} {store} job")
+
+    expect (file_details.metadata_in(here, home.path)?.changed, here.list(home.path)) == before
+    if home.is_in_draft {
+      expect ended == in_draft and here.walk(enter: _ => true) == everything
+    } else {
+      expect ended.exit_code == 0 and io.read_text("store/job/a") == "1"
+    }
+  })
+}
+
 test "two runs at once leave each other's drafts alone, and only one gets a name" with scenarios {
   with_tool(() => {
     add_small_upload()
