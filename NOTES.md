@@ -27,6 +27,7 @@
 12. If a wrapper is dropped, each admitted file is at its path below the wrapper, with only the usual
     repairs to its names, and has the bytes that were sent.
 13. Without a wrapper, `--unwrap` changes nothing.
+14. A run never removes or changes anything in its own UPLOAD.
 
 ## Other rules
 - An entry that's over a budget is refused by itself, and the rest of the upload is admitted.
@@ -108,5 +109,8 @@
   process". Another process's shared lock delays nothing.
 - A draft is a private folder STORE/.admitting-…. One that a kill leaves behind is removed by the
   next run that makes a draft while no other run is using the store.
+- Whether UPLOAD is in a draft goes by where links lead, so a link named STORE/.admitting-… isn't one.
+  If a mount or a later move hides the draft from UPLOAD's path, the run finds it only when it's about
+  to clear up, and exits with 2 then. A leftover that can't be searched in full isn't removed.
 - If the disk fails just as the tree is published, the exit code is 2, and the whole tree may be
   there without being durable.

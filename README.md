@@ -14,6 +14,10 @@ The new tree is STORE/NAME. STORE has to exist, and only trusted users should be
 Runs can work side by side. Anyone who can read STORE can lock it, and a run then waits for a minute
 at most before it gives up with exit code 2.
 
+A run builds its tree in a draft, STORE/.admitting-…, and removes those that killed runs left. So an
+UPLOAD that's in a draft of the same STORE gives exit code 2. To rescue a draft's files, admit it into
+another store, or move it out first.
+
 Keep Linux's `fs.protected_hardlinks` set to 1 on the machine that receives uploads. The program
 doesn't check who owns a file. Without that setting, a supplier could hard-link someone else's file
 into the upload, and it would be admitted once its own name had been removed or replaced. With it,
@@ -226,6 +230,8 @@ so it's the tests that show that good files get in.
   of it, and only then, on random uploads.
 - That the tree appears whole or not at all through kills, power cuts, disk failures and two runs
   at once, and that a draft is private at every moment.
+- That a run leaves its UPLOAD as it was, wherever that is in or around the store and however either
+  is spelled. A draft that only a mount leads into isn't tested, but one that UPLOAD is moved into is.
 - That a signal stops a run at any stage before it publishes, and leaves no draft.
 - That leases delay a run for a minute in all, and a signal still stops it. The full minute is tested
   in simulation, and on a real disk by slow/leases.py, which is run by hand.

@@ -102,7 +102,7 @@ pub fn admit(
   }
 
   turns = turns_for(required.paths_as_sent(documents, wrapper), patterns)
-  target.with_draft(draft => {
+  target.with_draft(source.identity(), draft => {
     copy_entries(source, found, edit findings.entries, turns, draft, edit findings.bytes_read)
     if findings.is_admitted() {
       findings.has_changed = source.has_changed_since(found, originals_of(findings.entries))

@@ -4,6 +4,7 @@ import io
 import sim
 import system { FakeDisk }
 import unix { FileControl }
+import ./store
 import ./fixtures {
   add_file, add_folder, add_link, add_pipe, patterns_of, stored, upload_folder, wrap_upload,
 }
@@ -737,13 +738,20 @@ test "an upload isn't cleared up even if its path didn't show that it's in a dra
   add_file("a", "1")
   for draft in [".admitting-0", ".admitting-2"] { io.make_folders("store/{draft}/tree/d") }
   source = Upload.open("up")
-  store = io.Folder.open_to_edit("store")
   place = each(".admitting-1", ".admitting-0/up", ".admitting-2/tree/d/up")
-  io.Folder.open_to_edit(".").rename("up", place, into: store)
+  io.Folder.open_to_edit(".").rename("up", "store/{place}")
 
   before = stored()
   limits = Limits { depth: 9, entries: 9, bytes: 9 }
-  expect admit(source, Store.open("store"), "job", limits, [], Patterns {}, false) fails _
+  expect admit(
+    source,
+    Store.open("store"),
+    "job",
+    limits,
+    [],
+    Patterns {},
+    false,
+  ) fails store.UploadInDraft {}
   expect stored() == before
 }
 

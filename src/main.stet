@@ -13,7 +13,7 @@ import ./names { CleanName }
 import ./patterns { Pattern, Patterns }
 import ./report { Report }
 import ./required { Document }
-import ./store { Store, StoreLocked }
+import ./store { Store, StoreLocked, UploadInDraft }
 import ./upload { Upload }
 
 // Each of these has one way in, and the claims there are about every use of it.
@@ -161,6 +161,8 @@ fn run(options: Options) -> Report {
     fail cli.invalid("admit", "STORE can't be inside UPLOAD")
   }
 
+  store.fail_if_in_draft(upload_path, store_path)
+
   limits = Limits {
     depth: options.max_depth,
     entries: options.max_entries,
@@ -178,6 +180,7 @@ fn run_and_report(options: Options) -> u8 {
       io.Error(cause) => io.report(Exit.could_not_run.code, "admit: {cause}")
       StoreLocked(_) =>
         io.report(Exit.could_not_run.code, "admit: STORE is locked by another process")
+      UploadInDraft(_) => io.report(Exit.could_not_run.code, "admit: UPLOAD is in a draft in STORE")
     }
   }
 

@@ -9,6 +9,7 @@ import io
 import ./modes { Risk }
 import ./names { CleanName }
 import ./stopping { fail_if_stopped }
+import ./survey { Identity, Stamp }
 
 const workspace_prefix = ".admitting-"
 
@@ -16,6 +17,14 @@ const workspace_prefix = ".admitting-"
 const longest_lock_wait = 1m
 
 pub data StoreLocked {}
+
+// Such an upload would be cleared up as a leftover.
+pub data UploadInDraft {}
+
+pub fn fail_if_in_draft(upload: Path, store: Path) {
+  start_of_drafts = "{io.real_path(store).trim_suffix("/")}/{workspace_prefix}"
+  if io.real_path(upload).starts_with(start_of_drafts) { fail UploadInDraft {} }
+}
 
 // The folder that holds the admitted trees.
 pub type Store { folder: io.Folder }
@@ -31,8 +40,8 @@ pub fn Store.fail_if_taken(self, name: Str) {
 
 // Calls `fill` with an empty draft, which is then thrown away unless it has been published. Fails
 // with StoreLocked, and makes no draft, if another process keeps the store locked.
-pub fn Store.with_draft<E>(self, fill: fn(Draft) fails E) {
-  @clear_leftovers()
+pub fn Store.with_draft<E>(self, upload: Identity, fill: fn(Draft) fails E) {
+  @clear_leftovers(upload)
   _in_use = @folder.lock(longest_lock_wait, shared: true) catch io.Error { reason: :busy, .. } {
     fail StoreLocked {}
   }
@@ -60,11 +69,42 @@ fn Store.new_draft(self, name: Str) -> Draft {
 
 // Removes the drafts of runs that were killed. Each run holds a shared lock while it has a draft,
 // so they can only be told from live ones when no other run is at work.
-fn Store.clear_leftovers(self) {
+//
+// A mount or a late move can hide from `fail_if_in_draft` that the upload is in one of them, so
+// they're all searched for it first.
+fn Store.clear_leftovers(self, upload: Identity) {
   _alone = @folder.lock(wait: 0s) catch io.Error { reason: :busy, .. } { return }
-  for name in @folder.list_names() {
-    if name.starts_with(workspace_prefix) { @discard(name) }
-  }
+  leftovers = @folder.list_names().filter(name => {
+    if not name.starts_with(workspace_prefix) { return false }
+
+    has_upload = @has_folder(name, upload) catch e {
+      log_kept_draft(e)
+      return false
+    }
+
+    if has_upload { fail UploadInDraft {} }
+    true
+  })
+
+  for name in leftovers { @discard(name) }
+}
+
+// True if `workspace` is the folder `wanted`, or has it anywhere inside.
+fn Store.has_folder(self, workspace: Str, wanted: Identity) -> Bool {
+  if @folder.stat(workspace)?.kind != :folder { return false }
+
+  top = @folder.subfolder(workspace)
+  var is_found = Stamp.of(file_details.metadata_of(top)).identity == wanted
+  _ = top.walk(enter: path => {
+    fail_if_stopped(top)
+    if Stamp.of(file_details.metadata_of(top.subfolder(path))).identity == wanted {
+      is_found = true
+    }
+
+    not is_found
+  })
+
+  is_found
 }
 
 // A failure here changes no upload's outcome, and a later run tries again.
@@ -72,8 +112,10 @@ fn Store.discard(self, workspace: Str) {
   proved require workspace.starts_with(workspace_prefix)
   claim never uses files except [io.Folder.remove_tree]
 
-  @folder.remove_tree(workspace) catch e { Log.line("admit: couldn't remove a draft: {e}") }
+  @folder.remove_tree(workspace) catch e { log_kept_draft(e) }
 }
+
+fn log_kept_draft(cause: io.Error) { Log.line("admit: couldn't remove a draft: {cause}") }
 
 // Fails with :exists if the name is taken. The tree is durable when this returns.
 pub fn Store.publish(self, draft: Draft, name: CleanName) {

@@ -39,6 +39,8 @@ pub fn Upload.open(path: Path) -> Upload {
   Upload { top, stamp: Stamp.of(seen), mount }
 }
 
+pub fn Upload.identity(self) -> Identity { @stamp.identity }
+
 // Looks at every entry that the limits allow, and reads no file. The folders that the documents'
 // paths name go first, so that no other can take the entries that they need.
 pub fn Upload.inspect(
