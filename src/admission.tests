@@ -149,6 +149,37 @@ test "under any limits, a wrapped upload gives the tree that a bare one does" (
   expect_wrapper_changes_nothing(Limits { depth, entries, bytes }, documents)
 }
 
+// How a pattern can spell one of a path's names.
+type Spelling = exact | upper_case | star_after | star_before | star
+
+fn Spelling.of(self, name: Str) -> Text {
+  match self {
+    :exact => name
+    :upper_case => name.upper_ascii()
+    :star_after => "{name}*"
+    :star_before => "*{name}"
+    :star => "*"
+  }
+}
+
+type SpelledPath = List<(Name, Spelling)> where 1 <= it.size <= 4
+
+test "--unwrap loses no file that a pattern asks for, unless a bare star stood for its wrapper" (
+  spelled: SpelledPath,
+  left_out: Small,
+  is_required: Bool,
+) {
+  io.make_folders("store")
+  add_file(spelled.map(((name, _)) => copy name.name).join("/"), "wanted")
+  parts = spelled[left_out % spelled.size..].map(((name, spelling)) => spelling.of(name.name))
+  asked = patterns_of([parts.join("/")])
+  patterns = if is_required { Patterns { require_any: asked } } else { Patterns { allow: asked } }
+  _ = admit_with(Limits { depth: 9, entries: 9, bytes: 9 }, [], patterns, should_unwrap: true)
+
+  is_lost = parts.size == spelled.size and parts.size > 1 and parts[0] == "*"
+  expect stored().count(line => line.ends_with("=wanted")) == if is_lost { 0 } else { 1 }
+}
+
 // The folders of an upload that's short of entries. "a-b" starts like "a", and sorts between it and
 // "a/a" as text, but not name by name.
 table Shelf | path: Str {

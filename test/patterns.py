@@ -13,6 +13,7 @@ from pathlib import Path
 
 NAMES = ["a.pdf", "A.PDF", "a\t.pdf", "a_.pdf", "b.exe", "cad", "c\t", "junk"]
 PATTERNS = ["*.pdf", "*_.pdf", "a*", "*~*", "*.exe", "JUNK", "c*", "cad/*", "*/*.pdf", "c_/*", "*"]
+PATTERNS += ["C*/*.pdf", "**/*", "*a*/*/*"]
 NOT_ALLOWED = "it isn't an allowed kind of file"
 TO_REFUSED = "the link leads to or through an entry that's refused"
 
@@ -72,13 +73,19 @@ def repaired_names(names):
         yield name, repaired
 
 
+def is_asked_for(folder, patterns):
+    first_names = [pattern.split("/")[0] for pattern in patterns if "/" in pattern]
+    return matches([name for name in first_names if name.strip("*")], [folder])
+
+
 class Model:
-    def __init__(self, skip, allow, unwrap):
+    def __init__(self, skip, allow, require_any, unwrap):
         self.skip, self.allow = skip, allow or ["*"]
         self.lines, self.tree, self.nonempty, self.links_followed = [], {}, [], 0
         self.inodes_found = list(self.inodes_below([]))
         top = [entry for entry in os.scandir("up") if not matches(skip, [entry.name])]
         has_wrapper = unwrap and len(top) == 1 and top[0].is_dir(follow_symlinks=False)
+        has_wrapper = has_wrapper and not is_asked_for(top[0].name, allow + require_any)
         self.wrapper = [top[0].name] if has_wrapper else None
         self.copy_folder([[]], [], [])
 
@@ -189,7 +196,7 @@ for seed, unwrap in itertools.product(seeds, [False, True]):
     run = subprocess.run(command, capture_output=True, text=True, timeout=60)
 
     tree = {path: None if path.is_dir() else path.read_text() for path in Path("store/job").rglob("*")}
-    expected = Model(skip, allow, unwrap).outcome(require_any)
+    expected = Model(skip, allow, require_any, unwrap).outcome(require_any)
     assert (run.returncode, run.stdout.splitlines(), tree) == expected, (seed, run, expected)
     assert os.listdir("store") == ([] if run.returncode == 3 else ["job"]), seed
     shutil.rmtree("up")
