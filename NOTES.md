@@ -1,10 +1,7 @@
 # Notes
 
 ## Open questions
-- **Should a folder that a pattern names be dropped as a wrapper?** It is, since only a `--require`
-  path was asked to keep one. Rules 4 and 10 are about the tree, so a pattern then has to match without
-  the wrapper's name too. With `--unwrap`, a delivery of drawings/a.pdf alone becomes a.pdf, which
-  fails `--require-any 'drawings/*.pdf'` and is refused by `--allow 'drawings/*.pdf'`.
+None.
 
 ## Rules that must always hold
 1. The admitted tree holds only plain files and folders, with printable names and no risky modes.
@@ -93,8 +90,10 @@
   come before that one. A link to a file whose sent path isn't allowed "leads to or through an entry
   that's refused", but that file's copy in a linked folder "isn't an allowed kind of file".
 - With `--unwrap`, the wrapper is the top's only entry that isn't skipped, if inspection found it to
-  be a folder and no `--require` path starts with its exact name and a slash. A refused entry beside it
-  means that there's no wrapper, and one that arrives after the top's listing is only a change.
+  be a folder and no option keeps it. A refused entry beside it means that there's no wrapper, and one
+  that arrives after the top's listing is only a change.
+- A `--require` path keeps a folder by its exact name, and a pattern by its name as sent. Either does
+  so whatever is in the folder.
 - A wrapper's line says "unwrapped" and nothing else, whatever its name and mode. It costs one entry
   and one name of depth. The other lines have their paths as sent, and so does "a plain copy of".
 - A wrapper that's refused, for any reason, has its usual line, and each `--require` fails because

@@ -143,10 +143,15 @@ makes store/order-19/docs/spec.pdf and store/order-19/part.stp, and prints this:
 
 Only one level is dropped, and the wrapper still costs one entry and one name of depth.
 
-The program can't tell a wrapper from a lone folder that was meant to stay. A delivery of drawings/
-alone loses that folder, unless a `--require` path starts with `drawings/`. A pattern doesn't keep it.
-A file's repaired path is the one in the tree, so drawings/a.pdf, once it's a.pdf, is refused by
-`--allow 'drawings/*.pdf'` and doesn't meet `--require-any 'drawings/*.pdf'`.
+A lone folder is kept, as it would be without `--unwrap`, if an option asks for it: a `--require` path
+starts with its name and a slash, or its name matches the first of two or more names in a
+`--require-any` or `--allow` pattern. So `drawings/*.pdf` keeps Drawings/. A first name made only of `*`
+keeps nothing, and nor does `--skip`.
+
+Beyond that, the program can't tell a wrapper from a lone folder that was meant to stay. A file's
+repaired path is the one in the tree, so Drawings/a.pdf alone, once it's a.pdf, is refused by
+`--allow '*/*.pdf'` and doesn't meet `--require-any '*/*.pdf'`. And a real wrapper stays if its name
+happens to match, as PO-17/ does `p*/*.pdf`. `--require` paths then don't start inside it.
 
 ## How sure it is
 
@@ -173,9 +178,10 @@ disk at the planned path.
   only if the check for a swap passes again after the last read. What those checks notice is only tested.
 - The program makes only files and folders, and never with a risky mode. A draft's folder is made
   with mode 700. The modes that end up on the disk, as in a setgid store, are only tested.
-- A folder is the wrapper if three things hold, and only then: `--unwrap` is given, it's the only entry
-  at the top that inspection didn't skip, and no `--require` path starts with its name and a slash.
-  That a refused folder still counts as a folder is only tested.
+- A folder is the wrapper if four things hold, and only then: `--unwrap` is given, it's the only entry
+  at the top that inspection didn't skip, no `--require` path starts with its name and a slash, and no
+  `--require-any` or `--allow` pattern keeps it. Which names a pattern keeps is only tested, and so is
+  that a refused folder still counts as a folder.
 - Each file and folder is planned at its path as sent, less the wrapper's name, and printable names
   stay as they are. If there's a wrapper, nothing beside it is written. What an unprintable name
   becomes is only tested.

@@ -57,12 +57,12 @@ pub fn admit(
 
   // Each entry goes to its own path below the wrapper, and the report knows which folder that is.
   claim before copy_entry(_, survey, entry, _, _, _) {
-    plan.is_in_place(wrappers.find(survey, documents, should_unwrap), entry)
+    plan.is_in_place(wrappers.find(survey, documents, patterns, should_unwrap), entry)
   }
 
   claim before publish_if_admitted(judged, _, _, _) {
     any Upload.inspect(_, _, _, _, _) returned survey {
-      judged.wrapper == wrappers.find(survey, documents, should_unwrap)
+      judged.wrapper == wrappers.find(survey, documents, patterns, should_unwrap)
     }
   }
 
@@ -85,7 +85,7 @@ pub fn admit(
 
   target.fail_if_taken(name)
   found = source.inspect(limits, documents, patterns, should_unwrap)
-  wrapper = wrappers.find(found, documents, should_unwrap)
+  wrapper = wrappers.find(found, documents, patterns, should_unwrap)
   Plan { entries, entries_used } = plan.make(
     found, limits, patterns, wrapper,
   ) catch Refusal(reason) {

@@ -1462,9 +1462,9 @@ test "no folder is kept by --skip, by a pattern's later name or by its only one"
 test "the tree has to meet --allow and --require-any without the wrapper's name" with scenarios {
   with_tool(() => {
     add_files([("cad/a.dwg", "1"), ("cad/cad/b.dwg", "2"), ("cad/junk", "3")])
-    expect admit("--unwrap --require-any cad/a.dwg").exit_code == 3 and stored().is_empty()
+    expect admit("--unwrap --require-any '*/a.dwg'").exit_code == 3 and stored().is_empty()
 
-    ended = admit("--unwrap --allow 'cad/*.dwg' --require-any 'cad/*.dwg' --skip cad/junk")
+    ended = admit("--unwrap --allow '*/*.dwg' --require-any '*/*.dwg' --skip cad/junk")
     expect ended.stdout.lines()[..7] == [
       `repaired "cad/": unwrapped`,
       `refused  "cad/a.dwg": it isn't an allowed kind of file`,
@@ -1472,7 +1472,7 @@ test "the tree has to meet --allow and --require-any without the wrapper's name"
       `accepted "cad/cad/b.dwg"`,
       `skipped  "cad/junk"`,
       "",
-      `required any "cad/*.dwg": 1 survived`,
+      `required any "*/*.dwg": 1 survived`,
     ]
     expect stored() == ["job/", "job/cad/", "job/cad/b.dwg=2"]
   })

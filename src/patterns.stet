@@ -33,6 +33,12 @@ pub fn Pattern.matches(self, path: [Text]) -> Bool {
   true
 }
 
+// True if `name` matches the first of two or more names, and that isn't only stars.
+pub fn Pattern.starts_with_folder(self, name: Str) -> Bool {
+  [first, _, ..] = @wildcards else return false
+  first.bytes.any(byte => byte != '*') and glob.matches_wildcard(first, name.lower_ascii())
+}
+
 // The patterns that the command line gave, by option.
 pub data Patterns {
   skip: List<Pattern> = [],
@@ -41,6 +47,11 @@ pub data Patterns {
 }
 
 pub fn Patterns.skips(self, path: [Text]) -> Bool { @skip.any(pattern => pattern.matches(path)) }
+
+pub fn Patterns.asks_for_folder(self, name: Str) -> Bool {
+  @require_any.any(pattern => pattern.starts_with_folder(name))
+    or @allow.any(pattern => pattern.starts_with_folder(name))
+}
 
 pub fn Patterns.allows(self, path: [Text]) -> Bool {
   @allow.is_empty() or @allow.any(pattern => pattern.matches(path))

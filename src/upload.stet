@@ -55,7 +55,8 @@ pub fn Upload.inspect(
   var found = Survey(@stamp), names_read = Allowance(limits.entries)
   var listed = Set<Identity>()
   @list_folder(edit found, found.top(), limits, patterns, edit names_read, edit listed)
-  required_paths = required.paths_as_sent(documents, wrappers.find(found, documents, should_unwrap))
+  wrapper = wrappers.find(found, documents, patterns, should_unwrap)
+  required_paths = required.paths_as_sent(documents, wrapper)
   for is_first_round in [true, false] {
     invariant found.nodes.size - 1 <= names_read.used and names_read.limit == limits.entries
 

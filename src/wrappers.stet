@@ -1,4 +1,5 @@
 // Finds the folder that `--unwrap` drops.
+import ./patterns { Patterns }
 import ./required { Document }
 import ./survey { Survey }
 
@@ -13,12 +14,19 @@ pub spec fn is_lone_folder(found: Survey, name: Str) -> Bool {
 
 // Returns the wrapper's name as sent. The answer is settled once the top has been listed, since a
 // folder that's refused is still a wrapper, and what's skipped stays skipped.
-pub fn find(found: Survey, documents: [Document], should_unwrap: Bool) -> Text? {
+pub fn find(
+  found: Survey,
+  documents: [Document],
+  patterns: Patterns,
+  should_unwrap: Bool,
+) -> Text? {
   claim every name: Text {
     (result == name)
       == (should_unwrap
         and is_lone_folder(found, name)
-        and every document in documents { not document.starts_with("{name}/") })
+        and every document in documents { not document.starts_with("{name}/") }
+        and every pattern in patterns.require_any { not pattern.starts_with_folder(name) }
+        and every pattern in patterns.allow { not pattern.starts_with_folder(name) })
   }
 
   if not should_unwrap { return none }
@@ -37,12 +45,12 @@ pub fn find(found: Survey, documents: [Document], should_unwrap: Bool) -> Text? 
         and children.get(seen) is some(at)
         and found.nodes.get(Int(at)) is some(node)
         and node.is_folder()
-        and not required.names_folder(documents, seen)
+        and not is_asked_for(seen, documents, patterns)
     }
 
     node = found.nodes[id]
     if node.content is :skipped(_) { continue }
-    if wrapper is not none or not node.is_folder() or required.names_folder(documents, name) {
+    if wrapper is not none or not node.is_folder() or is_asked_for(name, documents, patterns) {
       return none
     }
 
@@ -50,4 +58,8 @@ pub fn find(found: Survey, documents: [Document], should_unwrap: Bool) -> Text? 
   }
 
   wrapper
+}
+
+fn is_asked_for(folder: Str, documents: [Document], patterns: Patterns) -> Bool {
+  required.names_folder(documents, folder) or patterns.asks_for_folder(folder)
 }
