@@ -1,0 +1,41 @@
+#!/usr/bin/env python3
+# Requires every third of 90,000 files. That may cost twice as much as requiring none, and a signal
+# just after the copy has to stop the run.
+import os
+import resource
+import signal
+import subprocess
+import time
+from pathlib import Path
+
+os.umask(0o022)
+os.mkdir("store")
+paths = sorted(f"drawings/assembly-{at % 100:02}/bracket-{at:06}.pdf" for at in range(90_000))
+for number in range(100):
+    os.makedirs(f"up/drawings/assembly-{number:02}")
+for path in paths:
+    Path("up", path).write_text("x")
+
+command = [os.environ["PROGRAM"], "up", "store", "job", "--max-entries=100000"]
+required = [f"--require={path}" for path in paths[::3]]
+
+
+def seconds_to_admit(options):
+    before = resource.getrusage(resource.RUSAGE_CHILDREN)
+    run = subprocess.run(command + options, capture_output=True, text=True, timeout=120)
+    after = resource.getrusage(resource.RUSAGE_CHILDREN)
+    assert run.returncode == 0 and run.stdout.count(": survived\n") == len(options), run.stderr
+    subprocess.run(["rm", "-rf", "store/job"], check=True)
+    return after.ru_utime + after.ru_stime - before.ru_utime - before.ru_stime
+
+
+with_none, with_list = seconds_to_admit([]), seconds_to_admit(required)
+assert with_list < 2 * with_none, (with_list, with_none)
+
+run = subprocess.Popen(command + required, stdout=subprocess.DEVNULL)
+while run.poll() is None and not any(Path("store").glob(f"*/tree/{paths[-1]}")):
+    time.sleep(0.01)
+run.terminate()
+assert run.wait(timeout=20) == -signal.SIGTERM
+assert os.listdir("store") in ([], ["job"]), os.listdir("store")  # It may have got to publish.
+subprocess.run(["rm", "-rf", "up", "store"], check=True)
