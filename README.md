@@ -114,6 +114,8 @@ Patterns have these limits:
   combining accent, as a Mac may send it.
 - No folder gets its entries first for a pattern, so an oversized folder that isn't skipped can still
   fail a `--require-any`.
+- Each pattern is tried on each entry. Thousands of them on a large upload can take minutes, and a
+  signal may then go unheard and leave a draft. Give a list of exact files to `--require` instead.
 
 ## A wrapping folder
 
@@ -239,6 +241,8 @@ so it's the tests that show that good files get in.
 - That a run leaves its UPLOAD as it was, wherever that is in or around the store and however either
   is spelled. A draft that only a mount leads into isn't tested, but one that UPLOAD is moved into is.
 - That a signal stops a run at any stage before it publishes, and leaves no draft.
+- Why a required document failed, against a model. That thousands of `--require` paths add little
+  time, whatever becomes of them.
 - That leases delay a run for a minute in all, and a signal still stops it. The full minute is tested
   in simulation, and on a real disk by slow/leases.py, which is run by hand.
 - That a run gives up on a locked store after that minute and leaves nothing there, and that a signal

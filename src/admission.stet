@@ -130,17 +130,17 @@ fn originals_of(entries: [Entry]) -> Set<NodeId> {
 
 // What's required is copied before other files, which could otherwise use up the bytes. The plan's
 // order holds within each turn.
-type Turn = folders | documents(paths_as_sent: List<Text>) | one_match(Pattern) | rest
+type Turn = folders | documents(required.Paths) | one_match(Pattern) | rest
 
 fn turns_for(required_paths: [Text], patterns: Patterns) -> List<Turn> {
   matches = patterns.require_any.map(pattern => Turn.one_match(pattern))
-  [Turn.folders, :documents(required_paths)] + matches + [Turn.rest]
+  [Turn.folders, :documents(required.Paths(required_paths))] + matches + [Turn.rest]
 }
 
 fn Turn.includes(self, entry: Entry) -> Bool {
   match self {
     :folders => entry.fate is :folder
-    :documents(paths) => paths.any(path => required.is_entry_for(entry, path))
+    :documents(paths) => paths.has(entry)
     :one_match(pattern) => required.is_match_for(entry, pattern)
     :rest => true
   }

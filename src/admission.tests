@@ -121,6 +121,58 @@ test "under any limits, the tree keeps the rules and the report is true of it" (
   expect kept.map(entry => entry.path.join("/")).sorted() == tree.map(entry => copy entry.name)
 }
 
+// The model of why a document failed, which goes over all the entries for each one.
+fn expected_failure(path: Str, entries: [Entry]) -> required.Failure? {
+  for entry in entries {
+    sent = entry.sent.join("/")
+    if sent != path and not path.starts_with("{sent}/") { continue }
+
+    match entry.fate {
+      :skipped => return :skipped
+      :refused(reason) => return if sent == path {
+        :refused(reason)
+      } else {
+        :folder_refused(reason)
+      }
+      :file(_) if sent == path => return none
+      :folder if sent == path => return :is_folder
+      else => {}
+    }
+  }
+
+  :missing
+}
+
+// "a-b" sorts between "a" and "a/b", and "a0" just after all that's in "a".
+table Step | text: Str {
+  a        | "a"
+  b        | "b"
+  c        | "c"
+  dashed   | "a-b"
+  zero     | "a0"
+}
+
+type Steps = List<Step> where 1 <= it.size <= 4
+
+test "each required document fails for the model's reason" (
+  items: List<(Folder, Name, Kind)>,
+  wanted: List<Steps>,
+  entries: Small,
+  skipped: Name?,
+) {
+  build(items)
+  documents = wanted.map(steps => Document(steps.map(step => copy step.text).join("/")))
+  patterns = Patterns {
+    skip: patterns_of(if skipped is some(name) { ["*/{name.name}"] } else { [] }),
+  }
+
+  findings = admit_with(Limits { depth: 3, entries, bytes: 9 }, documents, patterns)
+  failures = required.failures_of(documents, findings.entries)
+  for document in documents {
+    expect failures.get(document) == expected_failure(document, findings.entries)
+  }
+}
+
 // Admits the upload, and then again inside a wrapper, with one more entry and one more name of
 // depth.
 fn expect_wrapper_changes_nothing(limits: Limits, documents: [Document]) {

@@ -39,14 +39,14 @@ pub fn Report.of_refused_folder(
 
 pub fn Report.is_admitted(self) -> Bool {
   @folder_refusal is none
-    and @documents.all(document => @failure_of(document) is none)
+    and @failures().is_empty()
     and @patterns.require_any.all(
       pattern => @entries.any(entry => required.is_match_for(entry, pattern))
     )
 }
 
-fn Report.failure_of(self, document: Document) -> required.Failure? {
-  required.failure_of(required.path_as_sent(document, @wrapper), @entries)
+fn Report.failures(self) -> Map<Text, required.Failure> {
+  required.failures_of(required.paths_as_sent(@documents, @wrapper), @entries)
 }
 
 type Status = accepted | repaired | refused | skipped
@@ -70,8 +70,10 @@ pub fn Report.each_line<E>(self, print: fn(Str) fails E) {
   for at in order { print(entry_line(@entries[at])) }
   if not @entries.is_empty() { print("") }
 
+  failures = @failures()
   for document in @documents {
-    print("required {quoted(document)}: {@outcome_of(document)}")
+    failure = failures.get(required.path_as_sent(document, @wrapper))
+    print("required {quoted(document)}: {@outcome_of(failure)}")
   }
 
   for pattern in @patterns.require_any {
@@ -90,13 +92,13 @@ pub fn Report.each_line<E>(self, print: fn(Str) fails E) {
 
 const uninspected = "FAILED, nothing was inspected"
 
-fn Report.outcome_of(self, document: Document) -> Text {
+fn Report.outcome_of(self, failure: required.Failure?) -> Text {
   claim is_inert(result)
 
   if @folder_refusal is not none { return uninspected }
 
-  failure = @failure_of(document) else return "survived"
-  match failure {
+  cause = failure else return "survived"
+  match cause {
     :missing => "FAILED, it's missing"
     :is_folder => "FAILED, it's a folder"
     :skipped => "FAILED, it's skipped"

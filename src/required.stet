@@ -21,45 +21,70 @@ pub fn paths_as_sent(documents: [Document], wrapper: Text?) -> List<Text> {
   documents.map(document => path_as_sent(document, wrapper))
 }
 
-// `path` is a document's as sent. A file whose name was only repaired into it doesn't count.
-pub fn is_entry_for(entry: Entry, path: Str) -> Bool { entry.sent.join("/") == path }
-
 // True if the entry is one of the files that `--require-any` asks for.
 pub fn is_match_for(entry: Entry, pattern: Pattern) -> Bool {
   :file(source) = entry.fate else return false
   source.stamp.size > 0 and pattern.matches(entry.sent) and pattern.matches(entry.path)
 }
 
-// True if a document's path goes through `folder`, as a/b/c.pdf does through a and a/b.
-pub fn names_folder(paths: [Text], folder: Str) -> Bool {
+// The documents' paths as sent. There may be as many as the upload has entries, so they're sorted,
+// and no question about an entry goes over them all.
+pub type Paths { sorted: List<Text> }
+
+pub fn Paths.new(paths: [Text]) -> Paths { Paths { sorted: paths.sorted() } }
+
+// A file whose name was only repaired into a document's path doesn't count.
+pub fn Paths.has(self, entry: Entry) -> Bool {
+  if @sorted.is_empty() { return false }
+
+  sent = entry.sent.join("/")
+  @sorted.get(@sorted.partition_point(path => path < sent)) == sent
+}
+
+// Returns the paths that go through `folder`, as a/b/c.pdf does through a and a/b.
+pub fn Paths.below(self, folder: Str) -> [Text] {
   start = "{folder}/"
-  paths.any(path => path.starts_with(start))
+  rest = @sorted[@sorted.partition_point(path => path < start)..]
+  rest[..rest.partition_point(path => path.starts_with(start))]
 }
 
-// Returns none if the document that was sent as `path` survived.
-pub fn failure_of(path: Str, entries: [Entry]) -> Failure? {
-  claim (result is none)
-    == any entry in entries { entry.sent.join("/") == path and entry.fate is :file(_) }
-
-  for entry in entries {
-    if is_entry_for(entry, path) and entry.fate is :file(_) { return none }
+// Returns why each of the documents that were sent as `paths` failed. Those that survived aren't in
+// it.
+pub fn failures_of(paths: [Text], entries: [Entry]) -> Map<Text, Failure> {
+  claim every path: Text {
+    result.has(path)
+      == (paths.has(path)
+        and not any entry in entries { entry.sent.join("/") == path and entry.fate is :file(_) })
   }
 
-  why_absent(path, entries)
-}
-
-fn why_absent(path: Str, entries: [Entry]) -> Failure {
+  wanted = Paths(paths)
+  var failures = Map.of(paths, path => (copy path, Failure.missing))
   for entry in entries {
-    if is_entry_for(entry, path) {
-      if entry.fate is :skipped { return :skipped }
-      return if entry.fate is :refused(reason) { :refused(reason) } else { :is_folder }
+    if failures.is_empty() { break }
+
+    sent = entry.sent.join("/")
+    match entry.fate {
+      :file(_) => _ = failures.swap_remove(sent)
+      :folder | :wrapper => explain(edit failures, [sent], :is_folder)
+      :skipped => {
+        explain(edit failures, wanted.below(sent), :skipped)
+        explain(edit failures, [sent], :skipped)
+      }
+      :refused(reason) => {
+        explain(edit failures, wanted.below(sent), :folder_refused(reason))
+        explain(edit failures, [sent], :refused(reason))
+      }
     }
-
-    if entry.fate is :skipped and is_above(entry, path) { return :skipped }
-    if entry.fate is :refused(reason) and is_above(entry, path) { return :folder_refused(reason) }
   }
 
-  :missing
+  failures
 }
 
-fn is_above(entry: Entry, path: Str) -> Bool { path.starts_with(entry.sent.join("/") + "/") }
+// Gives the reason for those of `paths` that are among the failures.
+fn explain(edit failures: Map<Text, Failure>, paths: [Text], reason: Failure) {
+  claim every path: Text { failures.has(path) == (old failures).has(path) }
+
+  for path in paths {
+    if failures.has(path) { failures[path] = reason }
+  }
+}

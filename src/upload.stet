@@ -56,7 +56,7 @@ pub fn Upload.inspect(
   var listed = Set<Identity>()
   @list_folder(edit found, found.top(), limits, patterns, edit names_read, edit listed)
   wrapper = wrappers.find(found, documents, patterns, should_unwrap)
-  required_paths = required.paths_as_sent(documents, wrapper)
+  required_paths = required.Paths(required.paths_as_sent(documents, wrapper))
   for is_first_round in [true, false] {
     invariant found.nodes.size - 1 <= names_read.used and names_read.limit == limits.entries
 
@@ -71,9 +71,7 @@ pub fn Upload.inspect(
 
       for _, child in found.nodes[id].children {
         if found.nodes[child].content is not :folder(_) { continue }
-        if is_first_round and not required.names_folder(required_paths, found.path_of(child)) {
-          continue
-        }
+        if is_first_round and required_paths.below(found.path_of(child)).is_empty() { continue }
 
         waiting.push_back(child)
       }

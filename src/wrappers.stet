@@ -61,5 +61,5 @@ pub fn find(
 }
 
 fn is_asked_for(folder: Str, documents: [Document], patterns: Patterns) -> Bool {
-  required.names_folder(documents, folder) or patterns.asks_for_folder(folder)
+  documents.any(document => document.starts_with("{folder}/")) or patterns.asks_for_folder(folder)
 }
