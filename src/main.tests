@@ -1937,6 +1937,38 @@ test "an entry that's swapped at any moment lets nothing in from outside" with s
   })
 }
 
+test "a folder that's swapped at any moment on a long path lets nothing in from outside"
+    with scenarios {
+  set_time_limit(120s)
+  with_tool(() => {
+    // The first 15 names are as many as Linux takes in one call.
+    (chain, swapped_at) = (List.filled(17, "d".repeat(255)), each(1, 15, 16, 17))
+    (above, below) = (chain[..swapped_at].join("/"), (chain[swapped_at..] + ["a"]).join("/"))
+    add_file("{above}/{below}", "1")
+
+    here = io.Folder.open_to_edit(".")
+    (is_linked, operation) = (each(false, true), 5 * each(1..=260))
+    (ended, attacked) = sim.pause_at_file_operation(
+      operation,
+      1m,
+      () => admit(),
+      _ => {
+        here.rename("up/{above}", "moved")
+        here.save("moved/{below}", "secret")
+        here.make_folders("moved/{below}-secret")
+        if is_linked { add_link(above, "/here/moved") }
+      },
+    )
+
+    if operation == 1300 { expect attacked is none }  // So no stage was left out.
+    if attacked is none { expect ended.exit_code == 0 and stored().size == 19 }
+    expect ended.exit_code is 0 | 1 and not ended.stdout.contains("secret")
+    expect not stored().any(line => line.contains("secret"))
+    expect stored().has("job/{above}/{below}=1")
+      == ended.stdout.contains("accepted \"{above}/{below}\"")
+  })
+}
+
 type Disguise = renamed_over | linked_over | link_turned | folder_renamed_over
 
 // Tries to pass e/a off as d/a or as l.
