@@ -5,7 +5,8 @@ None.
 
 ## Rules that must always hold
 1. The admitted tree holds only plain files and folders, with printable names and no risky modes.
-2. Nothing from outside the upload gets into it, even if entries are swapped while the program runs.
+2. Nothing from outside the upload gets into it, at any depth, whatever is swapped or moved while the
+   program runs.
 3. No upload gets past the limits on depth, entries or bytes read, whatever is required and whatever
    arrives late, and every expansion of a link counts against them.
 4. If a required document fails, nothing is admitted. Nor is anything admitted unless the tree has a

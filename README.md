@@ -228,7 +228,8 @@ so it's the tests that show that good files get in.
 - Where links lead, against a model and against Linux. Hard links and clashing names.
 - That nothing from outside gets in and no pipe stalls the run: thirteen kinds of swap at every file
   operation on a simulated disk, two of them of UPLOAD itself, and a race on a real one. Mounts and
-  devices are tested only in simulation.
+  devices are tested only in simulation. So is a folder that's moved out of a path that's too long for
+  one call to Linux, at every fifth file operation.
 - That a file with a name outside stays out while its other names are added, moved and removed, in a
   race on a real disk. Coarse file times, and skipped names in that race, are tested only in simulation.
 - That with exit code 0 nothing is missing that was in the upload when the last look began, unless
@@ -253,6 +254,11 @@ memory mapping may, can go unnoticed. The checks for swaps and hard links, and t
 local disk whose times move on at least every 10 ms. One that keeps whole seconds, or a network disk,
 can hide a change.
 
-The slowest upload that we could make within the default limits is 10,000 folders at the greatest
-depth, with the longest names, none of them UTF-8. In a setgid store it took about half a minute and
-640 MB. Such names can make a report of over 300 MB.
+Within the default limits, 10,000 folders at the greatest depth, with the longest names, none of them
+UTF-8, took 6 s and 480 MB in a setgid store. Such names can make a report of over 300 MB.
+
+With a raised `--max-depth`, time and memory grow about as the report does. A chain of 3,000 folders
+took 3 s and 370 MB. 9,800 folders below a chain of 199 with 255-letter names took 16 s and 1.2 GB, for
+a report of 500 MB. Every path is opened afresh from the top, so that a moved folder is noticed, and
+with paths of over about 100 KB the time grows faster than the report. A chain of 500 of those names
+took 2 s, and one of 1,000 took 13 s.

@@ -2,6 +2,7 @@
 // to let go, so an upload of many such files could otherwise hold up the run for days.
 import io
 import tasks
+import ./long_paths
 
 const longest_wait = 1m
 const retry_after = 5ms
@@ -17,7 +18,9 @@ pub fn LeaseWait.open(edit self, folder: io.Folder, path: Str) -> io.File {
     started = Clock.monotonic()
 
     // An open that's allowed to wait blocks the core, and even a signal goes unheard until it ends.
-    return tasks.limit_waits(0s, () => folder.open(path)) catch e {
+    return tasks.limit_waits(0s, () => {
+      long_paths.approach(folder, path, (nearer, rest) => nearer.open(rest))
+    }) catch e {
       if e.reason is not :busy or @left <= 0s { fail e }
       if tasks.sleep(min(retry_after, @left)) is not :woke { fail folder.error(path, :canceled) }
       @left -= Clock.monotonic() - started

@@ -1937,7 +1937,7 @@ test "an entry that's swapped at any moment lets nothing in from outside" with s
   })
 }
 
-test "a folder that's swapped at any moment on a long path lets nothing in from outside"
+test "a folder that's swapped at any stage on a long path lets nothing in from outside"
     with scenarios {
   set_time_limit(120s)
   with_tool(() => {
@@ -1947,7 +1947,7 @@ test "a folder that's swapped at any moment on a long path lets nothing in from 
     add_file("{above}/{below}", "1")
 
     here = io.Folder.open_to_edit(".")
-    (is_linked, operation) = (each(false, true), 5 * each(1..=260))
+    (is_linked, operation) = (each(false, true), 5 * each(1..=160))
     (ended, attacked) = sim.pause_at_file_operation(
       operation,
       1m,
@@ -1960,7 +1960,7 @@ test "a folder that's swapped at any moment on a long path lets nothing in from 
       },
     )
 
-    if operation == 1300 { expect attacked is none }  // So no stage was left out.
+    if operation == 800 { expect attacked is none }  // So no stage was left out.
     if attacked is none { expect ended.exit_code == 0 and stored().size == 19 }
     expect ended.exit_code is 0 | 1 and not ended.stdout.contains("secret")
     expect not stored().any(line => line.contains("secret"))

@@ -6,6 +6,7 @@
 import codec
 import file_details
 import io
+import ./long_paths
 import ./modes { Risk }
 import ./names { CleanName }
 import ./stopping { fail_if_stopped }
@@ -93,15 +94,9 @@ fn Store.clear_leftovers(self, upload: Identity) {
 fn Store.has_folder(self, workspace: Str, wanted: Identity) -> Bool {
   if @folder.stat(workspace)?.kind != :folder { return false }
 
-  top = @folder.subfolder(workspace)
-  var is_found = Stamp.of(file_details.metadata_of(top)).identity == wanted
-  _ = top.walk(enter: path => {
-    fail_if_stopped(top)
-    if Stamp.of(file_details.metadata_of(top.subfolder(path))).identity == wanted {
-      is_found = true
-    }
-
-    not is_found
+  var is_found = false
+  long_paths.each_folder(@folder, workspace, folder => {
+    if Stamp.of(file_details.metadata_of(folder)).identity == wanted { is_found = true }
   })
 
   is_found
@@ -145,32 +140,32 @@ fn Draft.drop_inherited_setgid(self) {
   mode = inherited & ~Risk.set_group_id.bits
   if mode == inherited { return }
 
-  _ = @tree.walk(enter: folder => {
-    fail_if_stopped(@tree)
-    file_details.set_metadata(@tree, folder, mode: mode)
-    true
-  })
-
-  file_details.set_metadata(@tree, mode: mode)
+  long_paths.each_folder(
+    @workspace,
+    "tree",
+    folder => file_details.set_metadata(folder, mode: mode),
+  )
 }
 
 pub fn Draft.add_folder(self, path: Str) {
   fail_if_stopped(@tree)
 
   // Given the whole path, `make_folders` would go over every folder above this one again.
-  @tree.with_parent(path, (parent, name) => {
+  long_paths.approach(@tree, path, (folder, rest) => folder.with_parent(rest, (parent, name) => {
     parent.make_folders(name, mode: modes.folder_mode, durable: false)
-  })
+  }))
 }
 
 // Makes a file of the bytes that `fill` adds. If `fill` fails, the file is removed again.
 pub fn Draft.add_file<E>(self, path: Str, fill: fn(fn([u8]) fails io.Error) fails E) {
   fail_if_stopped(@tree)
-  file = @tree.create_new(path, replacing: none, mode: modes.file_mode)
-  fill(chunk => file.add(chunk)) catch e {
-    @tree.remove(path, durable: false)
-    fail e
-  }
+  long_paths.approach(@tree, path, (folder, rest) => {
+    file = folder.create_new(rest, replacing: none, mode: modes.file_mode)
+    fill(chunk => file.add(chunk)) catch e {
+      folder.remove(rest, durable: false)
+      fail e
+    }
 
-  file.close()
+    file.close()
+  })
 }

@@ -9,6 +9,7 @@ import tasks
 import unix { FileInfo }
 import ./budget { Allowance, Limits }
 import ./leases { LeaseWait }
+import ./long_paths
 import ./patterns { Patterns }
 import ./refusals { Refusal }
 import ./required { Document }
@@ -243,7 +244,7 @@ fn Upload.with_folder<T: Owned, E>(
   fail_if_stopped(@top)
   if path.is_empty() { return action(@top) }
 
-  folder = blaming_entry(() => @top.subfolder(path))
+  folder = blaming_entry(() => long_paths.subfolder(@top, path))
   if Stamp.of(file_details.metadata_of(folder)).identity != expected { fail Refusal.swapped }
   @confirm_not_mounted(folder.handle, path, expected)
   action(folder)
