@@ -18,6 +18,10 @@ A run builds its tree in a draft, STORE/.admitting-…, and removes those that k
 UPLOAD that's in a draft of the same STORE gives exit code 2. To rescue a draft's files, admit it into
 another store, or move it out first.
 
+Suppliers must control no earlier part of UPLOAD's path. UPLOAD itself can't be a link, but a link on
+the way to it is followed. So `admit upload/PO-17/drawings …` admits whatever a link named PO-17 leads
+to, even another supplier's files.
+
 Keep Linux's `fs.protected_hardlinks` set to 1 on the machine that receives uploads. The program
 doesn't check who owns a file. Without that setting, a supplier could hard-link someone else's file
 into the upload, and it would be admitted once its own name had been removed or replaced. With it,
@@ -42,10 +46,23 @@ suppliers can link only files that they own, or can already read and write.
 | 3 | Refused whole. Nothing was admitted. |
 | 4 | The report couldn't be written. Standard error says whether the upload was admitted. |
 
+A signal that comes as the tree is published, or later, can leave the whole tree with no report, or
+only part of one. The run ends by that signal, just as one that published nothing does, so look for
+STORE/NAME before you try again.
+
+Exit code 0 doesn't mean that anything arrived. An empty upload is admitted, and so is one that's all
+skipped, or whose `--require` file has no bytes. A NAME of `-h` prints the help and exits with 0, so
+put `--` before the operands if a supplier chose one.
+
 When entries run short, the folders named in `--require` paths get theirs first, such as a/ and a/b/
 for a/b/c.pdf. Only those go first. A folder that a required link leads into doesn't, so an oversized
 folder elsewhere can still fail such a document. So can an upload whose own entries leave none for
-following the link.
+following the link, or whose other links take them first. An oversized folder uses up the limit, so the
+folders after it are refused too, unless they're empty.
+
+`--require` compares exact characters, so accents that are spelled differently don't match. Unusual
+spaces, such as the Japanese U+3000, count as unprintable: they become `_`, and `--require` refuses a
+path that has one. The blank Braille pattern U+2800 is kept, so two names can look alike.
 
 ## Example
 
@@ -104,12 +121,16 @@ prints this, and exits with 1 because of setup.exe:
     Used 7 of 10,000 entries, and read 13 of 1,073,741,824 bytes.
     The upload is admitted without its refused entries.
 
-A link can't bring in a file that's skipped or isn't allowed. When bytes run short, `--require`
-documents get them first, and then one match of each `--require-any` that isn't met yet.
+A symbolic link can't bring in a file that's skipped or isn't allowed. When bytes run short,
+`--require` documents get them first, and then one match of each `--require-any` that isn't met yet. So
+the order of those options can decide whether an upload is admitted.
 
 Patterns have these limits:
 - Names are judged, never contents. A program that's sent as drawing.pdf is allowed by `*.pdf`, and
   meets it.
+- A hard link is judged by its own name. So a.pdf is allowed by `*.pdf` even if it's a hard link to
+  a.exe, or to a file that's skipped.
+- A clashing name's number goes before its last extension. M_.tar~1.gz isn't allowed by `*.tar.gz`.
 - Accents that are spelled differently don't match. An é that's one character isn't an e with a
   combining accent, as a Mac may send it.
 - No folder gets its entries first for a pattern, so an oversized folder that isn't skipped can still
@@ -143,7 +164,8 @@ makes store/order-19/docs/spec.pdf and store/order-19/part.stp, and prints this:
     Used 5 of 10,000 entries, and read 10 of 1,073,741,824 bytes.
     The upload is admitted.
 
-Only one level is dropped, and the wrapper still costs one entry and one name of depth.
+Only one level is dropped, and the wrapper still costs one entry and one name of depth. If it's
+refused and nothing is required, an empty tree takes NAME, with exit code 1.
 
 A lone folder is kept, as it would be without `--unwrap`, if an option asks for it: a `--require` path
 starts with its name and a slash, or its name matches the first of two or more names in a
@@ -223,8 +245,8 @@ so it's the tests that show that good files get in.
 - That a wrapped upload gives the tree that a bare one does, under random limits, once it has one more
   entry and one more name of depth. That a swap of the wrapper lets nothing in from outside, at every
   file operation on a simulated disk.
-- That nothing gets in from inside a skipped folder or by a link to what's skipped, and that no swap
-  passes off a skipped or disallowed file as another, at every file operation on a simulated disk.
+- That nothing gets in from inside a skipped folder or by a symbolic link to what's skipped, and that no
+  swap passes off a skipped or disallowed file as another, at every file operation on a simulated disk.
 - Where links lead, against a model and against Linux. Hard links and clashing names.
 - That nothing from outside gets in and no pipe stalls the run: thirteen kinds of swap at every file
   operation on a simulated disk, two of them of UPLOAD itself, and a race on a real one. Mounts and
@@ -241,7 +263,8 @@ so it's the tests that show that good files get in.
   at once, and that a draft is private at every moment.
 - That a run leaves its UPLOAD as it was, wherever that is in or around the store and however either
   is spelled. A draft that only a mount leads into isn't tested, but one that UPLOAD is moved into is.
-- That a signal stops a run at any stage before it publishes, and leaves no draft.
+- That a signal stops a run at any stage before it publishes, and leaves no draft, unless there are
+  thousands of patterns.
 - Why a required document failed, against a model. That thousands of `--require` paths add little
   time, whatever becomes of them.
 - That leases delay a run for a minute in all, and a signal still stops it. The full minute is tested
@@ -250,9 +273,9 @@ so it's the tests that show that good files get in.
   ends the wait. On a real disk that's slow/locked_store.py.
 
 A file that changes is noticed by its size and times. So a write that moves neither, as one through a
-memory mapping may, can go unnoticed. The checks for swaps and hard links, and the last look, need a
-local disk whose times move on at least every 10 ms. One that keeps whole seconds, or a network disk,
-can hide a change.
+memory mapping may, can go unnoticed, and leave a copy with a mix of old and new bytes. The checks for
+swaps and hard links, and the last look, need a local disk whose times move on at least every 10 ms. One
+that keeps whole seconds, or a network disk, can hide a change.
 
 Within the default limits, 10,000 folders at the greatest depth, with the longest names, none of them
 UTF-8, took 6 s and 480 MB in a setgid store. Such names can make a report of over 300 MB.
