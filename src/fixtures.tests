@@ -1,4 +1,4 @@
-// Builds uploads on the test's disk, in the folder "up".
+// Builds uploads in the folder "up" of the test's disk, and reads back the folder "store".
 import file_details
 import io
 import system
@@ -18,6 +18,14 @@ pub fn add_file(path: Str, contents: [u8]) {
   upload_folder().save(path, contents)
 }
 
+pub fn add_files(files: [(Text, Text)]) {
+  for (path, contents) in files { add_file(path, contents) }
+}
+
+pub fn add_temporary_files(folder: Str, count: Int) {
+  for number in 1..=count { add_file("{folder}/{number}.tmp", "") }
+}
+
 pub fn add_pipe(path: Str) {
   make_parent(path)
   upload_folder().with_parent(path, (parent, name) => {
@@ -33,6 +41,15 @@ pub fn add_link(path: Str, target: Str) {
   })
 }
 
+pub fn add_small_upload() {
+  add_file("d/a", "1")
+  add_link("l", "d/a")
+  io.sync_tree("up")
+}
+
+// What `stored` returns once that upload has been admitted.
+pub const small_tree: List<Text> = ["job/", "job/d/", "job/d/a=1", "job/l=1"]
+
 // Moves all that's in the upload down into a new folder.
 pub fn wrap_upload(wrapper: Str) {
   io.rename("up", "bare")
@@ -42,6 +59,12 @@ pub fn wrap_upload(wrapper: Str) {
 
 pub fn set_mode(path: Str, mode: Int) {
   file_details.set_metadata(upload_folder(), path, mode: mode)
+}
+
+pub fn add_stored_file(path: Str, contents: Str) {
+  store = io.Folder.open_to_edit("store")
+  if path.cut_last('/') is (parent, some(_)) { store.make_folders(parent) }
+  store.save(path, contents)
 }
 
 // Describes all that's in the folder "store", in order: a folder as "a/" and a file as "a=bytes".

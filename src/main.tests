@@ -7,7 +7,10 @@ import server/scenarios {
   CommandResult, check_all_or_nothing, check_concurrent, checkpoint, main_host, run_command,
   start_command,
 }
-import ./fixtures { add_file, add_folder, add_link, add_pipe, set_mode, stored, upload_folder }
+import ./fixtures {
+  add_file, add_files, add_folder, add_link, add_pipe, add_small_upload, add_stored_file,
+  add_temporary_files, set_mode, small_tree, stored, upload_folder,
+}
 
 fn with_tool(scene: fn()) {
   scenarios.run(main, autostart: false, () => {
@@ -377,10 +380,6 @@ test "every required document gets its bytes before other files" with scenarios 
   })
 }
 
-fn add_temporary_files(folder: Str, count: Int) {
-  for number in 1..=count { add_file("{folder}/{number}.tmp", "") }
-}
-
 test "an oversized folder doesn't starve a required document" with scenarios {
   with_tool(() => {
     add_temporary_files("cache", 7)
@@ -700,10 +699,6 @@ test "a skipped hard link counts as found, unless it's inside a skipped folder" 
 
     expect admit("--skip {pattern} --max-depth {each(1, 2)}").stdout.lines()[0] == line
   })
-}
-
-fn add_files(files: [(Text, Text)]) {
-  for (path, contents) in files { add_file(path, contents) }
 }
 
 test "only allowed files are read and admitted, and folders aren't judged" with scenarios {
@@ -1478,14 +1473,6 @@ test "the tree has to meet --allow and --require-any without the wrapper's name"
   })
 }
 
-fn add_small_upload() {
-  add_file("d/a", "1")
-  add_link("l", "d/a")
-  io.sync_tree("up")
-}
-
-const small_tree: List<Text> = ["job/", "job/d/", "job/d/a=1", "job/l=1"]
-
 test "whatever fails, the tree is whole or absent, and the next run clears up" with scenarios {
   with_tool(() => {
     add_small_upload()
@@ -1784,12 +1771,6 @@ test "clearing up removes old drafts and nothing else" with scenarios {
     expect admit().exit_code == 0
     expect stored() == [".admitting/", ".keep/", "admitting-1f/", "job/"]
   })
-}
-
-fn add_stored_file(path: Str, contents: Str) {
-  store = io.Folder.open_to_edit("store")
-  if path.cut_last('/') is (parent, some(_)) { store.make_folders(parent) }
-  store.save(path, contents)
 }
 
 const in_draft = CommandResult { exit_code: 2, stderr: "admit: UPLOAD is in a draft in STORE\n" }
