@@ -11,6 +11,7 @@ import ./fixtures {
   add_file, add_files, add_folder, add_link, add_pipe, add_small_upload, add_stored_file,
   add_temporary_files, set_mode, small_tree, stored, upload_folder,
 }
+import ./pausing { admit_changed, at_each_operation, changed_verdict }
 
 fn with_tool(scene: fn()) {
   scenarios.run(main, autostart: false, () => {
@@ -1495,36 +1496,10 @@ test "whatever fails, the tree is whole or absent, and the next run clears up" w
 test "a signal at any moment leaves no draft" with scenarios {
   with_tool(() => {
     add_small_upload()
-    operation = each(1..=140)
     process = start_command("up store job")
-    (_, signaled) = sim.pause_at_file_operation(
-      operation,
-      1m,
-      () => process.wait_for_exit(1m),
-      _ => process.signal(:term),
-    )
-
-    if operation == 140 { expect signaled is none }  // So no operation was left out.
+    _ = at_each_operation(() => process.wait_for_exit(1m), () => process.signal(:term))
     expect stored().is_empty() or stored() == small_tree
   })
-}
-
-// Sends a signal just before the given file operation. Returns how many entries the store had then,
-// and how many operations followed, or none if the run had ended by then.
-fn work_after_signal(operation: Int) -> (Int, Int)? {
-  process = start_command("up store job")
-  (_, signaled) = sim.pause_at_file_operation(
-    operation,
-    1m,
-    () => process.wait_for_exit(1m),
-    _ => {
-      process.signal(:term)
-      (io.walk("store", _ => true).size, sim.file_operations())
-    },
-  )
-
-  (entries, operations) = try signaled
-  (entries, sim.file_operations() - operations)
 }
 
 test "after a signal at any moment, the run does little more than remove its draft" with scenarios {
@@ -1541,51 +1516,34 @@ test "after a signal at any moment, the run does little more than remove its dra
       }
     }
 
-    operation = 25 * each(1..=80)
-    (entries, operations) = work_after_signal(operation) else return
-    expect operation < 2000  // So no stage was left out.
-    expect operations <= 40 + 12 * entries
+    process = start_command("up store job")
+    (_, signaled) = at_each_operation(
+      () => process.wait_for_exit(1m),
+      () => {
+        process.signal(:term)
+        (io.walk("store", _ => true).size, sim.file_operations())
+      },
+      last: 2000,
+      step: 25,
+    )
+
+    (entries_in_store, operations_before) = signaled else return
+    expect sim.file_operations() - operations_before <= 40 + 12 * entries_in_store
   })
 }
-
-// Runs the tool once for each of its file operations, and calls `interfere` just before that one.
-// Returns what `interfere` did, or none if the run had ended by then.
-fn admit_interrupted<T: Owned>(
-  interfere: concurrent fn() -> T,
-  options: Str = "",
-) -> (CommandResult, T?) {
-  operation = each(1..=140)
-  (ended, result) =
-    sim.pause_at_file_operation(operation, 1m, () => admit(options), _ => interfere())
-  if operation == 140 { expect result is none }  // So no operation was left out.
-  (ended, result)
-}
-
-const changed_verdict =
-  "The upload is admitted, but it changed during the run and may be incomplete."
 
 test "a file that's moved at any moment is in the tree, or the report says that the upload changed"
     with scenarios {
   with_tool(() => {
     add_folder("a")
     add_file("z/spec.pdf", "1")
-    (ended, _) = admit_interrupted(() => io.rename("up/z/spec.pdf", "up/a/spec.pdf"))
+    (ended, _) = at_each_operation(() => admit(), () => io.rename("up/z/spec.pdf", "up/a/spec.pdf"))
     if ended.exit_code == 0 {
       expect stored().count(line => line.ends_with("/spec.pdf=1")) == 1
     } else {
       expect ended.exit_code == 1 and ended.stdout.lines().last() == changed_verdict
     }
   })
-}
-
-// Calls `change` between inspection and copying, while the run waits for the store's lock.
-fn admit_changed(options: Str, change: fn()) -> (Int?, List<Text>) {
-  lock = io.lock("store/")
-  process = start_command("up store job {options}")
-  expect process.wait_for_exit(1s) is none
-  change()
-  _ = take lock
-  (process.wait_for_exit(1m), process.stdout().lines().map(line => copy line))
 }
 
 test "any change to a listed folder shows in the last line and the exit code, and nowhere else"
@@ -1690,10 +1648,13 @@ test "a draft is private at every moment, whatever the umask" with scenarios {
   with_tool(() => {
     add_small_upload()
     main_host().edit_disk(disk => { disk.default_umask = 0 })
-    (ended, modes) = admit_interrupted(() => {
-      drafts = io.list_names("store").filter(name => name != "job")
-      drafts.map(name => file_details.metadata("store/{name}", false)?.mode)
-    })
+    (ended, modes) = at_each_operation(
+      () => admit(),
+      () => {
+        drafts = io.list_names("store").filter(name => name != "job")
+        drafts.map(name => file_details.metadata("store/{name}", false)?.mode)
+      },
+    )
 
     expect (modes else []).all(mode => mode == 0o700)
     expect ended.exit_code == 0 and stored() == small_tree
@@ -1703,11 +1664,14 @@ test "a draft is private at every moment, whatever the umask" with scenarios {
 test "an empty folder that takes the name at any moment isn't replaced" with scenarios {
   with_tool(() => {
     add_small_upload()
-    (ended, took_name) = admit_interrupted(() => {
-      is_free = not io.exists("store/job")
-      io.make_folders("store/job")
-      is_free
-    })
+    (ended, took_name) = at_each_operation(
+      () => admit(),
+      () => {
+        is_free = not io.exists("store/job")
+        io.make_folders("store/job")
+        is_free
+      },
+    )
 
     if took_name == true {
       expect ended.exit_code == 2 and ended.stdout == "" and stored() == ["job/"]
@@ -1895,15 +1859,9 @@ test "an entry that's swapped at any moment lets nothing in from outside" with s
 
     // A required document that fails would hide what else got in, so try without one too.
     requires_link = each(false, true)
-    (kind, operation) = (each(Attack.all), each(1..=180))
-    (ended, attacked) = sim.pause_at_file_operation(
-      operation,
-      1m,
-      () => admit(if requires_link { "--require l" } else { "" }),
-      _ => attack(kind),
-    )
-
-    if operation == 180 { expect attacked is none }  // So no operation was left out.
+    options = if requires_link { "--require l" } else { "" }
+    kind = each(Attack.all)
+    (ended, _) = at_each_operation(() => admit(options), () => attack(kind), last: 180)
 
     tree = stored()
     expect not tree.any(line => line.contains("secret"))
@@ -1928,20 +1886,19 @@ test "a folder that's swapped at any stage on a long path lets nothing in from o
     add_file("{above}/{below}", "1")
 
     here = io.Folder.open_to_edit(".")
-    (is_linked, operation) = (each(false, true), 5 * each(1..=160))
-    (ended, attacked) = sim.pause_at_file_operation(
-      operation,
-      1m,
+    is_linked = each(false, true)
+    (ended, attacked) = at_each_operation(
       () => admit(),
-      _ => {
+      () => {
         here.rename("up/{above}", "moved")
         here.save("moved/{below}", "secret")
         here.make_folders("moved/{below}-secret")
         if is_linked { add_link(above, "/here/moved") }
       },
+      last: 800,
+      step: 5,
     )
 
-    if operation == 800 { expect attacked is none }  // So no stage was left out.
     if attacked is none { expect ended.exit_code == 0 and stored().size == 19 }
     expect ended.exit_code is 0 | 1 and not ended.stdout.contains("secret")
     expect not stored().any(line => line.contains("secret"))
@@ -1978,18 +1935,16 @@ test "no swap at any moment gets in a file that was sent only under a path that'
     add_small_upload()
     add_file("e/a", "program")
     options = each("--allow d/a --allow l", "--skip e/a")
-    (disguise, operation) = (each(Disguise.all), each(1..=180))
-    (ended, was_inspecting) = sim.pause_at_file_operation(
-      operation,
-      1m,
+    disguise = each(Disguise.all)
+    (ended, was_inspecting) = at_each_operation(
       () => admit(options),
-      _ => {
+      () => {
         put_on(disguise)
         io.list_names("store").is_empty()
       },
+      last: 180,
     )
 
-    if operation == 180 { expect was_inspecting is none }  // So no operation was left out.
     expect ended.exit_code is 0 | 1
 
     // A file that's renamed before inspection has seen it counts as sent under its new path.
@@ -2005,14 +1960,17 @@ test "an upload that's itself swapped at any moment lets nothing in from outside
     io.save("private/d/a", "secret")
 
     is_for_pipe = each(false, true)
-    (ended, _) = admit_interrupted(() => {
-      io.rename("up", "moved")
-      if is_for_pipe {
-        file_details.make_pipe("up", 0o644)
-      } else {
-        file_details.make_symlink("private", "up")
-      }
-    })
+    (ended, _) = at_each_operation(
+      () => admit(),
+      () => {
+        io.rename("up", "moved")
+        if is_for_pipe {
+          file_details.make_pipe("up", 0o644)
+        } else {
+          file_details.make_symlink("private", "up")
+        }
+      },
+    )
 
     // Moving a folder changes its stamp, so the last look may notice. Nothing is refused for it.
     if ended.stdout.lines().last() == changed_verdict {
@@ -2032,10 +1990,13 @@ test "a wrapper that's swapped at any moment lets nothing in from outside" with 
     io.save("private/d/a", "secret")
 
     is_for_pipe = each(false, true)
-    (ended, _) = admit_interrupted(() => {
-      io.rename("up/PO-17", "moved")
-      if is_for_pipe { add_pipe("PO-17") } else { add_link("PO-17", "../private") }
-    }, "--unwrap --require d/a")
+    (ended, _) = at_each_operation(
+      () => admit("--unwrap --require d/a"),
+      () => {
+        io.rename("up/PO-17", "moved")
+        if is_for_pipe { add_pipe("PO-17") } else { add_link("PO-17", "../private") }
+      },
+    )
 
     if ended.exit_code == 3 {
       expect ended.stdout.contains(`required "d/a": FAILED`) and stored().is_empty()
