@@ -1,19 +1,17 @@
-// These tests run the real main on a simulated machine.
+// Runs the real main on a simulated machine. The tests of the command line are here, and those of
+// each other subject have a file in end_to_end/.
 import file_details
+import io
 import sim
-import system
-import tasks
-import server/scenarios {
-  CommandResult, check_all_or_nothing, check_concurrent, checkpoint, main_host, run_command,
-  start_command,
-}
+import server/scenarios { CommandResult, check_concurrent, main_host, run_command, start_command }
 import ./fixtures {
   add_file, add_files, add_folder, add_link, add_pipe, add_small_upload, add_stored_file,
   add_temporary_files, set_mode, small_tree, stored, upload_folder,
 }
 import ./pausing { admit_changed, at_each_operation, changed_verdict }
 
-fn with_tool(scene: fn()) {
+// Runs `scene` with the tool installed, an empty upload "up" and an empty store "store".
+pub fn with_tool(scene: fn()) {
   scenarios.run(main, autostart: false, () => {
     io.make_folders("up")
     io.make_folders("store")
@@ -21,77 +19,7 @@ fn with_tool(scene: fn()) {
   })
 }
 
-fn admit(options: Str = "") -> CommandResult { run_command("up store job {options}") }
-
-test "the report says what was accepted, repaired and refused" with scenarios {
-  with_tool(() => {
-    add_file("docs/spec.pdf", "spec")
-    add_file("docs.txt", "")
-    add_file("run.sh", "boom")
-    set_mode("run.sh", 0o4757)
-    add_pipe("docs/a\naccepted")
-    expect admit() == CommandResult {
-      exit_code: 1,
-      stdout: """
-        accepted "docs/"
-        refused  "docs/a\\x0aaccepted": it's a named pipe
-        accepted "docs/spec.pdf"
-        accepted "docs.txt"
-        repaired "run.sh": no longer setuid, executable, world-writable
-
-        3 accepted, 1 repaired, 1 refused.
-        Used 5 of 10,000 entries, and read 8 of 1,073,741,824 bytes.
-        The upload is admitted without its refused entries.
-
-        """,
-    }
-
-    expect stored()
-      == ["job/", "job/docs/", "job/docs.txt=", "job/docs/spec.pdf=spec", "job/run.sh=boom"]
-  })
-}
-
-test "an upload with nothing wrong is admitted as it is" with scenarios {
-  with_tool(() => {
-    add_file("a", "1")
-    expect admit() == CommandResult {
-      stdout: """
-        accepted "a"
-
-        1 accepted, 0 repaired, 0 refused.
-        Used 1 of 10,000 entries, and read 1 of 1,073,741,824 bytes.
-        The upload is admitted.
-
-        """,
-    }
-  })
-}
-
-test "each risky bit is dropped and reported, in a link's copy too" with scenarios {
-  with_tool(() => {
-    (bit, risk) = each(
-      (0o4000, "setuid"),
-      (0o2000, "setgid"),
-      (0o1000, "sticky"),
-      (0o100, "executable"),
-      (0o010, "executable"),
-      (0o001, "executable"),
-      (0o020, "group-writable"),
-      (0o002, "world-writable"),
-    )
-
-    add_file("d/f", "1")
-    add_link("l", "d/f")
-    set_mode("d/f", 0o600 | bit)
-    set_mode("d", 0o700 | bit)
-    expect admit().stdout.lines()[..3] == [
-      if risk == "executable" { `accepted "d/"` } else { "repaired \"d/\": no longer {risk}" },
-      "repaired \"d/f\": no longer {risk}",
-      "repaired \"l\": a plain copy of \"d/f\"; no longer {risk}",
-    ]
-    expect stored() == ["job/", "job/d/", "job/d/f=1", "job/l=1"]
-  })
-}
+pub fn admit(options: Str = "") -> CommandResult { run_command("up store job {options}") }
 
 test "by default a path may have 32 names, and no more" with scenarios {
   with_tool(() => {
@@ -188,145 +116,6 @@ test "a full disk admits nothing, and isn't blamed on the supplier" with scenari
     ended = admit()
     expect ended.exit_code == 2 and ended.stdout == ""
     expect stored().is_empty()
-  })
-}
-
-test "a report that can't be written has an exit code of its own" with scenarios {
-  with_tool(() => {
-    (options, outcome) = each(("", "admitted"), ("--require absent", "refused"))
-    before = checkpoint()
-    process = start_command("up store job {options}")
-    process.close_output()
-    expect process.wait_for_exit(1m) == 4
-    expect before.was_logged("the upload was {outcome}, but")
-    expect io.exists("store/job") == (outcome == "admitted")
-  })
-}
-
-test "unprintable names are repaired, and no file takes another's place" with scenarios {
-  with_tool(() => {
-    add_file("new\nline/a\t.pdf", "tab")
-    add_file("new\nline/a_.pdf", "clean")
-    add_file(system.decode_file_name([0x4d, 0xe4]), "latin")
-    ended = admit()
-    expect ended.exit_code == 0
-    expect ended.stdout.lines()[..4] == [
-      `repaired "M\xe4": renamed to "M_"`,
-      `repaired "new\x0aline/": renamed to "new_line"`,
-      `repaired "new\x0aline/a\x09.pdf": renamed to "a_~1.pdf"`,
-      `accepted "new\x0aline/a_.pdf"`,
-    ]
-    expect stored() == [
-      "job/",
-      "job/M_=latin",
-      "job/new_line/",
-      "job/new_line/a_.pdf=clean",
-      "job/new_line/a_~1.pdf=tab",
-    ]
-  })
-}
-
-// Parts of hostile names. U+10FEFF is how the library spells the byte 0xff.
-table Piece | sent: Str    | shown: Str     | admitted: Str {
-  newline   | "\n"         | `\x0a`         | "_"
-  carriage  | "\r"         | `\x0d`         | "_"
-  escape    | "\u{1b}"     | `\x1b`         | "_"
-  next_line | "\u{85}"     | `\xc2\x85`     | "_"
-  separator | "\u{2028}"   | `\xe2\x80\xa8` | "_"
-  reversal  | "\u{202e}"   | `\xe2\x80\xae` | "_"
-  filler    | "\u{3164}"   | `\xe3\x85\xa4` | "_"
-  not_utf8  | "\u{10feff}" | `\xff`         | "_"
-  quote     | `"`          | `\"`           | `"`
-  backslash | `\`          | `\\`           | `\`
-  letter    | "é"          | "é"            | "é"
-}
-
-test "a hostile name is escaped wherever the report shows it" with scenarios {
-  with_tool(() => {
-    piece = each(Piece.all)
-    (sent, shown, admitted) = ("\t{piece.sent}", `\x09` + piece.shown, "_{piece.admitted}")
-    add_file("{sent}/{sent}", "1")
-    add_link("link", "{sent}/{sent}")
-    add_link("linked", sent)
-    add_pipe("pipe{sent}")
-
-    renamed = "renamed to \"_{if piece.admitted == piece.sent { piece.shown } else { "_" }}\""
-    expect admit().stdout.lines()[..7] == [
-      "repaired \"{shown}/\": {renamed}",
-      "repaired \"{shown}/{shown}\": {renamed}",
-      "repaired \"link\": a plain copy of \"{shown}/{shown}\"",
-      "repaired \"linked/\": a plain copy of \"{shown}\"",
-      "repaired \"linked/{shown}\": a plain copy of \"{shown}/{shown}\"; {renamed}",
-      "refused  \"pipe{shown}\": it's a named pipe",
-      "",
-    ]
-    expect stored() == [
-      "job/",
-      "job/{admitted}/",
-      "job/{admitted}/{admitted}=1",
-      "job/link=1",
-      "job/linked/",
-      "job/linked/{admitted}=1",
-    ]
-  })
-}
-
-test "the tree's own name has to be printable too" with scenarios {
-  with_tool(() => {
-    piece = each(Piece.all)
-    ended = run_command("up store 'job{piece.sent}'")
-    if piece.admitted == piece.sent {
-      expect ended.exit_code == 0 and stored() == ["job{piece.sent}/"]
-    } else {
-      expect ended.exit_code == 2 and ended.stdout == "" and stored().is_empty()
-    }
-  })
-}
-
-test "a quote in a required document's name can't end it early" with scenarios {
-  with_tool(() => {
-    ended = admit(`--require 'a": survived'`)
-    expect ended.stdout.lines()[0] == `required "a\": survived": FAILED, it's missing`
-  })
-}
-
-test "links become plain copies, whose bytes count each time" with scenarios {
-  with_tool(() => {
-    add_file("rev2/plan", "1234")
-    add_link("current", "rev2")
-    add_link("first", "rev2/plan")
-    add_link("secrets", "../store")
-    expect admit("--max-bytes 11").stdout == """
-      repaired "current/": a plain copy of "rev2"
-      refused  "current/plan": it would go over the limit on bytes
-      repaired "first": a plain copy of "rev2/plan"
-      accepted "rev2/"
-      accepted "rev2/plan"
-      refused  "secrets": the link leads out of the upload
-
-      2 accepted, 2 repaired, 2 refused.
-      Used 9 of 10,000 entries, and read 8 of 11 bytes.
-      The upload is admitted without its refused entries.
-
-      """
-    expect stored() == ["job/", "job/current/", "job/first=1234", "job/rev2/", "job/rev2/plan=1234"]
-  })
-}
-
-test "hard links become files of their own, and one to an outside file is refused" with scenarios {
-  with_tool(() => {
-    add_file("a", "mine")
-    io.save("payroll", "secret")
-    file_details.make_hard_link("up/a", "up/b")
-    file_details.make_hard_link("payroll", "up/c")
-    add_link("d", "c")
-    expect admit().stdout.lines()[..4] == [
-      `repaired "a": no longer a hard link`,
-      `repaired "b": no longer a hard link`,
-      `refused  "c": it has a hard link that wasn't found in the upload`,
-      `refused  "d": the link leads to or through an entry that's refused`,
-    ]
-    expect stored() == ["job/", "job/a=mine", "job/b=mine"]
   })
 }
 
