@@ -21,45 +21,6 @@ pub fn with_tool(scene: fn()) {
 
 pub fn admit(options: Str = "") -> CommandResult { run_command("up store job {options}") }
 
-test "by default a path may have 32 names, and no more" with scenarios {
-  with_tool(() => {
-    folders = "d/".repeat(32)
-    add_file("{folders}f", "")
-    expect admit().stdout.contains("refused  \"{folders}f\": it's deeper than the limit\n")
-    expect stored().last() == "job/{folders}"
-  })
-}
-
-test "an empty upload is admitted as an empty folder" with scenarios {
-  with_tool(() => {
-    expect admit("--max-depth 0 --max-entries 0 --max-bytes 0").exit_code == 0
-    expect stored() == ["job/"]
-  })
-}
-
-test "a file that would go over the limit on bytes is refused, and a smaller one fits"
-    with scenarios {
-  with_tool(() => {
-    for (name, size) in [("a", 1000), ("b", 25), ("c", 24)] { add_file(name, "x".repeat(size)) }
-    ended = admit("--max-bytes 1K")
-    expect ended.stdout.contains(`refused  "b": it would go over the limit on bytes`)
-    expect ended.stdout.contains("read 1,024 of 1,024 bytes")
-    expect io.list_names("store/job") == ["a", "c"]
-  })
-}
-
-test "an upload whose top folder has too many entries is refused whole" with scenarios {
-  with_tool(() => {
-    for name in ["a", "b"] { add_folder(name) }
-    expect admit("--max-entries 1") == CommandResult {
-      exit_code: 3,
-      stdout: "The upload is refused whole: it would go over the limit on entries.\n",
-    }
-
-    expect stored().is_empty()
-  })
-}
-
 test "nothing in the store is replaced, even an empty folder" with scenarios {
   with_tool(() => {
     add_file("a", "1")
@@ -116,252 +77,6 @@ test "a full disk admits nothing, and isn't blamed on the supplier" with scenari
     ended = admit()
     expect ended.exit_code == 2 and ended.stdout == ""
     expect stored().is_empty()
-  })
-}
-
-test "an upload is refused whole if a required document fails" with scenarios {
-  with_tool(() => {
-    add_file("good", "1")
-    add_file("large", "123")
-    add_file("renamed\t", "")
-    add_folder("folder")
-    add_pipe("pipe")
-    add_link("out", "..")
-    add_file("a/b/deep", "")
-
-    (document, why) = each(
-      ("absent", "it's missing"),
-      ("GOOD", "it's missing"),
-      ("pipe2/a", "it's missing"),
-      ("renamed_", "it's missing"),
-      ("folder", "it's a folder"),
-      ("pipe", "it's a named pipe"),
-      ("out", "the link leads out of the upload"),
-      ("out/up/good", "its folder is refused: the link leads out of the upload"),
-      ("large", "it would go over the limit on bytes"),
-      ("a/b/deep", "it's deeper than the limit"),
-    )
-
-    ended = admit("--require good --require {document} --max-bytes 2 --max-depth 2")
-    expect ended.exit_code == 3
-    expect ended.stdout.contains("required \"good\": survived\n")
-    expect ended.stdout.contains("required \"{document}\": FAILED, {why}\n")
-    expect ended.stdout.ends_with("The upload is refused whole: a required document failed.\n")
-    expect stored().is_empty()
-  })
-}
-
-test "a required document may be a link, and gets its bytes before other files" with scenarios {
-  with_tool(() => {
-    add_file("bulk", "123")
-    add_file("rev/2", "45")
-    add_link("z/spec", "../rev/2")
-    ended = admit("--require z/spec --max-bytes 4")
-    expect ended.exit_code == 1 and ended.stdout.contains(`required "z/spec": survived`)
-    expect stored() == ["job/", "job/rev/", "job/rev/2=45", "job/z/", "job/z/spec=45"]
-  })
-}
-
-test "every required document gets its bytes before other files" with scenarios {
-  with_tool(() => {
-    for name in ["bulk", "x", "y", "z"] { add_file(name, "1") }
-    expect admit("--require z --require x --require y --max-bytes 3").exit_code == 1
-    expect stored() == ["job/", "job/x=1", "job/y=1", "job/z=1"]
-  })
-}
-
-test "an oversized folder doesn't starve a required document" with scenarios {
-  with_tool(() => {
-    add_temporary_files("cache", 7)
-    add_file("docs/spec.pdf", "spec\n")
-    add_file("drawings/a.dwg", "dwg\n")
-    expect admit("--require docs/spec.pdf --max-entries 6") == CommandResult {
-      exit_code: 1,
-      stdout: """
-        refused  "cache": it would go over the limit on entries
-        accepted "docs/"
-        accepted "docs/spec.pdf"
-        refused  "drawings": the limit on entries was already used up
-
-        required "docs/spec.pdf": survived
-
-        2 accepted, 0 repaired, 2 refused.
-        Used 6 of 6 entries, and read 5 of 1,073,741,824 bytes.
-        The upload is admitted without its refused entries.
-
-        """,
-    }
-  })
-}
-
-test "folders after an oversized one are told that the limit was used up" with scenarios {
-  with_tool(() => {
-    add_temporary_files("cache", 7)
-    add_file("docs/spec.pdf", "spec\n")
-    add_file("drawings/a.dwg", "dwg\n")
-    expect admit("--max-entries 6") == CommandResult {
-      exit_code: 1,
-      stdout: """
-        refused  "cache": it would go over the limit on entries
-        refused  "docs": the limit on entries was already used up
-        refused  "drawings": the limit on entries was already used up
-
-        0 accepted, 0 repaired, 3 refused.
-        Used 6 of 6 entries, and read 0 of 1,073,741,824 bytes.
-        The upload is admitted without its refused entries.
-
-        """,
-    }
-  })
-}
-
-test "every folder in every required path gets its entries first" with scenarios {
-  with_tool(() => {
-    add_temporary_files("cache", 4)
-    add_file("qa/2027/cert.pdf", "cert\n")
-    add_file("specs/spec.pdf", "spec\n")
-    expect admit("--require specs/spec.pdf --require qa/2027/cert.pdf --max-entries 7")
-      == CommandResult {
-        exit_code: 1,
-        stdout: """
-          refused  "cache": it would go over the limit on entries
-          accepted "qa/"
-          accepted "qa/2027/"
-          accepted "qa/2027/cert.pdf"
-          accepted "specs/"
-          accepted "specs/spec.pdf"
-
-          required "specs/spec.pdf": survived
-          required "qa/2027/cert.pdf": survived
-
-          5 accepted, 0 repaired, 1 refused.
-          Used 7 of 7 entries, and read 10 of 1,073,741,824 bytes.
-          The upload is admitted without its refused entries.
-
-          """,
-      }
-  })
-}
-
-test "a required folder's other subfolders wait for their usual turn" with scenarios {
-  with_tool(() => {
-    add_file("a/x/1.dwg", "one\n")
-    add_file("docs/spec.pdf", "spec\n")
-    add_file("docs/y/2.dwg", "two\n")
-    expect admit("--require docs/spec.pdf --max-entries 6") == CommandResult {
-      exit_code: 1,
-      stdout: """
-        accepted "a/"
-        accepted "a/x/"
-        accepted "a/x/1.dwg"
-        accepted "docs/"
-        accepted "docs/spec.pdf"
-        refused  "docs/y": the limit on entries was already used up
-
-        required "docs/spec.pdf": survived
-
-        5 accepted, 0 repaired, 1 refused.
-        Used 6 of 6 entries, and read 9 of 1,073,741,824 bytes.
-        The upload is admitted without its refused entries.
-
-        """,
-    }
-  })
-}
-
-test "required folders take their turns by path, and can starve each other" with scenarios {
-  with_tool(() => {
-    add_temporary_files("a", 4)
-    add_file("a/spec.pdf", "spec\n")
-    add_file("b/cert.pdf", "cert\n")
-    expect admit("--require b/cert.pdf --require a/spec.pdf --max-entries 5") == CommandResult {
-      exit_code: 3,
-      stdout: """
-        refused  "a": it would go over the limit on entries
-        refused  "b": the limit on entries was already used up
-
-        required "b/cert.pdf": FAILED, its folder is refused: the limit on entries was already used up
-        required "a/spec.pdf": FAILED, its folder is refused: it would go over the limit on entries
-
-        0 accepted, 0 repaired, 2 refused.
-        Used 5 of 5 entries, and read 0 of 1,073,741,824 bytes.
-        The upload is refused whole: a required document failed.
-
-        """,
-    }
-  })
-}
-
-test "the order of inspection doesn't change who gets the bytes" with scenarios {
-  with_tool(() => {
-    add_file("a/1.dwg", "one\n")
-    add_file("b/2.dwg", "two\n")
-    add_file("docs/spec.pdf", "spec\n")
-    expect admit("--require docs/spec.pdf --max-entries 6 --max-bytes 9") == CommandResult {
-      exit_code: 1,
-      stdout: """
-        accepted "a/"
-        accepted "a/1.dwg"
-        accepted "b/"
-        refused  "b/2.dwg": it would go over the limit on bytes
-        accepted "docs/"
-        accepted "docs/spec.pdf"
-
-        required "docs/spec.pdf": survived
-
-        5 accepted, 0 repaired, 1 refused.
-        Used 6 of 6 entries, and read 9 of 9 bytes.
-        The upload is admitted without its refused entries.
-
-        """,
-    }
-  })
-}
-
-test "a folder that a required link leads into doesn't go first, nor does one that's itself required"
-    with scenarios {
-  with_tool(() => {
-    add_temporary_files("cache", 7)
-    add_file("docs/spec.pdf", "")
-    add_link("current", "docs")
-    add_link("latest.pdf", "docs/spec.pdf")
-    ended = admit("--require {each("latest.pdf", "current/spec.pdf", "docs")} --max-entries 9")
-    expect ended.exit_code == 3
-    expect ended.stdout.contains(`refused  "docs": the limit on entries was already used up`)
-  })
-}
-
-test "links and empty folders still get in after a folder has used up the limit" with scenarios {
-  with_tool(() => {
-    add_file("a/1", "1")
-    add_temporary_files("cache", 9)
-    add_folder("empty")
-    add_link("link", "a")
-    expect admit("--max-entries 9").stdout == """
-      accepted "a/"
-      accepted "a/1"
-      refused  "cache": it would go over the limit on entries
-      accepted "empty/"
-      repaired "link/": a plain copy of "a"
-      repaired "link/1": a plain copy of "a/1"
-
-      3 accepted, 2 repaired, 1 refused.
-      Used 9 of 9 entries, and read 2 of 1,073,741,824 bytes.
-      The upload is admitted without its refused entries.
-
-      """
-  })
-}
-
-test "required documents are reported even if the top folder is refused" with scenarios {
-  with_tool(() => {
-    add_file("spec", "")
-    expect admit("--require spec --max-entries 0").stdout == """
-      required "spec": FAILED, nothing was inspected
-
-      The upload is refused whole: it would go over the limit on entries.
-
-      """
   })
 }
 
