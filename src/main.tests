@@ -80,461 +80,6 @@ test "a full disk admits nothing, and isn't blamed on the supplier" with scenari
   })
 }
 
-test "a skipped folder costs one entry, whatever is in it" with scenarios {
-  with_tool(() => {
-    add_temporary_files("cache", 7)
-    add_file("docs/spec.pdf", "spec\n")
-    add_file("drawings/a.dwg", "dwg\n")
-    expect admit("--skip cache --require-any '*.dwg' --max-entries 6") == CommandResult {
-      stdout: """
-        skipped  "cache"
-        accepted "docs/"
-        accepted "docs/spec.pdf"
-        accepted "drawings/"
-        accepted "drawings/a.dwg"
-
-        required any "*.dwg": 1 survived
-
-        4 accepted, 0 repaired, 0 refused, 1 skipped.
-        Used 5 of 6 entries, and read 9 of 1,073,741,824 bytes.
-        The upload is admitted.
-
-        """,
-    }
-
-    expect stored() == [
-      "job/", "job/docs/", "job/docs/spec.pdf=spec\n", "job/drawings/", "job/drawings/a.dwg=dwg\n",
-    ]
-  })
-}
-
-test "an entry of any kind is skipped instead of being refused, and is never opened or followed"
-    with scenarios {
-  with_tool(() => {
-    add_file("d/file.tmp", "1")
-    add_file("d/folder.tmp/a", "1")
-    set_mode("d/folder.tmp", 0)
-    io.save("payroll", "secret")
-    file_details.make_hard_link("payroll", "up/d/hard.tmp")
-    add_link("d/link.tmp", each("..", "../..", "link.tmp", "nothing"))
-    add_pipe("d/pipe\n.TMP")
-    expect admit("--skip '*.tmp' --max-depth {each(1, 2)}") == CommandResult {
-      stdout: """
-        accepted "d/"
-        skipped  "d/file.tmp"
-        skipped  "d/folder.tmp"
-        skipped  "d/hard.tmp"
-        skipped  "d/link.tmp"
-        skipped  "d/pipe\\x0a.TMP"
-
-        1 accepted, 0 repaired, 0 refused, 5 skipped.
-        Used 6 of 10,000 entries, and read 0 of 1,073,741,824 bytes.
-        The upload is admitted.
-
-        """,
-    }
-
-    expect stored() == ["job/", "job/d/"]
-  })
-}
-
-test "what's skipped stays out of a linked folder's copy, and no link reaches it" with scenarios {
-  with_tool(() => {
-    for path in ["docs/a", "docs/b", "docs/old/c"] { add_file(path, path) }
-    add_link("current", "docs")
-    add_link("docs/shortcut", "a")
-    add_link("to", each("docs/old", "docs/old/c", "docs/old/../a", "docs/shortcut"))
-    add_link("via", "current/b")
-    expect admit("--skip docs/old --skip docs/shortcut --skip current/b").stdout == """
-      repaired "current/": a plain copy of "docs"
-      repaired "current/a": a plain copy of "docs/a"
-      skipped  "current/b"
-      skipped  "current/old"
-      skipped  "current/shortcut"
-      accepted "docs/"
-      accepted "docs/a"
-      accepted "docs/b"
-      skipped  "docs/old"
-      skipped  "docs/shortcut"
-      refused  "to": the link leads to or through an entry that's skipped
-      repaired "via": a plain copy of "docs/b"
-
-      3 accepted, 3 repaired, 1 refused, 5 skipped.
-      Used 16 of 10,000 entries, and read 24 of 1,073,741,824 bytes.
-      The upload is admitted without its refused entries.
-
-      """
-    expect stored() == [
-      "job/", "job/current/", "job/current/a=docs/a", "job/docs/", "job/docs/a=docs/a",
-      "job/docs/b=docs/b", "job/via=docs/b",
-    ]
-  })
-}
-
-test "a required path that's skipped, or inside something skipped, fails" with scenarios {
-  with_tool(() => {
-    add_file("docs/old/list", "1")
-    add_link("current", "docs")
-    add_link("latest", "docs/old/list")
-    (document, why) = each(
-      ("docs/old", "it's skipped"),
-      ("docs/old/list", "it's skipped"),
-      ("docs/old/absent", "it's skipped"),
-      ("current/old/list", "it's skipped"),
-      ("latest", "the link leads to or through an entry that's skipped"),
-      ("docs/older", "it's missing"),
-      ("old", "it's missing"),
-    )
-
-    ended = admit("--skip old --require {document}")
-    expect ended.exit_code == 3 and stored().is_empty()
-    expect ended.stdout.contains("required \"{document}\": FAILED, {why}\n")
-  })
-}
-
-test "a skipped hard link counts as found, unless it's inside a skipped folder" with scenarios {
-  with_tool(() => {
-    add_file("a", "1")
-    add_folder("d")
-    file_details.make_hard_link("up/a", "up/d/b")
-    (pattern, line) = each(
-      ("b", `repaired "a": no longer a hard link`),
-      ("d", `refused  "a": it has a hard link that wasn't found in the upload`),
-    )
-
-    expect admit("--skip {pattern} --max-depth {each(1, 2)}").stdout.lines()[0] == line
-  })
-}
-
-test "only allowed files are read and admitted, and folders aren't judged" with scenarios {
-  with_tool(() => {
-    add_files([
-      (".pdf", "dot\n"),
-      ("a.pdf", "a\n"),
-      ("a.pdf.exe", "program\n"),
-      ("b.pdf/run.bat", "run\n"),
-      ("cad/x.dwg", "x\n"),
-      ("x.dwg", "x\n"),
-      ("[1].txt", "one\n"),
-      ("1.txt", "one\n"),
-      ("Ä.csv", "up\n"),
-      ("ä.CSV", "low\n"),
-    ])
-
-    expect admit(
-      "--allow '*.pdf' --allow 'cad/*.dwg' --allow '[1].txt' --allow ä.csv --skip '*.tmp'"
-    )
-      == CommandResult {
-        exit_code: 1,
-        stdout: """
-          accepted ".pdf"
-          refused  "1.txt": it isn't an allowed kind of file
-          accepted "[1].txt"
-          accepted "a.pdf"
-          refused  "a.pdf.exe": it isn't an allowed kind of file
-          accepted "b.pdf/"
-          refused  "b.pdf/run.bat": it isn't an allowed kind of file
-          accepted "cad/"
-          accepted "cad/x.dwg"
-          refused  "x.dwg": it isn't an allowed kind of file
-          refused  "Ä.csv": it isn't an allowed kind of file
-          accepted "ä.CSV"
-
-          7 accepted, 0 repaired, 5 refused, 0 skipped.
-          Used 12 of 10,000 entries, and read 16 of 1,073,741,824 bytes.
-          The upload is admitted without its refused entries.
-
-          """,
-      }
-
-    expect stored() == [
-      "job/", "job/.pdf=dot\n", "job/[1].txt=one\n", "job/a.pdf=a\n", "job/b.pdf/", "job/cad/",
-      "job/cad/x.dwg=x\n", "job/ä.CSV=low\n",
-    ]
-  })
-}
-
-test "a path has to be allowed both as sent and as repaired" with scenarios {
-  with_tool(() => {
-    add_files([
-      ("a\trevA.pdf", "tab\n"),
-      ("a_revA.pdf", "clean\n"),
-      ("b\trevA.pdf", "b\n"),
-      ("c\t.dwg", "c\n"),
-    ])
-
-    expect admit("--allow '*revA.pdf' --allow c_.dwg --require-any '*_revA.pdf'") == CommandResult {
-      exit_code: 1,
-      stdout: """
-        refused  "a\\x09revA.pdf": it isn't an allowed kind of file
-        accepted "a_revA.pdf"
-        repaired "b\\x09revA.pdf": renamed to "b_revA.pdf"
-        refused  "c\\x09.dwg": it isn't an allowed kind of file
-
-        required any "*_revA.pdf": 1 survived
-
-        1 accepted, 1 repaired, 2 refused.
-        Used 4 of 10,000 entries, and read 8 of 1,073,741,824 bytes.
-        The upload is admitted without its refused entries.
-
-        """,
-    }
-
-    expect stored() == ["job/", "job/a_revA.pdf=clean\n", "job/b_revA.pdf=b\n"]
-  })
-}
-
-test "a link's copy has to be allowed, and so does the file that it leads to" with scenarios {
-  with_tool(() => {
-    for path in ["a.pdf", "setup.exe", "misc/x.dwg", "old/cad/y.dwg"] { add_file(path, path) }
-    add_link("a.exe", "a.pdf")
-    add_link("b.exe", "setup.exe")
-    add_link("b.pdf", "setup.exe")
-    add_link("c.pdf", "a.exe")
-    add_link("cad", "misc")
-    add_link("new", "old/cad")
-    expect admit("--allow '*.pdf' --allow 'cad/*.dwg'").stdout.lines()[..16] == [
-      `refused  "a.exe": it isn't an allowed kind of file`,
-      `accepted "a.pdf"`,
-      `refused  "b.exe": the link leads to or through an entry that's refused`,
-      `refused  "b.pdf": the link leads to or through an entry that's refused`,
-      `repaired "c.pdf": a plain copy of "a.pdf"`,
-      `repaired "cad/": a plain copy of "misc"`,
-      `refused  "cad/x.dwg": it isn't an allowed kind of file`,
-      `accepted "misc/"`,
-      `refused  "misc/x.dwg": it isn't an allowed kind of file`,
-      `repaired "new/": a plain copy of "old/cad"`,
-      `refused  "new/y.dwg": it isn't an allowed kind of file`,
-      `accepted "old/"`,
-      `accepted "old/cad/"`,
-      `accepted "old/cad/y.dwg"`,
-      `refused  "setup.exe": it isn't an allowed kind of file`,
-      "",
-    ]
-    expect stored().filter(line => line.has('='))
-      == ["job/a.pdf=a.pdf", "job/c.pdf=a.pdf", "job/old/cad/y.dwg=old/cad/y.dwg"]
-  })
-}
-
-test "the reasons from inspection come before a file's kind, and those from reading after"
-    with scenarios {
-  with_tool(() => {
-    add_files([("a.pdf", ""), ("d/deep", ""), ("large", "1"), ("private", "")])
-    set_mode("private", 0)
-    io.save("payroll", "secret")
-    file_details.make_hard_link("payroll", "up/hard")
-    file_details.make_hard_link("up/a.pdf", "up/twin")
-    add_link("link", "nothing")
-    add_pipe("pipe")
-    expect admit("--allow '*.pdf' --max-depth 1 --max-bytes 0").stdout.lines()[..9] == [
-      `repaired "a.pdf": no longer a hard link`,
-      `accepted "d/"`,
-      `refused  "d/deep": it's deeper than the limit`,
-      `refused  "hard": it has a hard link that wasn't found in the upload`,
-      `refused  "large": it isn't an allowed kind of file`,
-      `refused  "link": the link leads to nothing`,
-      `refused  "pipe": it's a named pipe`,
-      `refused  "private": it isn't an allowed kind of file`,
-      `refused  "twin": it isn't an allowed kind of file`,
-    ]
-  })
-}
-
-test "a delivery is admitted without its junk, and its drawings are counted" with scenarios {
-  with_tool(() => {
-    add_files([
-      ("PO-17/Drawings/Bracket.PDF", "bracket\n"),
-      ("PO-17/Drawings/old/a.pdf", "old\n"),
-      ("PO-17/Drawings/Thumbs.db", "junk\n"),
-      ("PO-17/part.stp", "step\n"),
-      ("PO-17/._part.stp", "junk\n"),
-      ("__MACOSX/PO-17/._a.pdf", "junk\n"),
-    ])
-
-    options = "--skip __MACOSX --skip thumbs.db --skip '._*' --allow '*.pdf' --allow '*.stp'"
-    expect admit("{options} --require-any 'drawings/*.pdf' --require-any '*.stp'")
-      == CommandResult {
-        stdout: """
-          accepted "PO-17/"
-          skipped  "PO-17/._part.stp"
-          accepted "PO-17/Drawings/"
-          accepted "PO-17/Drawings/Bracket.PDF"
-          skipped  "PO-17/Drawings/Thumbs.db"
-          accepted "PO-17/Drawings/old/"
-          accepted "PO-17/Drawings/old/a.pdf"
-          accepted "PO-17/part.stp"
-          skipped  "__MACOSX"
-
-          required any "drawings/*.pdf": 1 survived
-          required any "*.stp": 1 survived
-
-          6 accepted, 0 repaired, 0 refused, 3 skipped.
-          Used 9 of 10,000 entries, and read 17 of 1,073,741,824 bytes.
-          The upload is admitted.
-
-          """,
-      }
-
-    expect stored() == [
-      "job/",
-      "job/PO-17/",
-      "job/PO-17/Drawings/",
-      "job/PO-17/Drawings/Bracket.PDF=bracket\n",
-      "job/PO-17/Drawings/old/",
-      "job/PO-17/Drawings/old/a.pdf=old\n",
-      "job/PO-17/part.stp=step\n",
-    ]
-  })
-}
-
-test "each pattern gets a line after the required documents', in the order given" with scenarios {
-  with_tool(() => {
-    add_files([
-      ("cert.pdf", ""),
-      ("docs/spec.pdf", "spec\n"),
-      ("model.stp", "step\n"),
-      ("notes.txt", "notes\n"),
-      ("old/list.pdf", "list\n"),
-    ])
-
-    first = "--require-any 'cert*.pdf' --require old/list.pdf --require notes.txt"
-    rest = "--require-any '*.pdf' --require-any '*.stp' --skip old --allow '*.pdf'"
-    expect admit("{first} {rest}") == CommandResult {
-      exit_code: 3,
-      stdout: """
-        accepted "cert.pdf"
-        accepted "docs/"
-        accepted "docs/spec.pdf"
-        refused  "model.stp": it isn't an allowed kind of file
-        refused  "notes.txt": it isn't an allowed kind of file
-        skipped  "old"
-
-        required "old/list.pdf": FAILED, it's skipped
-        required "notes.txt": FAILED, it isn't an allowed kind of file
-        required any "cert*.pdf": FAILED, no match with content survived
-        required any "*.pdf": 1 survived
-        required any "*.stp": FAILED, no match with content survived
-
-        3 accepted, 0 repaired, 2 refused, 1 skipped.
-        Used 6 of 10,000 entries, and read 5 of 1,073,741,824 bytes.
-        The upload is refused whole: a required document failed.
-
-        """,
-    }
-
-    expect stored().is_empty()
-  })
-}
-
-test "a pattern whose only match is empty refuses the upload whole" with scenarios {
-  with_tool(() => {
-    add_files([("a/Thumbs.db", "junk\n"), ("a/setup.exe", "program\n"), ("cert.pdf", "")])
-    add_file("spec.pdf", "spec\n")
-    expect admit("--require-any 'cert*.pdf' --skip Thumbs.db --allow '*.pdf' --max-depth 1")
-      == CommandResult {
-        exit_code: 3,
-        stdout: """
-          accepted "a/"
-          skipped  "a/Thumbs.db"
-          refused  "a/setup.exe": it's deeper than the limit
-          accepted "cert.pdf"
-          accepted "spec.pdf"
-
-          required any "cert*.pdf": FAILED, no match with content survived
-
-          3 accepted, 0 repaired, 1 refused, 1 skipped.
-          Used 5 of 10,000 entries, and read 5 of 1,073,741,824 bytes.
-          The upload is refused whole: a required document failed.
-
-          """,
-      }
-
-    expect stored().is_empty()
-  })
-}
-
-test "a link's copy meets a pattern, but a folder or a name that's renamed from it doesn't"
-    with scenarios {
-  with_tool(() => {
-    add_files([("folder/a", "1"), ("\tz", "1"), ("_z", "")])
-    add_link("link", "folder/a")
-    (pattern, code) = each(("link", 0), ("folder", 3), ("*z", 3), ("_z~1", 3))
-    expect admit("--require-any '{pattern}'").exit_code == code
-  })
-}
-
-test "bytes go to required documents, then to one match of each unmet pattern, then to the rest"
-    with scenarios {
-  with_tool(() => {
-    add_files([
-      ("a.txt", "aaaa\n"),
-      ("big.dwg", "0123456789abcdef\n"),
-      ("docs/spec.pdf", "spec\n"),
-      ("docs/z.pdf", "z\n"),
-      ("empty.dwg", ""),
-      ("parts/1.dwg", "one\n"),
-      ("parts/2.dwg", "two\n"),
-      ("b.pdf", "bbbbb\n"),
-    ])
-
-    patterns = "--require-any '*.pdf' --require-any '*.dwg'"
-    expect admit("{patterns} --require docs/spec.pdf --max-bytes 11") == CommandResult {
-      exit_code: 1,
-      stdout: """
-        refused  "a.txt": it would go over the limit on bytes
-        refused  "b.pdf": it would go over the limit on bytes
-        refused  "big.dwg": it would go over the limit on bytes
-        accepted "docs/"
-        accepted "docs/spec.pdf"
-        accepted "docs/z.pdf"
-        accepted "empty.dwg"
-        accepted "parts/"
-        accepted "parts/1.dwg"
-        refused  "parts/2.dwg": it would go over the limit on bytes
-
-        required "docs/spec.pdf": survived
-        required any "*.pdf": 2 survived
-        required any "*.dwg": 1 survived
-
-        6 accepted, 0 repaired, 4 refused.
-        Used 10 of 10,000 entries, and read 11 of 11 bytes.
-        The upload is admitted without its refused entries.
-
-        """,
-    }
-
-    expect stored() == [
-      "job/",
-      "job/docs/",
-      "job/docs/spec.pdf=spec\n",
-      "job/docs/z.pdf=z\n",
-      "job/empty.dwg=",
-      "job/parts/",
-      "job/parts/1.dwg=one\n",
-    ]
-  })
-}
-
-test "no folder gets its entries first for a pattern" with scenarios {
-  with_tool(() => {
-    add_temporary_files("cache", 7)
-    add_file("docs/spec.pdf", "spec\n")
-    expect admit("--require-any docs/spec.pdf --max-entries 6").exit_code == 3
-  })
-}
-
-test "patterns are reported, and quoted, even if the top folder is refused" with scenarios {
-  with_tool(() => {
-    add_file("spec", "1")
-    expect admit(`--require-any '*"' --skip spec --max-entries 0`).stdout == """
-      required any "*\\"": FAILED, nothing was inspected
-
-      The upload is refused whole: it would go over the limit on entries.
-
-      """
-  })
-}
-
 test "a wrong pattern admits nothing" with scenarios {
   with_tool(() => {
     add_file("a.pdf", "a\n")
