@@ -3,58 +3,20 @@ import file_details
 import io
 import sim
 import system { FakeDisk }
-import unix { FileControl }
-import ./store
+import unix { FileControl, FileInfo }
 import ./fixtures {
-  add_file, add_folder, add_link, add_pipe, patterns_of, stored, upload_folder, wrap_upload,
+  add_file, add_folder, add_link, patterns_of, stored, upload_folder, wrap_upload,
 }
+import ./models/byte_order { Sheet, Wish, share_out_bytes }
+import ./models/entry_order { Shelf, Shelves, fill_shelves, share_out_entries, top_entry_count }
+import ./models/failures { expected_failure }
+import ./models/tree { expected_tree }
+import ./random_uploads { Folder, Kind, Name, Small, build }
+import ./store
 
 with Fs, Disk, FileInfo, FileControl = FakeDisk.new()
 
-// With so few names, links often meet files, folders and each other.
-table Part | text: Str {
-  a        | "a"
-  b        | "b"
-  c        | "c"
-  parent   | ".."
-  here     | "."
-  secret   | "../secret"
-  upload   | "up"
-}
-
-type Name = a | b | c
-type Folder = top | a | b | a_b
-type Kind = file | folder | pipe | link(Part, Part?, Part?) | outside_hard_link
-type Small = Size where it <= 24
-
-fn build(items: [(Folder, Name, Kind)]) {
-  io.make_folders("store")
-  io.save("secret", "secret")
-  add_folder("a/b")
-  add_folder("b")
-  for (folder, name, kind) in items {
-    path: Text = if folder is :top {
-      name.name
-    } else {
-      "{folder.name.replace("_", "/")}/{name.name}"
-    }
-
-    if upload_folder().exists(path) { continue }
-
-    match kind {
-      :file => add_file(path, path)
-      :folder => add_folder(path)
-      :pipe => add_pipe(path)
-      :link(first, second, third) => {
-        add_link(path, [some(first), second, third].filter_map(part => part?.text).join("/"))
-      }
-      :outside_hard_link =>
-        file_details.make_hard_link_in(io.Folder.open_to_edit("."), "secret", "up/{path}")
-    }
-  }
-}
-
-fn admit_with(
+pub fn admit_with(
   limits: Limits,
   documents: [Document] = [],
   patterns: Patterns = Patterns {},
@@ -63,30 +25,10 @@ fn admit_with(
   admit(Upload.open("up"), Store.open("store"), "job", limits, documents, patterns, should_unwrap)
 }
 
-// The model. It leaves links to the library, which resolves them on the disk, and has no budgets.
-// `inside` has the real paths of the folders that are being copied.
-fn expected_below(shown: Str, inside: List<Text>) -> List<Text> {
-  real_folder = inside[inside.size - 1]
-  upload_folder().list_names(real_folder).flat_map(name => {
-    path: Text = if real_folder.is_empty() { name } else { "{real_folder}/{name}" }
-    var lines = List<Text>()
-    real = file_details.resolve_inside_text("up", path, :follow) catch _ { return lines }
-    kind = upload_folder().stat(real)?.kind
-    if kind == :file and upload_folder().read_text(real) != "secret" {
-      lines.push("{shown}{name}={upload_folder().read_text(real)}")
-    } else if kind == :folder and not inside.has(real) {
-      lines.push("{shown}{name}/")
-      lines.append(expected_below("{shown}{name}/", inside + [real]))
-    }
-
-    lines
-  })
-}
-
 test "with room to spare, the tree is the model's" (items: List<(Folder, Name, Kind)>) {
   build(items)
   _ = admit_with(Limits { depth: 99, entries: 99_999, bytes: 99_999 })
-  expect stored().sorted() == (expected_below("job/", [""]) + ["job/"]).sorted()
+  expect stored().sorted() == expected_tree()
 }
 
 test "under any limits, the tree keeps the rules and the report is true of it" (
@@ -108,8 +50,8 @@ test "under any limits, the tree keeps the rules and the report is true of it" (
     return
   }
 
-  whole = expected_below("job/", [""])
-  expect stored()[1..].all(line => whole.has(line))
+  whole = expected_tree()
+  expect stored().all(line => whole.has(line))
 
   tree = io.walk("store/job", _ => true)
   expect tree.size <= entries
@@ -119,28 +61,6 @@ test "under any limits, the tree keeps the rules and the report is true of it" (
 
   kept = findings.entries.filter(entry => entry.fate is not :refused(_))
   expect kept.map(entry => entry.path.join("/")).sorted() == tree.map(entry => copy entry.name)
-}
-
-// The model of why a document failed, which goes over all the entries for each one.
-fn expected_failure(path: Str, entries: [Entry]) -> required.Failure? {
-  for entry in entries {
-    sent = entry.sent.join("/")
-    if sent != path and not path.starts_with("{sent}/") { continue }
-
-    match entry.fate {
-      :skipped => return :skipped
-      :refused(reason) => return if sent == path {
-        :refused(reason)
-      } else {
-        :folder_refused(reason)
-      }
-      :file(_) if sent == path => return none
-      :folder if sent == path => return :is_folder
-      else => {}
-    }
-  }
-
-  :missing
 }
 
 // "a-b" sorts between "a" and "a/b", and "a0" just after all that's in "a".
@@ -232,43 +152,6 @@ test "--unwrap loses no file that a pattern asks for, unless a bare star stood f
   expect stored().count(line => line.ends_with("=wanted")) == if is_lost { 0 } else { 1 }
 }
 
-// The folders of an upload that's short of entries. "a-b" starts like "a", and sorts between it and
-// "a/a" as text, but not name by name.
-table Shelf | path: Str {
-  a         | "a"
-  a_a       | "a/a"
-  a_a_a     | "a/a/a"
-  a_b       | "a/b"
-  dashed    | "a-b"
-  dashed_a  | "a-b/a"
-  b         | "b"
-  b_a       | "b/a"
-}
-
-// This is already more than the limits below have room for, and longer lists are slow to build.
-type Shelves = List<Shelf> where it.size <= 40
-
-// Makes every shelf, with a file for each time that it's in `files`. Returns the required paths.
-fn fill_shelves(files: [Shelf], wanted: [Shelf]) -> List<Document> {
-  io.make_folders("store")
-  for shelf in Shelf.all { add_folder(shelf.path) }
-  for at, shelf in files { add_file("{shelf.path}/{at}", "") }
-  for shelf in wanted { add_file("{shelf.path}/spec", "") }
-  wanted.map(shelf => Document("{shelf.path}/spec"))
-}
-
-fn Shelf.names(self) -> List<Text> { @path.split('/').map(name => copy name) }
-
-fn Shelf.is_within(self, outer: Shelf) -> Bool {
-  @names().first_items(outer.names().size) == outer.names()
-}
-
-fn Shelf.is_named(self, wanted: [Shelf]) -> Bool { wanted.any(shelf => shelf.is_within(self)) }
-
-fn Shelf.entry_count(self) -> Int { upload_folder().list_names(@path).size }
-
-const top_entry_count = 3
-
 test "required documents survive whenever their own folders fit, whatever else was sent" (
   files: Shelves,
   wanted: Shelves,
@@ -288,22 +171,7 @@ test "folders get their entries in the model's order, and the report says where 
   below_top: Small,
 ) {
   documents = fill_shelves(files, wanted)
-  var left: Int = below_top, refused = List<(Shelf, Text)>()
-  order =
-    Shelf.all.sorted_by(shelf => (not shelf.is_named(wanted), shelf.names().size, shelf.names()))
-  for shelf in order {
-    if refused.any(((outer, _)) => shelf.is_within(outer)) { continue }
-
-    if shelf.entry_count() <= left {
-      left -= shelf.entry_count()
-    } else if left == 0 {
-      refused.push((shelf, "the limit on entries was already used up"))
-    } else {
-      refused.push((shelf, "it would go over the limit on entries"))
-      left = 0
-    }
-  }
-
+  (left, refused) = share_out_entries(below_top, wanted)
   entries = top_entry_count + below_top
   findings = admit_with(Limits { depth: 9, entries, bytes: 0 }, documents)
   expect findings.entries_used.used == entries - left
@@ -326,45 +194,9 @@ test "inside a wrapper, folders get their entries in the same order" (
   expect_wrapper_changes_nothing(limits, documents)
 }
 
-// The files of an upload that's short of bytes, in the order that they get them when nothing is
-// required. The last is a link to the first.
-table Sheet | path: Str {
-  a_pdf     | "a.pdf"
-  a_stp     | "a.stp"
-  b_pdf     | "b.pdf"
-  inner_pdf | "a/b.pdf"
-  inner_stp | "a/b.stp"
-  link      | "0.stp"
-}
-
-table Wish | pattern: Str {
-  pdf      | "*.pdf"
-  stp      | "*.stp"
-  inner    | "a/*"
-}
-
-fn Wish.covers(self, sheet: Sheet) -> Bool {
-  if self is :inner { sheet.path.starts_with("a/") } else { sheet.path.ends_with(@name) }
-}
-
 type SheetSize = Size where it <= 4
 type FewSheets = List<Sheet> where it.size <= 2
 type Wishes = List<Wish> where it.size <= 4
-
-// The model of who gets the bytes.
-type Purse { sizes: List<Int>, left: Int, kept: Set<Sheet> = Set() }
-
-fn Purse.offer(edit self, sheet: Sheet) {
-  if @kept.has(sheet) or @sizes[Int(sheet)] > @left { return }
-  @left -= @sizes[Int(sheet)]
-  @kept.add(sheet)
-}
-
-fn Purse.counts(self, wish: Wish, sheet: Sheet) -> Bool {
-  wish.covers(sheet) and @sizes[Int(sheet)] > 0
-}
-
-fn Purse.meets(self, wish: Wish) -> Bool { @kept.any(sheet => @counts(wish, sheet)) }
 
 test "files get their bytes in the model's order" (
   own_sizes: [SheetSize; 5],
@@ -376,16 +208,8 @@ test "files get their bytes in the model's order" (
   for at, size in own_sizes { add_file(Sheet.all[at].path, "x".repeat(size)) }
   add_link(Sheet.link.path, Sheet.a_pdf.path)
 
-  var purse = Purse { sizes: own_sizes.map(size => Int(size)) + [Int(own_sizes[0])], left: bytes }
-  for sheet in Sheet.all.filter(sheet => wanted.has(sheet)) { purse.offer(sheet) }
-  for wish in wishes {
-    for sheet in Sheet.all {
-      if not purse.meets(wish) and purse.counts(wish, sheet) { purse.offer(sheet) }
-    }
-  }
-
-  for sheet in Sheet.all { purse.offer(sheet) }
-
+  sizes = own_sizes.map(size => Int(size)) + [Int(own_sizes[0])]
+  purse = share_out_bytes(bytes, sizes, wanted, wishes)
   patterns = Patterns { require_any: patterns_of(wishes.map(wish => copy wish.pattern)) }
   documents = wanted.map(sheet => Document(sheet.path))
   findings = admit_with(Limits { depth: 9, entries: 99, bytes }, documents, patterns)
@@ -653,7 +477,7 @@ fn expect_nothing_is_missed(deliveries: [Delivery]) {
   if verdict != "The upload is admitted." { return }
 
   for (from, to) in supplier.since_copying.reversed() { expect try_move(to, from) }
-  expect stored().sorted() == (expected_below("job/", [""]) + ["job/"]).sorted()
+  expect stored().sorted() == expected_tree()
 }
 
 test "an upload that's plainly admitted has all that was there when copying ended" (
