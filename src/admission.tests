@@ -4,6 +4,10 @@ import io
 import sim
 import system { FakeDisk }
 import unix { FileControl, FileInfo }
+import ./disks/late_entries { Delivery, Latecomer, Place, try_move }
+import ./disks/leased_files { Leases }
+import ./disks/moving_hard_links { Move, Spot, Supplier }
+import ./disks/touched_file { Touch, Writer }
 import ./fixtures {
   add_file, add_folder, add_link, patterns_of, stored, upload_folder, wrap_upload,
 }
@@ -220,90 +224,6 @@ test "files get their bytes in the model's order" (
     == (purse.kept.has_all(Set.of(wanted)) and wishes.all(wish => purse.meets(wish)))
 }
 
-// The names that a supplier gives to the outside file "secret".
-table Spot | folder: Str {
-  x        | "up/a"
-  y        | "up/b"
-  z        | "up/b"
-}
-
-fn Spot.parent(self) -> io.Folder { io.Folder.open_to_edit(".").subfolder(@folder) }
-
-// `bring` renames a spot to the one that the program is about to list or look at.
-type Move = link(Spot) | remove(Spot) | rename(Spot, Spot) | bring(Spot)
-
-// A supplier who takes a turn before each listing or look at a spot, on a disk that hides the moves
-// as well as Linux can. A name that's being removed can still be looked up, with its file's new
-// details, until its folder is next listed. If `is_coarse`, all moves in 10 ms get the same time.
-type Supplier {
-  turns: Deque<List<Move>> = Deque(),
-  is_coarse: Bool,
-  lingering: Set<Spot> = Set(),
-  last_move: Moment,
-}
-
-// A move that's impossible does nothing. These are the ports' calls, since a provider can't wait.
-fn Supplier.make(edit self, move: Move, watched: Spot) {
-  here = io.Folder.open_to_edit(".")
-  is_made = match move {
-    :link(to) => FileControl.link_in(here.handle, "secret", to.parent().handle, to.name) is :done
-    :remove(spot) => FileControl.remove_in(spot.parent().handle, spot.name) is :done
-    :rename(from, to) => FileControl.rename_new_in(
-      from.parent().handle,
-      from.name,
-      to.parent().handle,
-      to.name,
-    ) is :done
-    :bring(spot) => return @make(:rename(spot, watched), watched)
-  }
-
-  if not is_made { return }
-  if move is :remove(spot) | :rename(spot, _) { @lingering.add(spot) }
-  @last_move = Clock.now()
-}
-
-fn Supplier.take_turn(edit self, watched: Spot) {
-  for move in (@turns.pop_front() else []) {
-    @make(move, watched) catch e { panic("{e}") }
-  }
-}
-
-fn Supplier.as_shown(self, seen: unix.Metadata) -> unix.Metadata {
-  if not @is_coarse or seen.kind is not :file { return seen }
-  unix.Metadata { ..seen, changed: system.FileTime.from_nanos(@last_move.ms() / 10 * 10_000_000) }
-}
-
-Supplier is FileInfo {
-  fn stat(edit self, at: system.At, follow: Bool) -> FileInfo.stat {
-    :below(_, path) = at else return FileInfo.stat(at, follow)
-    spot = Spot.all.first_where(spot => path == spot.name) else return FileInfo.stat(at, follow)
-    @take_turn(spot)
-    match FileInfo.stat(if @lingering.has(spot) { :path("secret") } else { at }, follow) {
-      :ok(seen) => :ok(@as_shown(seen))
-      :failed(reason) => :failed(reason)
-    }
-  }
-
-  fn stat_of(edit self, f: system.OpenFile) -> FileInfo.stat_of {
-    :ok(seen) = FileInfo.stat_of(f) else panic("it's open")
-    :ok(@as_shown(seen))
-  }
-
-  fn read_names(edit self, folder: system.OpenFile, start: Bool) -> FileInfo.read_names {
-    :ok(listed) = FileInfo.real_path_of(folder) else panic("it's open")
-    if start and Spot.all.first_where(spot => listed.ends_with(spot.folder)) is some(spot) {
-      @take_turn(spot)
-    }
-
-    @lingering.retain(spot => not listed.ends_with(spot.folder))
-    FileInfo.read_names(folder, start)
-  }
-
-  forward id_of, open_parent, read_folder, read_link_in, disk_space, get_attribute, read_attributes
-  forward check_access, has_writer_in, real_path_of, take_cause, forget_causes
-  forward are_new_files_private
-}
-
 fn expect_secret_stays_out(
   names: [Spot],
   turns: [List<Move>],
@@ -364,97 +284,6 @@ test "a skipped name that's removed or moved as it's looked at doesn't count as 
   }
 }
 
-// Where an entry can be: in the upload, or outside it, where one of each kind is ready.
-table Place    | folder: Str | file_name: Str {
-  top_file     | "up"        | "x"
-  top_free     | "up"        | "y"
-  first_file   | "up/a"      | "x"
-  first_free   | "up/a"      | "y"
-  empty_folder | "up/a"      | "b"
-  in_empty     | "up/a/b"    | "x"
-  last_link    | "up/b"      | "x"
-  last_free    | "up/b"      | "y"
-  spare_file   | "spare"     | "file"
-  spare_folder | "spare"     | "folder"
-  spare_link   | "spare"     | "link"
-  spare_free   | "spare"     | "free"
-}
-
-fn Place.parent(self) -> io.Folder { io.Folder.open_to_edit(".").subfolder(@folder) }
-
-// Returns false, and does nothing, if the move is impossible or would replace something.
-fn try_move(from: Place, to: Place) -> Bool {
-  (source, target) = (from.parent(), to.parent()) catch _ { return false }
-  FileControl.rename_new_in(source.handle, from.file_name, target.handle, to.file_name) is :done
-}
-
-// A move that's made just before the program's question with this number about a file or a folder.
-type Question = Int where 0 <= it <= 100
-type Delivery = (Question, Place, Place)
-
-// A supplier who is still at work, and always puts a folder's `modified` back. The disk gives all
-// the changes in 10 ms the same time. `since_copying` has the moves since the last file was read.
-type Latecomer {
-  deliveries: List<Delivery>,
-  questions: Int = 0,
-  changed_at: Map<Int, Moment> = Map(),
-  started: Moment,
-  since_copying: List<(Place, Place)> = [],
-}
-
-fn Latecomer.take_turn(edit self) {
-  for (question, from, to) in copy @deliveries {
-    if question != @questions or not try_move(from, to) { continue }
-
-    @since_copying.push((from, to))
-    for place in [from, to] {
-      folder = file_details.metadata(system.any_path(place.folder), false) catch e { panic("{e}") }
-      if folder is some(seen) { @changed_at[seen.inode] = Clock.now() }
-    }
-  }
-
-  @questions += 1
-}
-
-fn Latecomer.as_shown(self, seen: unix.Metadata) -> unix.Metadata {
-  if seen.kind is not :folder { return seen }
-
-  changed = @changed_at.get(seen.inode) else @started
-  unix.Metadata {
-    ..seen,
-    size: 4096,
-    links: 1,
-    modified: system.FileTime.of(@started),
-    changed: system.FileTime.from_nanos(changed.ms() / 10 * 10_000_000),
-  }
-}
-
-Latecomer is FileInfo {
-  fn stat(edit self, at: system.At, follow: Bool) -> FileInfo.stat {
-    @take_turn()
-    match FileInfo.stat(at, follow) {
-      :ok(seen) => :ok(@as_shown(seen))
-      :failed(reason) => :failed(reason)
-    }
-  }
-
-  fn stat_of(edit self, f: system.OpenFile) -> FileInfo.stat_of {
-    @take_turn()
-    :ok(seen) = FileInfo.stat_of(f) else panic("it's open")
-    if seen.kind is :file { @since_copying.clear() }
-    :ok(@as_shown(seen))
-  }
-
-  fn read_names(edit self, folder: system.OpenFile, start: Bool) -> FileInfo.read_names {
-    @take_turn()
-    FileInfo.read_names(folder, start)
-  }
-
-  forward id_of, open_parent, read_folder, read_link_in, disk_space, get_attribute, read_attributes
-  forward check_access, has_writer_in, real_path_of, take_cause, forget_causes
-  forward are_new_files_private
-}
-
 fn expect_nothing_is_missed(deliveries: [Delivery]) {
   sim.set_max_delay(0ms)  // The clock only ticks if the program waits for it.
   build([])
@@ -504,48 +333,6 @@ test "a late entry isn't missed by being moved into a folder that has just been 
   // time.
   (arrival, departure) = (each(15..=25), each(40..=100))
   expect_nothing_is_missed([(arrival, :spare_file, :last_free), (departure, :last_free, :top_free)])
-}
-
-type Touch = appended | overwritten | emptied | dated | overwritten_and_dated_back | read
-
-// A supplier who touches one file just after the copy with this number has been made.
-type Writer { file: io.File, before: unix.Metadata, touch: Touch, after_copy: Int, copies: Int = 0 }
-
-fn Writer.touch_file(self) {
-  match @touch {
-    :appended => expect Disk.write_at(@file.handle, @before.size, "more") is :done
-    :overwritten | :overwritten_and_dated_back =>
-      expect Disk.write_at(@file.handle, 0, "?") is :done
-    :emptied => expect Disk.resize(@file.handle, 0) is :done
-    :dated => file_details.set_metadata(@file, modified: system.FileTime.from_nanos(1))
-    :read => {
-      var byte = [u8(0)]
-      expect Disk.read_at(@file.handle, 0, edit byte) is :ok(_)
-    }
-  }
-
-  if @touch is :overwritten_and_dated_back {
-    file_details.set_metadata(@file, modified: @before.modified)
-  }
-}
-
-Writer is Disk {
-  fn close(edit self, f: system.OpenFile) -> Disk.close {
-    // Publishing closes folders, but that's after the last look.
-    if FileInfo.stat_of(f) is :ok(closed) and closed.kind is :file {
-      @copies += 1
-      if @copies == @after_copy {
-        @touch_file() catch e { panic("{e}") }
-      }
-    }
-
-    Disk.close(f)
-  }
-
-  forward open, open_like, open_to_change, open_above, save_target, draft, draft_in_turn, draft_like
-  forward create_to_replace, publish, copy_range, read_at, read_at_yielding, write_at, sync
-  forward sync_yielding, resize, reserve, truncate_and_reopen, size, stat_file, lock, is_locked
-  forward sync_parent, unlink, keep_open, free_space, real_path
 }
 
 // The upload has changed if the touched file is different and has a copy in the tree, and only
@@ -601,26 +388,6 @@ test "a touch counts by any of a copied file's names, and not for one that's lef
   patterns = Patterns { skip: patterns_of(["junk"]), allow: patterns_of(["*.pdf"]) }
   path = each(paths + ["d/junk"])
   expect_touch_is_judged(path, each(Touch.all), each(1..=3), 4, ["link.pdf"], patterns)
-}
-
-// A disk on which the file "leasedN" is busy until N times `hold` has passed.
-type Leases { started: MonotonicTime, hold: Duration }
-
-Leases is Disk {
-  fn open(self, at: system.At, mode: system.OpenMode, access: system.FileAccess) -> Disk.open {
-    if mode is :read
-        and at is :below(_, name)
-        and name.strip_prefix("leased")?.to_int() is some(n) {
-      if Clock.monotonic() < @started + @hold * n { return :failed(:busy) }
-    }
-
-    Disk.open(at, mode, access)
-  }
-
-  forward open_like, open_to_change, open_above, save_target, draft, draft_in_turn, draft_like
-  forward create_to_replace, publish, copy_range, read_at, read_at_yielding, write_at, sync
-  forward sync_yielding, resize, reserve, truncate_and_reopen, size, stat_file, lock, is_locked
-  forward sync_parent, unlink, keep_open, free_space, close, real_path
 }
 
 test "leases delay the run for one minute in all, and other files are still read after that" {
