@@ -1,0 +1,107 @@
+// The first look lists the folders that the limits allow, and records each entry in a survey.
+part of upload
+
+// Looks at every entry that the limits allow, and reads no file. The folders that the documents'
+// paths name go first, so that no other can take the entries that they need.
+pub fn Upload.inspect(
+  self,
+  limits: Limits,
+  documents: [Document] = [],
+  patterns: Patterns = Patterns {},
+  should_unwrap: Bool = false,
+) -> Survey {
+  claim if succeeds { result.nodes.size - 1 <= limits.entries }  // The top folder is free.
+
+  var found = Survey(@stamp), names_read = Allowance(limits.entries)
+  var listed = Set<Identity>()
+  @list_folder(edit found, found.top(), limits, patterns, edit names_read, edit listed)
+  wrapper = wrappers.find(found, documents, patterns, should_unwrap)
+  required_paths = required.Paths(required.paths_as_sent(documents, wrapper))
+  for is_first_round in [true, false] {
+    invariant found.nodes.size - 1 <= names_read.used and names_read.limit == limits.entries
+
+    // Each round goes shallowest first, and then by path. The second starts from the top again, so
+    // what's inside the first round's folders keeps its place in that order.
+    var waiting = Deque<NodeId>()
+    waiting.push_back(found.top())
+    while waiting.pop_front() is some(id) {
+      if found.nodes[id].listed_as is none {
+        @list_folder(edit found, id, limits, patterns, edit names_read, edit listed)
+      }
+
+      for _, child in found.nodes[id].children {
+        if found.nodes[child].content is not :folder(_) { continue }
+        if is_first_round and required_paths.below(found.path_of(child)).is_empty() { continue }
+
+        waiting.push_back(child)
+      }
+    }
+  }
+
+  @look_again(edit found)
+  found.refuse_escaping_hard_links()
+  found
+}
+
+// Adds all of a folder's entries to the survey, or else refuses it.
+fn Upload.list_folder(
+  self,
+  edit found: Survey,
+  id: NodeId,
+  limits: Limits,
+  patterns: Patterns,
+  edit names_read: Allowance,
+  edit listed: Set<Identity>,
+) {
+  claim found.nodes.size - old found.nodes.size <= names_read.used - old names_read.used
+  claim names_read.limit == old names_read.limit
+
+  :folder(stamp) = found.nodes[id].content else return
+
+  // A folder that's met again has been moved, perhaps to have a hard link in it counted twice.
+  if listed.has(stamp.identity) { return found.refuse(id, :swapped) }
+
+  listed.add(stamp.identity)
+  path = found.names_of(id)
+  was_used_up = names_read.left() == 0 and id != found.top()
+  (listed_as, entries) = @look_inside(
+    path,
+    stamp.identity,
+    patterns,
+    edit names_read,
+  ) catch Refusal(reason) {
+    is_starved = was_used_up and reason is :too_many_entries
+    return found.refuse(id, if is_starved { :entries_used_up } else { reason })
+  }
+
+  found.mark_listed(id, listed_as)
+  is_too_deep = found.nodes[id].depth >= limits.depth
+  for at, (name, seen) in entries {
+    invariant found.nodes.size == old found.nodes.size + at
+
+    child = found.add(id, name, seen)
+    if is_too_deep and seen is not :skipped(_) { found.refuse(child, :too_deep) }
+  }
+}
+
+// Returns the folder's stamp from just before it was listed, and its entries.
+fn Upload.look_inside(
+  self,
+  path: List<Text>,
+  expected: Identity,
+  patterns: Patterns,
+  edit names_read: Allowance,
+) -> (Stamp, List<(Text, Content)>) {
+  @with_folder(path.join("/"), expected, folder => {
+    stamp = Stamp.of(file_details.metadata_of(folder))
+    names = blaming_entry(() => list_names(folder, edit names_read))
+    var entry_path = path + [""]
+    entries = names.map(name => {
+      entry_path[path.size] = name
+      if patterns.skips(entry_path) { return (copy name, skipped_content_of(folder, name)) }
+      (copy name, content_of(folder, name))
+    })
+
+    (stamp, entries)
+  })
+}
