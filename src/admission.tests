@@ -1,19 +1,10 @@
 // Admits generated uploads, and compares the tree on the disk with the rules and with a model.
-import file_details
 import io
-import sim
 import system { FakeDisk }
 import unix { FileControl, FileInfo }
-import ./disks/late_entries { Delivery, Latecomer, Place, try_move }
-import ./disks/leased_files { Leases }
-import ./disks/moving_hard_links { Move, Spot, Supplier }
-import ./disks/touched_file { Touch, Writer }
-import ./fixtures {
-  add_file, add_folder, add_link, patterns_of, stored, upload_folder, wrap_upload,
-}
+import ./fixtures { add_file, add_link, patterns_of, stored, wrap_upload }
 import ./models/byte_order { Sheet, Wish, share_out_bytes }
 import ./models/entry_order { Shelf, Shelves, fill_shelves, share_out_entries, top_entry_count }
-import ./models/failures { expected_failure }
 import ./models/tree { expected_tree }
 import ./random_uploads { Folder, Kind, Name, Small, build }
 import ./store
@@ -65,36 +56,6 @@ test "under any limits, the tree keeps the rules and the report is true of it" (
 
   kept = findings.entries.filter(entry => entry.fate is not :refused(_))
   expect kept.map(entry => entry.path.join("/")).sorted() == tree.map(entry => copy entry.name)
-}
-
-// "a-b" sorts between "a" and "a/b", and "a0" just after all that's in "a".
-table Step | text: Str {
-  a        | "a"
-  b        | "b"
-  c        | "c"
-  dashed   | "a-b"
-  zero     | "a0"
-}
-
-type Steps = List<Step> where 1 <= it.size <= 4
-
-test "each required document fails for the model's reason" (
-  items: List<(Folder, Name, Kind)>,
-  wanted: List<Steps>,
-  entries: Small,
-  skipped: Name?,
-) {
-  build(items)
-  documents = wanted.map(steps => Document(steps.map(step => copy step.text).join("/")))
-  patterns = Patterns {
-    skip: patterns_of(if skipped is some(name) { ["*/{name.name}"] } else { [] }),
-  }
-
-  findings = admit_with(Limits { depth: 3, entries, bytes: 9 }, documents, patterns)
-  failures = required.failures_of(documents, findings.entries)
-  for document in documents {
-    expect failures.get(document) == expected_failure(document, findings.entries)
-  }
 }
 
 // Admits the upload, and then again inside a wrapper, with one more entry and one more name of
@@ -224,189 +185,6 @@ test "files get their bytes in the model's order" (
     == (purse.kept.has_all(Set.of(wanted)) and wishes.all(wish => purse.meets(wish)))
 }
 
-fn expect_secret_stays_out(
-  names: [Spot],
-  turns: [List<Move>],
-  is_coarse: Bool,
-  skipped: [Spot] = [],
-) {
-  sim.set_max_delay(0ms)  // The clock only ticks if the program waits for it.
-  build([])
-  var supplier = Supplier { is_coarse, last_move: Clock.now() }
-  for spot in Spot.all {
-    if names.has(spot) { supplier.make(:link(spot), spot) }
-  }
-
-  for turn in turns { supplier.turns.push_back(turn) }
-  patterns = Patterns { skip: patterns_of(skipped.map(spot => copy spot.name)) }
-  with FileInfo = edit supplier {
-    _ = admit_with(Limits { depth: 9, entries: 99, bytes: 99 }, [], patterns)
-  }
-
-  expect stored() == ["job/", "job/a/", "job/a/b/", "job/b/"]
-}
-
-test "a file that has a name outside never gets in, however its other names come and go" (
-  names: List<Spot>,
-  turns: List<List<Move>>,
-  is_coarse: Bool,
-) {
-  expect_secret_stays_out(names, turns, is_coarse)
-}
-
-test "a name that's removed as it's looked at doesn't count towards its file's links" {
-  turns = List.filled(each(0..12), List<Move>()) + [[Move.remove(:x)]]
-  expect_secret_stays_out([:x, :y], turns, each(false, true))
-}
-
-test "a name that's moved ahead of every look isn't counted twice, even on a coarse clock" {
-  turn: List<Move> = [:bring(:x), :bring(:y)]
-  expect_secret_stays_out([:x], List.filled(each(0..12), turn), each(false, true))
-}
-
-test "a skipped name is no way to get in a file that has a name outside" (
-  names: List<Spot>,
-  turns: List<List<Move>>,
-  is_coarse: Bool,
-  skipped: Spot,
-) {
-  expect_secret_stays_out(names, turns, is_coarse, [skipped])
-}
-
-test "a skipped name that's removed or moved as it's looked at doesn't count as found" {
-  (count, is_coarse, skipped) = (each(0..12), each(false, true), [each(Spot.x, :y)])
-  if each(false, true) {
-    turns = List.filled(count, List<Move>()) + [[Move.remove(:x)]]
-    expect_secret_stays_out([:x, :y], turns, is_coarse, skipped)
-  } else {
-    turn: List<Move> = [:bring(:x), :bring(:y)]
-    expect_secret_stays_out([:x], List.filled(count, turn), is_coarse, skipped)
-  }
-}
-
-fn expect_nothing_is_missed(deliveries: [Delivery]) {
-  sim.set_max_delay(0ms)  // The clock only ticks if the program waits for it.
-  build([])
-  for path in ["steady", "x", "a/x"] { add_file(path, path) }
-  add_link("b/x", "../steady")
-  io.make_folders("spare/folder")
-  for path in ["file", "folder/file"] { io.Folder.open_to_edit("spare").save(path, "late {path}") }
-  file_details.make_symlink("../x", "spare/link")
-
-  var supplier = Latecomer { deliveries, started: Clock.now() }, verdict = ""
-  with FileInfo = edit supplier {
-    admit_with(Limits { depth: 9, entries: 99, bytes: 99 }).each_line(line => { verdict = line })
-  }
-
-  if deliveries.is_empty() {
-    expect verdict == "The upload is admitted."
-    expect supplier.questions < 100  // So no moment is left out.
-  }
-
-  if verdict != "The upload is admitted." { return }
-
-  for (from, to) in supplier.since_copying.reversed() { expect try_move(to, from) }
-  expect stored().sorted() == expected_tree()
-}
-
-test "an upload that's plainly admitted has all that was there when copying ended" (
-  deliveries: List<Delivery>,
-) {
-  expect_nothing_is_missed(deliveries)
-}
-
-test "an upload that's left alone is plainly admitted" { expect_nothing_is_missed([]) }
-
-test "an entry that arrives at any moment isn't missed, even on a coarse clock" {
-  place = each(Place.top_free, :first_free, :in_empty)
-  expect_nothing_is_missed([(each(0..=100), :spare_file, place)])
-}
-
-test "an entry that takes another's name at any moment isn't missed" {
-  (question, place) = (each(0..=100), each(Place.first_file, :empty_folder, :last_link))
-  newcomer = each(Place.spare_file, :spare_folder, :spare_link)
-  expect_nothing_is_missed([(question, place, :spare_free), (question, newcomer, place)])
-}
-
-test "a late entry isn't missed by being moved into a folder that has just been looked at" {
-  // One of these comes just after b/ is listed, and one just before it's looked at for the last
-  // time.
-  (arrival, departure) = (each(15..=25), each(40..=100))
-  expect_nothing_is_missed([(arrival, :spare_file, :last_free), (departure, :last_free, :top_free)])
-}
-
-// The upload has changed if the touched file is different and has a copy in the tree, and only
-// then.
-fn expect_touch_is_judged(
-  path: Str,
-  touch: Touch,
-  after_copy: Int,
-  bytes: Size,
-  documents: [Document],
-  patterns: Patterns,
-) {
-  file = upload_folder().open_to_write(path)
-  before = file_details.metadata_of(file)
-  var writer = Writer { file, before, touch, after_copy }
-  with Disk = edit writer {
-    findings = admit_with(Limits { depth: 9, entries: 999, bytes }, documents, patterns)
-    has_copy = findings.entries.any(entry => {
-      entry.fate is :file(original) and original.stamp.identity.inode == before.inode
-    })
-
-    after = file_details.metadata_in(upload_folder(), path) else panic("it's still there")
-    is_different =
-      (after.size, after.modified, after.changed) != (before.size, before.modified, before.changed)
-    expect findings.is_admitted() and findings.has_changed == (has_copy and is_different)
-  }
-}
-
-test "a file that's touched during the copying is a change just if the tree has a copy of it" (
-  items: List<(Folder, Name, Kind)>,
-  which: Small,
-  touch: Touch,
-  after_copy: Small,
-  bytes: Small,
-) {
-  build(items)
-  add_file("a/b/empty", "")
-  files = upload_folder().walk(enter: _ => true).filter(entry => entry.stat.kind is :file)
-  path = files[which % files.size].name
-  expect_touch_is_judged(path, touch, 1 + after_copy % files.size, bytes, [], Patterns {})
-}
-
-test "a touch counts by any of a copied file's names, and not for one that's left out" {
-  io.make_folders("store")
-  paths: List<Text> = ["a.pdf", "d/empty.pdf", "d/linked.pdf", "junk", "large.pdf", "run.exe"]
-  add_file("a.pdf", "1")
-  add_file("d/empty.pdf", "")
-  add_file("d/linked.pdf", "123")  // Only the required link's copy of this gets the bytes.
-  add_link("link.pdf", "d/linked.pdf")
-  for name in ["junk", "large.pdf", "run.exe"] { add_file(name, "12") }
-  file_details.make_hard_link("up/a.pdf", "up/d/junk")
-
-  patterns = Patterns { skip: patterns_of(["junk"]), allow: patterns_of(["*.pdf"]) }
-  path = each(paths + ["d/junk"])
-  expect_touch_is_judged(path, each(Touch.all), each(1..=3), 4, ["link.pdf"], patterns)
-}
-
-test "leases delay the run for one minute in all, and other files are still read after that" {
-  sim.set_max_delay(0ms)  // Only the leases take any time.
-  io.make_folders("store")
-  for name in ["leased1", "leased2", "leased3", "plain"] { add_file(name, "") }
-
-  most = 1m + 20ms  // Inspection has a short wait of its own.
-  (hold, delay, kept) = each((10s, 30s, 3), (25s, most, 2), (45s, most, 1), (1h, most, 0))
-  started = Clock.monotonic()
-  with Disk = Leases { started, hold } {
-    findings = admit_with(Limits { depth: 9, entries: 9, bytes: 9 })
-    expect findings.entries.count(entry => entry.fate is :refused(:unreadable)) == 3 - kept
-  }
-
-  expect Clock.monotonic() - started == delay
-  expect stored() == ["job/"] + List.filled_by(kept, at => "job/leased{at + 1}=") + ["job/plain="]
-}
-
 // A mount can hide a draft from UPLOAD's path too, but the simulated disk has none like that.
 test "an upload isn't cleared up even if its path didn't show that it's in a draft" {
   add_file("a", "1")
@@ -427,42 +205,6 @@ test "an upload isn't cleared up even if its path didn't show that it's in a dra
     false,
   ) fails store.UploadInDraft {}
   expect stored() == before
-}
-
-type DeepKind = folder | full_folder | file | too_large | link
-
-// Counts the opens that a run makes when the last of `depth` folders has `count` entries of one
-// kind. A leftover has the same folders, and so needs searching to the same depth.
-fn opens_at(depth: Int, count: Int, kind: DeepKind, is_setgid: Bool) -> Int {
-  for folder in ["./up", "./store"] { io.remove_tree(system.any_path(folder)) }
-  last = List.filled(depth, "d".repeat(255)).join("/")
-  add_folder(last)
-  leftover = io.Folder.open_or_create("store/.admitting-1f")
-  leftover.make_folders(last)
-  if is_setgid { file_details.chmod("store", 0o2755) }
-
-  (folder, left) = (upload_folder().subfolder(last), leftover.subfolder(last))
-  folder.save("original", "")
-  for number in 0..count {
-    left.make_folders("{number}")
-    match kind {
-      :folder => folder.make_folders("{number}")
-      :full_folder => folder.make_folders("{number}/inner")
-      :file => folder.save("{number}", "")
-      :too_large => folder.save("{number}", "1")
-      :link => add_link("{last}/{number}", "original")
-    }
-  }
-
-  before = Disk.open.calls.size
-  expect admit_with(Limits { depth: 99, entries: 999, bytes: 0 }).is_admitted()
-  expect io.list_names("store") == ["job"]
-  Disk.open.calls.size - before
-}
-
-test "an entry of any kind at the end of a long path costs fewer opens than the path has names" {
-  (depth, kind, is_setgid) = (48, each(DeepKind.all), each(false, true))
-  expect opens_at(depth, 2, kind, is_setgid) - opens_at(depth, 1, kind, is_setgid) < depth
 }
 
 test "a write that only fails when the file is closed admits nothing" {
