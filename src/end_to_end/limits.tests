@@ -1,7 +1,7 @@
 // The limits on depth, entries and bytes.
 import io
 import server/scenarios { CommandResult }
-import ../fixtures { add_file, add_folder, add_link, add_temporary_files, stored }
+import ../fixtures { add_file, add_files, add_folder, add_link, add_temporary_files, stored }
 import ../main { admit, with_tool }
 
 test "by default a path may have 32 names, and no more" with scenarios {
@@ -83,5 +83,51 @@ test "links and empty folders still get in after a folder has used up the limit"
       The upload is admitted without its refused entries.
 
       """
+  })
+}
+
+test "skipped entries count against the top folder, and every requirement fails with it"
+    with scenarios {
+  with_tool(() => {
+    add_files([("a.pdf", "a\n"), ("b.pdf", "b\n"), ("c.tmp", "")])
+    options = "--require a.pdf --require-any '*.pdf' --skip '*.tmp' --max-entries 2"
+    expect admit(options) == CommandResult {
+      exit_code: 3,
+      stdout: """
+        required "a.pdf": FAILED, nothing was inspected
+        required any "*.pdf": FAILED, nothing was inspected
+
+        The upload is refused whole: it would go over the limit on entries.
+
+        """,
+    }
+
+    expect stored().is_empty()
+  })
+}
+
+test "an empty file still gets in once the bytes are used up" with scenarios {
+  with_tool(() => {
+    for (name, size) in [("a.stp", 1000), ("b.pdf", 25), ("c.pdf", 24), ("d.txt", 0)] {
+      add_file(name, "x".repeat(size))
+    }
+
+    expect admit("--max-bytes 1K") == CommandResult {
+      exit_code: 1,
+      stdout: """
+        accepted "a.stp"
+        refused  "b.pdf": it would go over the limit on bytes
+        accepted "c.pdf"
+        accepted "d.txt"
+
+        3 accepted, 0 repaired, 1 refused.
+        Used 4 of 10,000 entries, and read 1,024 of 1,024 bytes.
+        The upload is admitted without its refused entries.
+
+        """,
+    }
+
+    expect stored()
+      == ["job/", "job/a.stp={"x".repeat(1000)}", "job/c.pdf={"x".repeat(24)}", "job/d.txt="]
   })
 }

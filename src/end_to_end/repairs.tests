@@ -1,7 +1,7 @@
 // Risky modes and unprintable names.
 import system
-import server/scenarios { run_command }
-import ../fixtures { add_file, add_link, add_pipe, set_mode, stored }
+import server/scenarios { CommandResult, run_command }
+import ../fixtures { add_file, add_files, add_link, add_pipe, set_mode, stored }
 import ../main { admit, with_tool }
 
 test "each risky bit is dropped and reported, in a link's copy too" with scenarios {
@@ -107,5 +107,40 @@ test "the tree's own name has to be printable too" with scenarios {
     } else {
       expect ended.exit_code == 2 and ended.stdout == "" and stored().is_empty()
     }
+  })
+}
+
+test "each folder numbers its clashing names with one counter" with scenarios {
+  with_tool(() => {
+    add_files([
+      ("a\t.pdf", "tab\n"),
+      ("a_.pdf", "clean\n"),
+      ("a\u{200b}.pdf", "space\n"),
+      ("b\t/c\t", "inner\n"),
+      ("b\t/c_", "c\n"),
+      ("b_", "b\n"),
+    ])
+
+    expect admit() == CommandResult {
+      stdout: """
+        repaired "a\\x09.pdf": renamed to "a_~1.pdf"
+        accepted "a_.pdf"
+        repaired "a\\xe2\\x80\\x8b.pdf": renamed to "a_~2.pdf"
+        repaired "b\\x09/": renamed to "b_~3"
+        repaired "b\\x09/c\\x09": renamed to "c_~1"
+        accepted "b\\x09/c_"
+        accepted "b_"
+
+        3 accepted, 4 repaired, 0 refused.
+        Used 7 of 10,000 entries, and read 26 of 1,073,741,824 bytes.
+        The upload is admitted.
+
+        """,
+    }
+
+    expect stored() == [
+      "job/", "job/a_.pdf=clean\n", "job/a_~1.pdf=tab\n", "job/a_~2.pdf=space\n", "job/b_=b\n",
+      "job/b_~3/", "job/b_~3/c_=c\n", "job/b_~3/c_~1=inner\n",
+    ]
   })
 }

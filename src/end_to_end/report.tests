@@ -1,7 +1,9 @@
 // The report, and the exit code that goes with it.
 import io
-import server/scenarios { CommandResult, checkpoint, start_command }
-import ../fixtures { add_file, add_pipe, set_mode, stored }
+import server/scenarios { CommandResult, checkpoint, run_command, start_command }
+import ../fixtures {
+  add_file, add_files, add_pipe, add_stored_file, set_mode, stored, upload_folder,
+}
 import ../main { admit, with_tool }
 
 test "the report says what was accepted, repaired and refused" with scenarios {
@@ -64,5 +66,51 @@ test "a quote in a required document's name can't end it early" with scenarios {
   with_tool(() => {
     ended = admit(`--require 'a": survived'`)
     expect ended.stdout.lines()[0] == `required "a\": survived": FAILED, it's missing`
+  })
+}
+
+test "the report goes name by name, and a second run can't change the tree" with scenarios {
+  with_tool(() => {
+    add_files([
+      ("docs/spec.pdf", "spec\n"),
+      ("docs.txt", "notes\n"),
+      ("docs-old/a.pdf", ""),
+      (`Maß 2".dwg`, "dwg\n"),
+    ])
+
+    add_stored_file("keep.txt", "")
+    expect admit() == CommandResult {
+      stdout: """
+        accepted "Maß 2\\".dwg"
+        accepted "docs/"
+        accepted "docs/spec.pdf"
+        accepted "docs-old/"
+        accepted "docs-old/a.pdf"
+        accepted "docs.txt"
+
+        6 accepted, 0 repaired, 0 refused.
+        Used 6 of 10,000 entries, and read 15 of 1,073,741,824 bytes.
+        The upload is admitted.
+
+        """,
+    }
+
+    tree: List<Text> = [
+      "job/",
+      "job/Maß 2\".dwg=dwg\n",
+      "job/docs/",
+      "job/docs-old/",
+      "job/docs-old/a.pdf=",
+      "job/docs.txt=notes\n",
+      "job/docs/spec.pdf=spec\n",
+      "keep.txt=",
+    ]
+    expect stored() == tree
+
+    sent = upload_folder().walk(enter: _ => true)
+    (command, why) = each(("up store job", "exists"), ("up up/docs job", "inside"))
+    ended = run_command(command)
+    expect ended.exit_code == 2 and ended.stdout == "" and ended.stderr.contains(why)
+    expect stored() == tree and upload_folder().walk(enter: _ => true) == sent
   })
 }

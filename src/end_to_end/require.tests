@@ -1,6 +1,8 @@
 // `--require`: why a document fails, and how it gets its entries and its bytes first.
 import server/scenarios { CommandResult }
-import ../fixtures { add_file, add_folder, add_link, add_pipe, add_temporary_files, stored }
+import ../fixtures {
+  add_file, add_files, add_folder, add_link, add_pipe, add_temporary_files, stored,
+}
 import ../main { admit, with_tool }
 
 test "an upload is refused whole if a required document fails" with scenarios {
@@ -203,5 +205,33 @@ test "required documents are reported even if the top folder is refused" with sc
       The upload is refused whole: it would go over the limit on entries.
 
       """
+  })
+}
+
+test "each required document has its own line, and an empty one survives" with scenarios {
+  with_tool(() => {
+    add_files([("a\t.pdf", "tab\n"), ("docs/spec.pdf", "spec\n"), ("empty.pdf", "")])
+    options = "--require a_.pdf --require docs --require Docs/spec.pdf --require empty.pdf"
+    expect admit(options) == CommandResult {
+      exit_code: 3,
+      stdout: """
+        repaired "a\\x09.pdf": renamed to "a_.pdf"
+        accepted "docs/"
+        accepted "docs/spec.pdf"
+        accepted "empty.pdf"
+
+        required "a_.pdf": FAILED, it's missing
+        required "docs": FAILED, it's a folder
+        required "Docs/spec.pdf": FAILED, it's missing
+        required "empty.pdf": survived
+
+        3 accepted, 1 repaired, 0 refused.
+        Used 4 of 10,000 entries, and read 9 of 1,073,741,824 bytes.
+        The upload is refused whole: a required document failed.
+
+        """,
+    }
+
+    expect stored().is_empty()
   })
 }

@@ -275,3 +275,22 @@ test "the tree has to meet --allow and --require-any without the wrapper's name"
     expect stored() == ["job/", "job/cad/", "job/cad/b.dwg=2"]
   })
 }
+
+test "a refused wrapper gives an empty tree if nothing is required" with scenarios {
+  with_tool(() => {
+    add_files([("PO-17/a.pdf", "a\n"), ("PO-17/b.pdf", "b\n"), ("PO-17/c.pdf", "c\n")])
+    expect admit("--unwrap --max-entries 3") == CommandResult {
+      exit_code: 1,
+      stdout: """
+        refused  "PO-17": it would go over the limit on entries
+
+        0 accepted, 0 repaired, 1 refused.
+        Used 3 of 3 entries, and read 0 of 1,073,741,824 bytes.
+        The upload is admitted without its refused entries.
+
+        """,
+    }
+
+    expect stored() == ["job/"]
+  })
+}
