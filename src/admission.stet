@@ -76,9 +76,9 @@ pub fn admit(
 
   // An admitted upload had a last look after all the copying, which was given the original of each
   // file that's kept, and the report has what it found.
-  claim before copy_entry(_, _, _, _, _, _) { Upload.has_changed_since never called }
+  claim before copy_entry(_, _, _, _, _, _) { Upload.has_changed_at_last_look never called }
   claim if succeeds and result.is_admitted() {
-    any Upload.has_changed_since(_, _, copied) returned has_changed {
+    any Upload.has_changed_at_last_look(_, _, copied) returned has_changed {
       has_changed == result.has_changed and copied == originals_of(result.entries)
     }
   }
@@ -105,7 +105,7 @@ pub fn admit(
   target.with_draft(source.identity(), draft => {
     copy_entries(source, found, edit findings.entries, turns, draft, edit findings.bytes_read)
     if findings.is_admitted() {
-      findings.has_changed = source.has_changed_since(found, originals_of(findings.entries))
+      findings.has_changed = source.has_changed_at_last_look(found, originals_of(findings.entries))
     }
 
     publish_if_admitted(findings, target, draft, name)

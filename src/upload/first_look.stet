@@ -38,7 +38,7 @@ pub fn Upload.inspect(
     }
   }
 
-  @look_again(edit found)
+  @take_second_look(edit found)
   found.refuse_escaping_hard_links()
   found
 }

@@ -9,7 +9,7 @@ part of upload
 // Linux may give the same time to all the changes in one tick of its clock, which is 10 ms at most.
 const longer_than_a_tick = 20ms
 
-fn Upload.look_again(self, edit found: Survey) {
+fn Upload.take_second_look(self, edit found: Survey) {
   claim found.nodes.size == old found.nodes.size
 
   if tasks.sleep(longer_than_a_tick) is not :woke { fail @top.error("", :canceled) }
@@ -18,26 +18,26 @@ fn Upload.look_again(self, edit found: Survey) {
     id = NodeId.at(found.nodes, at)
     if found.nodes[id].children.is_empty() { continue }
 
-    changed = @changed_inside(found, id) catch Refusal(reason) {
+    swapped = @swapped_inside(found, id) catch Refusal(reason) {
       // Nothing in a refused folder may count as a hard link that was found.
       for child in found.nodes[id].children.values() + [id] { found.refuse(child, reason) }
       continue
     }
 
-    for child in changed { found.refuse(child, :swapped) }
+    for child in swapped { found.refuse(child, :swapped) }
   }
 }
 
-fn Upload.changed_inside(self, found: Survey, id: NodeId) -> List<NodeId> {
+fn Upload.swapped_inside(self, found: Survey, id: NodeId) -> List<NodeId> {
   :folder(stamp) = found.nodes[id].content else fail Refusal.swapped
   @with_folder(found.path_of(id), stamp.identity, folder => {
     // Unlike a look at one name, a listing waits for a change that's under way in the folder.
     _ = blaming_entry(() => read_names(folder, from_start: true))
-    found.nodes[id].children.values().filter(child => has_changed(folder, found.nodes[child]))
+    found.nodes[id].children.values().filter(child => is_swapped(folder, found.nodes[child]))
   })
 }
 
-fn has_changed(folder: io.Folder, entry: Node) -> Bool {
+fn is_swapped(folder: io.Folder, entry: Node) -> Bool {
   match entry.content {
     :file(_) => content_of(folder, entry.name) != entry.content
     :folder(before) =>

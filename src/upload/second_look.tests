@@ -20,7 +20,7 @@ test "a folder that's swapped after it's listed is refused, and nothing in it co
     if each(false, true) { add_folder(name) } else { add_link(name, "../{name}") }
   }
 
-  source.look_again(edit found)
+  source.take_second_look(edit found)
   expect described(found)
     == ["/", "d swapped", "empty swapped", "steady", "d/e swapped", "d/e/a swapped"]
 }
@@ -33,7 +33,7 @@ test "a skipped name that's gone by the second look stays skipped, and no longer
   expect found.nodes[2].content is :skipped(some(_))
 
   if each(false, true) { io.remove("up/d/junk") } else { io.rename("up/d", "away") }
-  source.look_again(edit found)
+  source.take_second_look(edit found)
   expect found.nodes[2].content is :skipped(none)
 }
 
