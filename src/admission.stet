@@ -11,7 +11,7 @@ import ./report { Report }
 import ./required { Document }
 import ./store { Draft, Store }
 import ./survey { NodeId, Survey }
-import ./upload { Upload }
+import ./upload { Upload, bytes_received }
 import ./wrappers
 
 // True if the draft was given the entry in full, unless it stays out of the tree.
@@ -24,8 +24,8 @@ spec fn is_written(entry: Entry) -> Bool {
 }
 
 pub fn admit(
-  source: Upload,
-  target: Store,
+  upload: Upload,
+  store: Store,
   name: CleanName,
   limits: Limits,
   documents: [Document],
@@ -39,8 +39,8 @@ pub fn admit(
   claim if succeeds { result.bytes_read.used <= limits.bytes }
 
   // No read asks for more than the run has left, and the report shows exactly what was read.
-  claim before io.File.read_at(_, _, into) { upload.bytes_received() + into.size <= limits.bytes }
-  claim if succeeds { result.bytes_read.used == upload.bytes_received() }
+  claim before io.File.read_at(_, _, into) { bytes_received() + into.size <= limits.bytes }
+  claim if succeeds { result.bytes_read.used == bytes_received() }
 
   // The draft gets no more entries than the limit, and none that's too deep.
   claim if succeeds {
@@ -83,8 +83,8 @@ pub fn admit(
     }
   }
 
-  target.fail_if_taken(name)
-  found = source.inspect(limits, documents, patterns, should_unwrap)
+  store.fail_if_taken(name)
+  found = upload.inspect(limits, documents, patterns, should_unwrap)
   wrapper = wrappers.find(found, documents, patterns, should_unwrap)
   Plan { entries, entries_used } = plan.make(
     found, limits, patterns, wrapper,
@@ -102,13 +102,13 @@ pub fn admit(
   }
 
   turns = turns_for(required.paths_as_sent(documents, wrapper), patterns)
-  target.with_draft(source.identity(), draft => {
-    copy_entries(source, found, edit findings.entries, turns, draft, edit findings.bytes_read)
+  store.with_draft(upload.identity(), draft => {
+    copy_entries(upload, found, edit findings.entries, turns, draft, edit findings.bytes_read)
     if findings.is_admitted() {
-      findings.has_changed = source.has_changed_at_last_look(found, originals_of(findings.entries))
+      findings.has_changed = upload.has_changed_at_last_look(found, originals_of(findings.entries))
     }
 
-    publish_if_admitted(findings, target, draft, name)
+    publish_if_admitted(findings, store, draft, name)
   })
 
   findings
@@ -151,7 +151,7 @@ fn Turn.is_met_by(self, tried: Entry) -> Bool {
   self is :one_match(pattern) and required.is_match_for(tried, pattern)
 }
 
-fn publish_if_admitted(findings: Report, target: Store, draft: Draft, name: CleanName) {
+fn publish_if_admitted(findings: Report, store: Store, draft: Draft, name: CleanName) {
   claim before Store.publish(_, _, _) {
     every document in findings.documents {
       any entry in findings.entries {
@@ -175,21 +175,21 @@ fn publish_if_admitted(findings: Report, target: Store, draft: Draft, name: Clea
 
   claim if succeeds { findings.is_admitted() == (Store.publish returned _) }
 
-  if findings.is_admitted() { target.publish(draft, name) }
+  if findings.is_admitted() { store.publish(draft, name) }
 }
 
 fn copy_entries(
-  source: Upload,
+  upload: Upload,
   found: Survey,
   edit entries: [Entry],
   turns: [Turn],
   draft: Draft,
   edit bytes_read: Allowance,
 ) {
-  claim bytes_read.used == old bytes_read.used + upload.bytes_received()
+  claim bytes_read.used == old bytes_read.used + bytes_received()
   claim bytes_read.limit == old bytes_read.limit
   claim before io.File.read_at(_, _, into) {
-    old bytes_read.used + upload.bytes_received() + into.size <= old bytes_read.limit
+    old bytes_read.used + bytes_received() + into.size <= old bytes_read.limit
   }
 
   // Each entry is tried once at most, as it was planned, and the turn for the rest leaves none out.
@@ -215,7 +215,7 @@ fn copy_entries(
     if any at in 0..entries.size { is_tried[at] and turn.is_met_by(entries[at]) } { continue }
 
     for at, edit entry in entries {
-      invariant bytes_read.used == old bytes_read.used + upload.bytes_received()
+      invariant bytes_read.used == old bytes_read.used + bytes_received()
       invariant Draft.add_file.calls.size + Draft.add_folder.calls.size
         <= is_tried.count(tried => tried)
 
@@ -230,7 +230,7 @@ fn copy_entries(
       if is_tried[at] or not turn.includes(entry) { continue }
 
       is_tried[at] = true
-      copy_entry(source, found, edit entry, draft, edit bytes_read, edit lease_wait)
+      copy_entry(upload, found, edit entry, draft, edit bytes_read, edit lease_wait)
       if turn.is_met_by(entry) { break }
     }
   }
@@ -238,14 +238,14 @@ fn copy_entries(
 
 // A file that can't be copied as it was inspected becomes a refused entry.
 fn copy_entry(
-  source: Upload,
+  upload: Upload,
   found: Survey,
   edit entry: Entry,
   draft: Draft,
   edit bytes_read: Allowance,
   edit lease_wait: LeaseWait,
 ) {
-  claim bytes_read.used == old bytes_read.used + upload.bytes_received()
+  claim bytes_read.used == old bytes_read.used + bytes_received()
   claim bytes_read.limit == old bytes_read.limit
   claim if succeeds { is_written(entry) }
 
@@ -271,7 +271,7 @@ fn copy_entry(
     :folder => draft.add_folder(entry.path.join("/"))
     :file(original) => draft.add_file(entry.path.join("/"), add => {
       path = found.path_of(original.node)
-      source.read_file(path, original.stamp, edit bytes_read, edit lease_wait, add)
+      upload.read_file(path, original.stamp, edit bytes_read, edit lease_wait, add)
     }) catch Refusal(reason) {
       entry.fate = :refused(reason)
     }

@@ -189,14 +189,14 @@ test "files get their bytes in the model's order" (
 test "an upload isn't cleared up even if its path didn't show that it's in a draft" {
   add_file("a", "1")
   for draft in [".admitting-0", ".admitting-2"] { io.make_folders("store/{draft}/tree/d") }
-  source = Upload.open("up")
+  upload = Upload.open("up")
   place = each(".admitting-1", ".admitting-0/up", ".admitting-2/tree/d/up")
   io.Folder.open_to_edit(".").rename("up", "store/{place}")
 
   before = stored()
   limits = Limits { depth: 9, entries: 9, bytes: 9 }
   expect admit(
-    source,
+    upload,
     Store.open("store"),
     "job",
     limits,

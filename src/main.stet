@@ -13,7 +13,7 @@ import ./names { CleanName }
 import ./patterns { Pattern, Patterns }
 import ./report { Report }
 import ./required { Document }
-import ./store { Store, StoreLocked, UploadInDraft }
+import ./store { Store, StoreLocked, UploadInDraft, fail_if_in_draft }
 import ./upload { Upload }
 
 // Each of these has one way in, and the claims there are about every use of it.
@@ -155,13 +155,13 @@ fn without_final_dots(folder: Setting) -> Path {
 fn run(options: Options) -> Report {
   upload_path = without_final_dots(options.upload.setting())
   store_path = options.store.path()
-  source = Upload.open(upload_path)
-  target = Store.open(store_path)
+  upload = Upload.open(upload_path)
+  store = Store.open(store_path)
   if io.is_within(store_path, upload_path) {
     fail cli.invalid("admit", "STORE can't be inside UPLOAD")
   }
 
-  store.fail_if_in_draft(upload_path, store_path)
+  fail_if_in_draft(upload_path, store_path)
 
   limits = Limits {
     depth: options.max_depth,
@@ -170,7 +170,7 @@ fn run(options: Options) -> Report {
   }
 
   patterns = Patterns { skip: options.skip, allow: options.allow, require_any: options.require_any }
-  admission.admit(source, target, options.name, limits, options.documents, patterns, options.unwrap)
+  admission.admit(upload, store, options.name, limits, options.documents, patterns, options.unwrap)
 }
 
 fn run_and_report(options: Options) -> u8 {

@@ -9,9 +9,9 @@ import ./survey { NodeId, Stamp, Survey }
 import ./wrappers
 
 // The file that an entry's bytes come from.
-pub data Source { node: NodeId, stamp: Stamp }
+pub data Original { node: NodeId, stamp: Stamp }
 
-pub type Fate = folder | file(Source) | wrapper | refused(Refusal) | skipped
+pub type Fate = folder | file(Original) | wrapper | refused(Refusal) | skipped
 
 pub type Repair = copied_from(Text) | separated | renamed(Text) | stripped(List<Risk>) | unwrapped
 
@@ -46,8 +46,8 @@ type Planner {
 spec fn Planner.waiting_count(self) -> Int { @own.size + @linked.size }
 
 spec fn copies_only_a_file(found: Survey, entry: Entry) -> Bool {
-  :file(source) = entry.fate else return true
-  found.nodes.get(Int(source.node)) is some(node) and node.content is :file(_)
+  :file(original) = entry.fate else return true
+  found.nodes.get(Int(original.node)) is some(node) and node.content is :file(_)
 }
 
 spec fn matches_one_of(choices: [Pattern], path: [Text]) -> Bool {
@@ -58,11 +58,11 @@ spec fn matches_one_of(choices: [Pattern], path: [Text]) -> Bool {
 pub spec fn obeys(patterns: Patterns, found: Survey, entry: Entry) -> Bool {
   match entry.fate {
     :folder => not matches_one_of(patterns.skip, entry.sent)
-    :file(source) => not matches_one_of(patterns.skip, entry.sent)
+    :file(original) => not matches_one_of(patterns.skip, entry.sent)
       and (patterns.allow.is_empty()
         or (matches_one_of(patterns.allow, entry.sent)
           and matches_one_of(patterns.allow, entry.path)
-          and matches_one_of(patterns.allow, found.names_of(source.node))))
+          and matches_one_of(patterns.allow, found.names_of(original.node))))
     :wrapper | :refused(_) | :skipped => true
   }
 }
@@ -118,7 +118,7 @@ pub fn make(found: Survey, limits: Limits, patterns: Patterns, wrapper: Text?) -
     every entry in result.entries { is_in_place(wrapper, entry) }
   }
 
-  // A pipe, a device or anything else that inspection refused is never the source of a copy.
+  // A pipe, a device or anything else that inspection refused is never the original of a copy.
   claim if succeeds {
     every entry in result.entries { copies_only_a_file(found, entry) }
   }
@@ -178,7 +178,7 @@ fn Planner.decide(edit self, found: Survey, candidate: Candidate) -> Entry {
   (fate, risks) = match found.nodes[node].content {
     :file(stamp) => {
       confirm_allowed(found, @patterns, candidate, node)
-      (Fate.file(Source { node, stamp }), modes.file_risks(stamp.mode))
+      (Fate.file(Original { node, stamp }), modes.file_risks(stamp.mode))
     }
     :folder(_) if candidate.sent is [name] and @wrapper == name => {
       @open_folder(found, node, Candidate { ..candidate, path: [] })
@@ -195,7 +195,7 @@ fn Planner.decide(edit self, found: Survey, candidate: Candidate) -> Entry {
   var repairs = List<Repair>()
   if candidate.is_linked {
     repairs.push(:copied_from(found.path_of(node)))
-  } else if fate is :file(source) and source.stamp.links > 1 {
+  } else if fate is :file(original) and original.stamp.links > 1 {
     repairs.push(:separated)
   }
 

@@ -4,14 +4,14 @@ import ./upload { Upload }
 
 with Fs, Disk, FileInfo, FileControl = FakeDisk.new()
 
-// Maps the path of each entry to its source, to "/" for a folder, or to why it's refused.
+// Maps the path of each entry to its original, to "/" for a folder, or to why it's refused.
 fn planned(depth: Size = 9, entries: Size = 999) -> Map<Text, Text> {
   limits = Limits { depth, entries, bytes: 0 }
   found = Upload.open("up").inspect(limits)
   Map.of(make(found, limits, Patterns {}, none).entries, entry => {
     fate: Text = match entry.fate {
       :folder => "/"
-      :file(source) => found.path_of(source.node)
+      :file(original) => found.path_of(original.node)
       :refused(reason) => reason.name
       :skipped => "skipped"
       :wrapper => "wrapper"

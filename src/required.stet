@@ -23,8 +23,8 @@ pub fn paths_as_sent(documents: [Document], wrapper: Text?) -> List<Text> {
 
 // True if the entry is one of the files that `--require-any` asks for.
 pub fn is_match_for(entry: Entry, pattern: Pattern) -> Bool {
-  :file(source) = entry.fate else return false
-  source.stamp.size > 0 and pattern.matches(entry.sent) and pattern.matches(entry.path)
+  :file(original) = entry.fate else return false
+  original.stamp.size > 0 and pattern.matches(entry.sent) and pattern.matches(entry.path)
 }
 
 // The documents' paths as sent. There may be as many as the upload has entries, so they're sorted,

@@ -107,11 +107,11 @@ test "a skipped entry isn't opened, listed or read as a link, even in the later 
   add_file("file.tmp", "")
   add_file("folder.tmp/a", "")
   add_link("link.tmp", "file.tmp")
-  source = Upload.open("up")
+  upload = Upload.open("up")
   opens = Disk.open.calls.size
   patterns = Patterns { skip: patterns_of(["*.tmp"]) }
-  found = source.inspect(Limits { depth: 9, entries: 3, bytes: 0 }, [], patterns)
-  expect not source.has_changed_at_last_look(found, Set())
+  found = upload.inspect(Limits { depth: 9, entries: 3, bytes: 0 }, [], patterns)
+  expect not upload.has_changed_at_last_look(found, Set())
   expect described(found) == ["/", "file.tmp skipped", "folder.tmp skipped", "link.tmp skipped"]
   expect Disk.open.calls.size == opens and FileInfo.read_link_in.calls.is_empty()
 }
