@@ -1,5 +1,5 @@
-// Writes admitted trees. Each is built as a draft in a private folder of the store, and one rename
-// then gives it its name.
+// Writes admitted trees. Each is built in a draft, which is a private folder of the store, and one
+// rename then moves it out and gives it its name.
 //
 // This doesn't use `file_trees.save_tree_with`, which can't take back a single file that turns out
 // to have changed while it was copied.
@@ -12,7 +12,7 @@ import ./names { CleanName }
 import ./stopping { fail_if_stopped }
 import ./survey { Identity, Stamp }
 
-const workspace_prefix = ".admitting-"
+const draft_prefix = ".admitting-"
 
 // Anyone who can read the store can lock it, so a run can't count on ever getting its turn.
 const longest_lock_wait = 1m
@@ -23,14 +23,15 @@ pub data StoreLocked {}
 pub data UploadInDraft {}
 
 pub fn fail_if_in_draft(upload: Path, store: Path) {
-  start_of_drafts = "{io.real_path(store).trim_suffix("/")}/{workspace_prefix}"
+  start_of_drafts = "{io.real_path(store).trim_suffix("/")}/{draft_prefix}"
   if io.real_path(upload).starts_with(start_of_drafts) { fail UploadInDraft {} }
 }
 
 // The folder that holds the admitted trees.
 pub type Store { folder: io.Folder }
 
-pub type Draft { workspace: io.Folder, tree: io.Folder }
+// `folder` is STORE/.admitting-…, and `tree` is the folder in it that will be published.
+pub type Draft { folder: io.Folder, tree: io.Folder }
 
 pub fn Store.open(path: Path) -> Store { Store { folder: io.Folder.open_to_edit(path) } }
 
@@ -47,7 +48,7 @@ pub fn Store.with_draft<E>(self, upload: Identity, fill: fn(Draft) fails E) {
     fail StoreLocked {}
   }
 
-  name = workspace_prefix + codec.hex(Random.bytes(16))
+  name = draft_prefix + codec.hex(Random.bytes(16))
   fill(@new_draft(name)) catch e {
     @discard(name)
     fail e
@@ -62,10 +63,10 @@ fn Store.new_draft(self, name: Str) -> Draft {
   }
 
   @folder.make_folders(name, mode: 0o700, durable: false)
-  workspace = @folder.subfolder(name)
-  workspace.make_folders("tree", mode: modes.folder_mode, durable: false)
-  tree = workspace.subfolder("tree")
-  Draft { workspace, tree }
+  folder = @folder.subfolder(name)
+  folder.make_folders("tree", mode: modes.folder_mode, durable: false)
+  tree = folder.subfolder("tree")
+  Draft { folder, tree }
 }
 
 // Removes the drafts of runs that were killed. Each run holds a shared lock while it has a draft,
@@ -76,7 +77,7 @@ fn Store.new_draft(self, name: Str) -> Draft {
 fn Store.clear_leftovers(self, upload: Identity) {
   _alone = @folder.lock(wait: 0s) catch io.Error { reason: :busy, .. } { return }
   leftovers = @folder.list_names().filter(name => {
-    if not name.starts_with(workspace_prefix) { return false }
+    if not name.starts_with(draft_prefix) { return false }
 
     has_upload = @has_folder(name, upload) catch e {
       log_kept_draft(e)
@@ -90,12 +91,12 @@ fn Store.clear_leftovers(self, upload: Identity) {
   for name in leftovers { @discard(name) }
 }
 
-// True if `workspace` is the folder `wanted`, or has it anywhere inside.
-fn Store.has_folder(self, workspace: Str, wanted: Identity) -> Bool {
-  if @folder.stat(workspace)?.kind != :folder { return false }
+// True if `draft_name` is the folder `wanted`, or has it anywhere inside.
+fn Store.has_folder(self, draft_name: Str, wanted: Identity) -> Bool {
+  if @folder.stat(draft_name)?.kind != :folder { return false }
 
   var is_found = false
-  long_paths.each_folder(@folder, workspace, folder => {
+  long_paths.each_folder(@folder, draft_name, folder => {
     if Stamp.of(file_details.metadata_of(folder)).identity == wanted { is_found = true }
   })
 
@@ -103,11 +104,11 @@ fn Store.has_folder(self, workspace: Str, wanted: Identity) -> Bool {
 }
 
 // A failure here changes no upload's outcome, and a later run tries again.
-fn Store.discard(self, workspace: Str) {
-  proved require workspace.starts_with(workspace_prefix)
+fn Store.discard(self, draft_name: Str) {
+  proved require draft_name.starts_with(draft_prefix)
   claim never uses files except [io.Folder.remove_tree]
 
-  @folder.remove_tree(workspace) catch e { log_kept_draft(e) }
+  @folder.remove_tree(draft_name) catch e { log_kept_draft(e) }
 }
 
 fn log_kept_draft(cause: io.Error) { Log.line("admit: couldn't remove a draft: {cause}") }
@@ -128,7 +129,7 @@ pub fn Store.publish(self, draft: Draft, name: CleanName) {
 
   draft.drop_inherited_setgid()
   draft.tree.sync_tree()
-  draft.workspace.rename_new("tree", name, into: @folder)
+  draft.folder.rename_new("tree", name, into: @folder)
 }
 
 // In a setgid store, Linux makes every new folder setgid, whatever mode is asked for. The bit is
@@ -140,11 +141,7 @@ fn Draft.drop_inherited_setgid(self) {
   mode = inherited & ~Risk.set_group_id.bits
   if mode == inherited { return }
 
-  long_paths.each_folder(
-    @workspace,
-    "tree",
-    folder => file_details.set_metadata(folder, mode: mode),
-  )
+  long_paths.each_folder(@folder, "tree", folder => file_details.set_metadata(folder, mode: mode))
 }
 
 pub fn Draft.add_folder(self, path: Str) {
