@@ -102,7 +102,7 @@ pub fn admit(
   }
 
   turns = turns_for(required.paths_as_sent(documents, wrapper), patterns)
-  store.with_draft(upload.identity(), draft => {
+  store.with_draft(draft => {
     copy_entries(upload, found, edit findings.entries, turns, draft, edit findings.bytes_read)
     if findings.is_admitted() {
       findings.has_changed = upload.has_changed_at_last_look(found, originals_of(findings.entries))

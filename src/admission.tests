@@ -7,7 +7,7 @@ import ./models/byte_order { Sheet, Wish, share_out_bytes }
 import ./models/entry_order { Shelf, Shelves, fill_shelves, share_out_entries, top_entry_count }
 import ./models/tree { expected_tree }
 import ./random_uploads { Folder, Kind, Name, Small, build }
-import ./store
+import ./store { Overlap }
 
 with Fs, Disk, FileInfo, FileControl = FakeDisk.new()
 
@@ -17,7 +17,9 @@ pub fn admit_with(
   patterns: Patterns = Patterns {},
   should_unwrap: Bool = false,
 ) -> Report {
-  admit(Upload.open("up"), Store.open("store"), "job", limits, documents, patterns, should_unwrap)
+  upload = Upload.open("up")
+  store = Store.open("store", "up", upload.identity())
+  admit(upload, store, "job", limits, documents, patterns, should_unwrap)
 }
 
 test "with room to spare, the tree is the model's" (items: List<(Folder, Name, Kind)>) {
@@ -190,20 +192,13 @@ test "an upload isn't cleared up even if its path didn't show that it's in a dra
   add_file("a", "1")
   for draft in [".admitting-0", ".admitting-2"] { io.make_folders("store/{draft}/tree/d") }
   upload = Upload.open("up")
+  store = Store.open("store", "up", upload.identity())
   place = each(".admitting-1", ".admitting-0/up", ".admitting-2/tree/d/up")
   io.Folder.open_to_edit(".").rename("up", "store/{place}")
 
   before = stored()
   limits = Limits { depth: 9, entries: 9, bytes: 9 }
-  expect admit(
-    upload,
-    Store.open("store"),
-    "job",
-    limits,
-    [],
-    Patterns {},
-    false,
-  ) fails store.UploadInDraft {}
+  expect admit(upload, store, "job", limits, [], Patterns {}, false) fails Overlap.upload_in_draft
   expect stored() == before
 }
 

@@ -13,7 +13,7 @@ import ./names { CleanName }
 import ./patterns { Pattern, Patterns }
 import ./report { Report }
 import ./required { Document }
-import ./store { Store, StoreLocked, UploadInDraft, fail_if_in_draft }
+import ./store { Overlap, Store, StoreLocked }
 import ./upload { Upload }
 
 // Each of these has one way in, and the claims there are about every use of it.
@@ -154,14 +154,8 @@ fn without_final_dots(folder: Setting) -> Path {
 
 fn run(options: Options) -> Report {
   upload_path = without_final_dots(options.upload.setting())
-  store_path = options.store.path()
   upload = Upload.open(upload_path)
-  store = Store.open(store_path)
-  if io.is_within(store_path, upload_path) {
-    fail cli.invalid("admit", "STORE can't be inside UPLOAD")
-  }
-
-  fail_if_in_draft(upload_path, store_path)
+  store = Store.open(options.store.path(), upload_path, upload.identity())
 
   limits = Limits {
     depth: options.max_depth,
@@ -176,11 +170,12 @@ fn run(options: Options) -> Report {
 fn run_and_report(options: Options) -> u8 {
   findings = run(options) catch e {
     return match e {
-      cli.Error(mistake) => cli.report(mistake)
       io.Error(cause) => io.report(Exit.could_not_run.code, "admit: {cause}")
       StoreLocked(_) =>
         io.report(Exit.could_not_run.code, "admit: STORE is locked by another process")
-      UploadInDraft(_) => io.report(Exit.could_not_run.code, "admit: UPLOAD is in a draft in STORE")
+      Overlap(:store_in_upload) => cli.report(cli.invalid("admit", "STORE can't be inside UPLOAD"))
+      Overlap(:upload_in_draft) =>
+        io.report(Exit.could_not_run.code, "admit: UPLOAD is in a draft in STORE")
     }
   }
 

@@ -19,21 +19,39 @@ const longest_lock_wait = 1m
 
 pub data StoreLocked {}
 
-// Such an upload would be cleared up as a leftover.
-pub data UploadInDraft {}
+// A run must leave its upload as it was. It would write in one that the store is inside, and would
+// clear up one that's in a draft as a leftover.
+pub type Overlap = store_in_upload | upload_in_draft
 
-pub fn fail_if_in_draft(upload: Path, store: Path) {
-  start_of_drafts = "{io.real_path(store).trim_suffix("/")}/{draft_prefix}"
-  if io.real_path(upload).starts_with(start_of_drafts) { fail UploadInDraft {} }
-}
-
-// The folder that holds the admitted trees.
-pub type Store { folder: io.Folder }
+// The folder that holds the admitted trees. `upload` is the folder that this run admits.
+pub type Store { folder: io.Folder, upload: Identity }
 
 // `folder` is STORE/.admitting-…, and `tree` is the folder in it that will be published.
 pub type Draft { folder: io.Folder, tree: io.Folder }
 
-pub fn Store.open(path: Path) -> Store { Store { folder: io.Folder.open_to_edit(path) } }
+// Fails with an Overlap if the paths show one. `has_upload_in` checks the drafts again later.
+pub fn Store.open(path: Path, upload_path: Path, upload: Identity) -> Store {
+  folder = io.Folder.open_to_edit(path)
+  if io.is_within(path, upload_path) { fail Overlap.store_in_upload }
+
+  start_of_drafts = "{io.real_path(path).trim_suffix("/")}/{draft_prefix}"
+  if io.real_path(upload_path).starts_with(start_of_drafts) { fail Overlap.upload_in_draft }
+
+  Store { folder, upload }
+}
+
+// True if the upload is this draft, or is anywhere inside it. A mount or a late move can hide that
+// from the paths.
+fn Store.has_upload_in(self, draft_name: Str) -> Bool {
+  if @folder.stat(draft_name)?.kind != :folder { return false }
+
+  var is_found = false
+  long_paths.each_folder(@folder, draft_name, folder => {
+    if Stamp.of(file_details.metadata_of(folder)).identity == @upload { is_found = true }
+  })
+
+  is_found
+}
 
 // This only saves wasted work. It's `publish` that settles a race for the name.
 pub fn Store.fail_if_taken(self, name: Str) {
@@ -42,8 +60,8 @@ pub fn Store.fail_if_taken(self, name: Str) {
 
 // Calls `fill` with an empty draft, which is then thrown away unless it has been published. Fails
 // with StoreLocked, and makes no draft, if another process keeps the store locked.
-pub fn Store.with_draft<E>(self, upload: Identity, fill: fn(Draft) fails E) {
-  @clear_leftovers(upload)
+pub fn Store.with_draft<E>(self, fill: fn(Draft) fails E) {
+  @clear_leftovers()
   _in_use = @folder.lock(longest_lock_wait, shared: true) catch io.Error { reason: :busy, .. } {
     fail StoreLocked {}
   }
@@ -71,36 +89,23 @@ fn Store.new_draft(self, name: Str) -> Draft {
 
 // Removes the drafts of runs that were killed. Each run holds a shared lock while it has a draft,
 // so they can only be told from live ones when no other run is at work.
-//
-// A mount or a late move can hide from `fail_if_in_draft` that the upload is in one of them, so
-// they're all searched for it first.
-fn Store.clear_leftovers(self, upload: Identity) {
+fn Store.clear_leftovers(self) {
   _alone = @folder.lock(wait: 0s) catch io.Error { reason: :busy, .. } { return }
-  leftovers = @folder.list_names().filter(name => {
-    if not name.starts_with(draft_prefix) { return false }
+  leftovers = @folder.list_names().filter(name => name.starts_with(draft_prefix))
 
-    has_upload = @has_folder(name, upload) catch e {
+  // All are searched before any is removed, and one that can't be searched is kept.
+  var removable = List<Text>()
+  for name in leftovers {
+    has_upload = @has_upload_in(name) catch e {
       log_kept_draft(e)
-      return false
+      continue
     }
 
-    if has_upload { fail UploadInDraft {} }
-    true
-  })
+    if has_upload { fail Overlap.upload_in_draft }
+    removable.push(name)
+  }
 
-  for name in leftovers { @discard(name) }
-}
-
-// True if `draft_name` is the folder `wanted`, or has it anywhere inside.
-fn Store.has_folder(self, draft_name: Str, wanted: Identity) -> Bool {
-  if @folder.stat(draft_name)?.kind != :folder { return false }
-
-  var is_found = false
-  long_paths.each_folder(@folder, draft_name, folder => {
-    if Stamp.of(file_details.metadata_of(folder)).identity == wanted { is_found = true }
-  })
-
-  is_found
+  for name in removable { @discard(name) }
 }
 
 // A failure here changes no upload's outcome, and a later run tries again.
