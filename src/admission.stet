@@ -1,14 +1,15 @@
 // Admits one upload: inspects it, plans the tree, copies it into a draft, takes a last look at the
 // upload and publishes the draft.
 import io
-import ./budget { Allowance, Limits }
+import ./budget { Allowance }
 import ./leases { LeaseWait }
 import ./names { CleanName }
 import ./patterns { Pattern, Patterns }
 import ./plan { Entry, Plan }
 import ./refusals { Refusal }
 import ./report { Report }
-import ./required { Document }
+import ./request { Request }
+import ./required
 import ./store { Draft, Store }
 import ./survey { NodeId, Survey }
 import ./upload { Upload, bytes_received }
@@ -23,47 +24,36 @@ spec fn is_written(entry: Entry) -> Bool {
   }
 }
 
-pub fn admit(
-  upload: Upload,
-  store: Store,
-  name: CleanName,
-  limits: Limits,
-  documents: [Document],
-  patterns: Patterns,
-  should_unwrap: Bool,
-) -> Report {
-  claim before publish_if_admitted(judged, _, _, _) {
-    judged.documents == documents and judged.patterns == patterns
-  }
+pub fn admit(upload: Upload, store: Store, name: CleanName, request: Request) -> Report {
+  claim before publish_if_admitted(judged, _, _, _) { judged.request == request }
 
-  claim if succeeds { result.bytes_read.used <= limits.bytes }
+  claim if succeeds { result.bytes_read.used <= request.limits.bytes }
 
   // No read asks for more than the run has left, and the report shows exactly what was read.
-  claim before io.File.read_at(_, _, into) { bytes_received() + into.size <= limits.bytes }
+  claim before io.File.read_at(_, _, into) { bytes_received() + into.size <= request.limits.bytes }
   claim if succeeds { result.bytes_read.used == bytes_received() }
 
   // The draft gets no more entries than the limit, and none that's too deep.
   claim if succeeds {
-    Draft.add_file.calls.size + Draft.add_folder.calls.size <= limits.entries
+    Draft.add_file.calls.size + Draft.add_folder.calls.size <= request.limits.entries
   }
 
   claim before copy_entry(_, _, entry, _, _, _) {
-    entry.fate is :refused(_) | :skipped or entry.path.size <= entry.sent.size <= limits.depth
+    entry.fate is :refused(_) | :skipped
+      or entry.path.size <= entry.sent.size <= request.limits.depth
   }
 
   // It gets nothing that's skipped, and no file that isn't allowed or is copied from one that
   // isn't.
-  claim before copy_entry(_, survey, entry, _, _, _) { plan.obeys(patterns, survey, entry) }
+  claim before copy_entry(_, survey, entry, _, _, _) { plan.obeys(request.patterns, survey, entry) }
 
   // Each entry goes to its own path below the wrapper, and the report knows which folder that is.
   claim before copy_entry(_, survey, entry, _, _, _) {
-    plan.is_in_place(wrappers.find(survey, documents, patterns, should_unwrap), entry)
+    plan.is_in_place(wrappers.find(survey, request), entry)
   }
 
   claim before publish_if_admitted(judged, _, _, _) {
-    any Upload.inspect(_, _, _, _, _) returned survey {
-      judged.wrapper == wrappers.find(survey, documents, patterns, should_unwrap)
-    }
+    any Upload.inspect(_, _) returned survey { judged.wrapper == wrappers.find(survey, request) }
   }
 
   // The report says "admitted" just when the tree was published, and all that it keeps was written.
@@ -84,24 +74,21 @@ pub fn admit(
   }
 
   store.fail_if_taken(name)
-  found = upload.inspect(limits, documents, patterns, should_unwrap)
-  wrapper = wrappers.find(found, documents, patterns, should_unwrap)
-  Plan { entries, entries_used } = plan.make(
-    found, limits, patterns, wrapper,
-  ) catch Refusal(reason) {
-    return Report.of_refused_folder(reason, limits, documents, patterns)
+  found = upload.inspect(request)
+  wrapper = wrappers.find(found, request)
+  Plan { entries, entries_used } = plan.make(found, request, wrapper) catch Refusal(reason) {
+    return Report.of_refused_folder(reason, request)
   }
 
   var findings = Report {
-    documents,
-    patterns,
+    request,
     wrapper,
     entries,
     entries_used,
-    bytes_read: Allowance(limits.bytes),
+    bytes_read: Allowance(request.limits.bytes),
   }
 
-  turns = turns_for(required.paths_as_sent(documents, wrapper), patterns)
+  turns = turns_for(required.paths_as_sent(request.documents, wrapper), request.patterns)
   store.with_draft(draft => {
     copy_entries(upload, found, edit findings.entries, turns, draft, edit findings.bytes_read)
     if findings.is_admitted() {
@@ -153,7 +140,7 @@ fn Turn.is_met_by(self, tried: Entry) -> Bool {
 
 fn publish_if_admitted(findings: Report, store: Store, draft: Draft, name: CleanName) {
   claim before Store.publish(_, _, _) {
-    every document in findings.documents {
+    every document in findings.request.documents {
       any entry in findings.entries {
         entry.sent.join("/")
             == (if findings.wrapper is some(folder) { "{folder}/{document}" } else { document })
@@ -163,7 +150,7 @@ fn publish_if_admitted(findings: Report, store: Store, draft: Draft, name: Clean
   }
 
   claim before Store.publish(_, _, _) {
-    every pattern in findings.patterns.require_any {
+    every pattern in findings.request.patterns.require_any {
       any entry in findings.entries {
         entry.fate is :file(original)
           and original.stamp.size > 0

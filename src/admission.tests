@@ -2,11 +2,13 @@
 import io
 import system { FakeDisk }
 import unix { FileControl, FileInfo }
+import ./budget { Limits }
 import ./fixtures { add_file, add_link, patterns_of, stored, wrap_upload }
 import ./models/byte_order { Sheet, Wish, share_out_bytes }
 import ./models/entry_order { Shelf, Shelves, fill_shelves, share_out_entries, top_entry_count }
 import ./models/tree { expected_tree }
 import ./random_uploads { Folder, Kind, Name, Small, build }
+import ./required { Document }
 import ./store { Overlap }
 
 with Fs, Disk, FileInfo, FileControl = FakeDisk.new()
@@ -19,7 +21,7 @@ pub fn admit_with(
 ) -> Report {
   upload = Upload.open("up")
   store = Store.open("store", "up", upload.identity())
-  admit(upload, store, "job", limits, documents, patterns, should_unwrap)
+  admit(upload, store, "job", Request { limits, documents, patterns, should_unwrap })
 }
 
 test "with room to spare, the tree is the model's" (items: List<(Folder, Name, Kind)>) {
@@ -197,8 +199,8 @@ test "an upload isn't cleared up even if its path didn't show that it's in a dra
   io.Folder.open_to_edit(".").rename("up", "store/{place}")
 
   before = stored()
-  limits = Limits { depth: 9, entries: 9, bytes: 9 }
-  expect admit(upload, store, "job", limits, [], Patterns {}, false) fails Overlap.upload_in_draft
+  request = Request { limits: Limits { depth: 9, entries: 9, bytes: 9 } }
+  expect admit(upload, store, "job", request) fails Overlap.upload_in_draft
   expect stored() == before
 }
 

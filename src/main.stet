@@ -12,6 +12,7 @@ import ./budget { Limits }
 import ./names { CleanName }
 import ./patterns { Pattern, Patterns }
 import ./report { Report }
+import ./request { Request }
 import ./required { Document }
 import ./store { Overlap, Store, StoreLocked }
 import ./upload { Upload }
@@ -29,17 +30,17 @@ claim never uses FileControl.clone_file
 claim never uses upload.read_chunk except [admission.admit]
 claim never uses admission.publish_if_admitted except [admission.admit]
 
-claim before admission.admit(_, _, name, limits, documents, patterns, should_unwrap) {
+claim before admission.admit(_, _, name, request) {
   not admission.admit called and any cli.read<Options>(_, _, _, _, _) returned options {
     name == options.name
-      and documents == options.documents
-      and patterns.skip == options.skip
-      and patterns.allow == options.allow
-      and patterns.require_any == options.require_any
-      and should_unwrap == options.unwrap
-      and limits.depth == options.max_depth
-      and limits.entries == options.max_entries
-      and limits.bytes == options.max_bytes.bytes
+      and request.documents == options.documents
+      and request.patterns.skip == options.skip
+      and request.patterns.allow == options.allow
+      and request.patterns.require_any == options.require_any
+      and request.should_unwrap == options.unwrap
+      and request.limits.depth == options.max_depth
+      and request.limits.entries == options.max_entries
+      and request.limits.bytes == options.max_bytes.bytes
   }
 }
 
@@ -106,6 +107,15 @@ Options is cli.Cli {
   max_bytes as "--max-bytes SIZE"
 }
 
+fn Options.request(self) -> Request {
+  Request {
+    limits: Limits { depth: @max_depth, entries: @max_entries, bytes: @max_bytes.bytes },
+    documents: @documents,
+    patterns: Patterns { skip: @skip, allow: @allow, require_any: @require_any },
+    should_unwrap: @unwrap,
+  }
+}
+
 // Names that start with a dot are kept for the store's drafts.
 type TreeName = CleanName
   where not it.is_empty() and not it.has('/') and not it.starts_with("."),
@@ -156,15 +166,7 @@ fn run(options: Options) -> Report {
   upload_path = without_final_dots(options.upload.setting())
   upload = Upload.open(upload_path)
   store = Store.open(options.store.path(), upload_path, upload.identity())
-
-  limits = Limits {
-    depth: options.max_depth,
-    entries: options.max_entries,
-    bytes: options.max_bytes.bytes,
-  }
-
-  patterns = Patterns { skip: options.skip, allow: options.allow, require_any: options.require_any }
-  admission.admit(upload, store, options.name, limits, options.documents, patterns, options.unwrap)
+  admission.admit(upload, store, options.name, options.request())
 }
 
 fn run_and_report(options: Options) -> u8 {

@@ -1,10 +1,11 @@
 // Decides what the admitted tree will hold, from the survey alone.
-import ./budget { Allowance, Limits }
+import ./budget { Allowance }
 import ./links
 import ./modes { Risk }
 import ./names { CleanName, Namer }
 import ./patterns { Pattern, Patterns }
 import ./refusals { Refusal }
+import ./request { Request }
 import ./survey { NodeId, Stamp, Survey }
 import ./wrappers
 
@@ -34,8 +35,7 @@ data Candidate {
 }
 
 type Planner {
-  limits: Limits,
-  patterns: Patterns,
+  request: Request,
   wrapper: Text?,
   allowance: Allowance,
   own: Deque<Candidate> = Deque(),
@@ -102,15 +102,16 @@ spec fn Planner.are_waiting_in_place(self, found: Survey) -> Bool {
 }
 
 // Fails with a Refusal if the top folder itself is refused. `wrapper` names the folder to drop.
-pub fn make(found: Survey, limits: Limits, patterns: Patterns, wrapper: Text?) -> Plan {
+pub fn make(found: Survey, request: Request, wrapper: Text?) -> Plan {
   proved require if wrapper is some(name) { wrappers.is_lone_folder(found, name) }
   claim if succeeds {
-    result.entries.size <= result.entries_used.used <= limits.entries
+    result.entries.size <= result.entries_used.used <= request.limits.entries
   }
 
   claim if succeeds {
     every entry in result.entries {
-      entry.fate is :refused(_) | :skipped or entry.path.size <= entry.sent.size <= limits.depth
+      entry.fate is :refused(_) | :skipped
+        or entry.path.size <= entry.sent.size <= request.limits.depth
     }
   }
 
@@ -124,19 +125,19 @@ pub fn make(found: Survey, limits: Limits, patterns: Patterns, wrapper: Text?) -
   }
 
   claim if succeeds {
-    every entry in result.entries { obeys(patterns, found, entry) }
+    every entry in result.entries { obeys(request.patterns, found, entry) }
   }
 
   top = found.top()
   if found.nodes[top].content is :refused(reason) { fail reason }
 
-  var planner = Planner { limits, patterns, wrapper, allowance: Allowance(limits.entries) }
+  var planner = Planner { request, wrapper, allowance: Allowance(request.limits.entries) }
   planner.open_folder(found, top, Candidate { node: top })
   while (planner.own.pop_front() else planner.linked.pop_front()) is some(candidate) {
     invariant planner.decided.size + planner.waiting_count() <= planner.allowance.used
     invariant planner.are_waiting_in_place(found)
 
-    if is_skipped(found, patterns, candidate) {
+    if is_skipped(found, request.patterns, candidate) {
       planner.decided.push(Entry { sent: candidate.sent, path: candidate.path, fate: :skipped })
       continue
     }
@@ -160,7 +161,7 @@ fn is_skipped(found: Survey, patterns: Patterns, candidate: Candidate) -> Bool {
 
 fn Planner.decide(edit self, found: Survey, candidate: Candidate) -> Entry {
   proved require @are_waiting_in_place(found) and candidate.is_in_place(found, @wrapper)
-  proved require not is_skipped(found, @patterns, candidate)
+  proved require not is_skipped(found, @request.patterns, candidate)
   claim @waiting_count() - (old self).waiting_count() <= @allowance.used - old @allowance.used
   claim @allowance.limit == old @allowance.limit
   claim if succeeds { copies_only_a_file(found, result) }
@@ -172,12 +173,12 @@ fn Planner.decide(edit self, found: Survey, candidate: Candidate) -> Entry {
   }
 
   // This goes by the path as sent, since a wrapper costs a name of depth too.
-  if candidate.sent.size > @limits.depth { fail Refusal.too_deep }
+  if candidate.sent.size > @request.limits.depth { fail Refusal.too_deep }
 
   node = links.resolve(found, candidate.node, edit @allowance)
   (fate, risks) = match found.nodes[node].content {
     :file(stamp) => {
-      confirm_allowed(found, @patterns, candidate, node)
+      confirm_allowed(found, @request.patterns, candidate, node)
       (Fate.file(Original { node, stamp }), modes.file_risks(stamp.mode))
     }
     :folder(_) if candidate.sent is [name] and @wrapper == name => {

@@ -1,4 +1,5 @@
 import system { FakeDisk }
+import ./budget { Limits }
 import ./fixtures { add_file, add_folder, add_link, add_pipe }
 import ./upload { Upload }
 
@@ -6,9 +7,9 @@ with Fs, Disk, FileInfo, FileControl = FakeDisk.new()
 
 // Maps the path of each entry to its original, to "/" for a folder, or to why it's refused.
 fn planned(depth: Size = 9, entries: Size = 999) -> Map<Text, Text> {
-  limits = Limits { depth, entries, bytes: 0 }
-  found = Upload.open("up").inspect(limits)
-  Map.of(make(found, limits, Patterns {}, none).entries, entry => {
+  request = Request { limits: Limits { depth, entries, bytes: 0 } }
+  found = Upload.open("up").inspect(request)
+  Map.of(make(found, request, none).entries, entry => {
     fate: Text = match entry.fate {
       :folder => "/"
       :file(original) => found.path_of(original.node)

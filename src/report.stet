@@ -1,19 +1,19 @@
 // The supplier's report. It names nothing but the upload's own entries.
 import system
-import ./budget { Allowance, Limits }
+import ./budget { Allowance }
 import ./names
-import ./patterns { Pattern, Patterns }
+import ./patterns { Pattern }
 import ./plan { Entry, Repair }
 import ./refusals { Refusal }
-import ./required { Document }
+import ./request { Request }
+import ./required
 
 // `folder_refusal` is set if the top folder itself was refused, and there are then no entries.
 // `wrapper` is the name of the folder that the documents' paths start in, if that isn't the top.
 // `has_changed` is set if the last look found that the upload is no longer as it was listed.
 pub data Report {
   folder_refusal: Refusal? = none,
-  documents: List<Document>,
-  patterns: Patterns,
+  request: Request,
   wrapper: Text? = none,
   entries: List<Entry>,
   entries_used: Allowance,
@@ -21,32 +21,26 @@ pub data Report {
   has_changed: Bool = false,
 }
 
-pub fn Report.of_refused_folder(
-  reason: Refusal,
-  limits: Limits,
-  documents: [Document],
-  patterns: Patterns,
-) -> Report {
+pub fn Report.of_refused_folder(reason: Refusal, request: Request) -> Report {
   Report {
     folder_refusal: reason,
-    documents,
-    patterns,
+    request,
     entries: [],
-    entries_used: Allowance(limits.entries),
-    bytes_read: Allowance(limits.bytes),
+    entries_used: Allowance(request.limits.entries),
+    bytes_read: Allowance(request.limits.bytes),
   }
 }
 
 pub fn Report.is_admitted(self) -> Bool {
   @folder_refusal is none
     and @failures().is_empty()
-    and @patterns.require_any.all(
+    and @request.patterns.require_any.all(
       pattern => @entries.any(entry => required.is_match_for(entry, pattern))
     )
 }
 
 fn Report.failures(self) -> Map<Text, required.Failure> {
-  required.failures_of(required.paths_as_sent(@documents, @wrapper), @entries)
+  required.failures_of(required.paths_as_sent(@request.documents, @wrapper), @entries)
 }
 
 type Status = accepted | repaired | refused | skipped
@@ -71,16 +65,16 @@ pub fn Report.each_line<E>(self, print: fn(Str) fails E) {
   if not @entries.is_empty() { print("") }
 
   failures = @failures()
-  for document in @documents {
+  for document in @request.documents {
     failure = failures.get(required.path_as_sent(document, @wrapper))
     print("required {quoted(document)}: {@outcome_of(failure)}")
   }
 
-  for pattern in @patterns.require_any {
+  for pattern in @request.patterns.require_any {
     print("required any {quoted(pattern.text)}: {@outcome_of_any(pattern)}")
   }
 
-  if not @documents.is_empty() or not @patterns.require_any.is_empty() { print("") }
+  if not @request.documents.is_empty() or not @request.patterns.require_any.is_empty() { print("") }
 
   if @folder_refusal is none {
     print(@totals_line())
@@ -123,7 +117,8 @@ fn Report.outcome_of_any(self, pattern: Pattern) -> Text {
 fn Report.totals_line(self) -> Text {
   claim is_inert(result)
 
-  shown = Status.all.filter(status => status is not :skipped or not @patterns.skip.is_empty())
+  shown =
+    Status.all.filter(status => status is not :skipped or not @request.patterns.skip.is_empty())
   totals = shown.map(status => {
     count = @entries.count(entry => status_of(entry) == status)
     "{count.with_commas()} {status.name}"

@@ -11,12 +11,13 @@ import io
 import system { OpenFile }
 import tasks
 import unix { FileInfo }
-import ./budget { Allowance, Limits }
+import ./budget { Allowance }
 import ./leases { LeaseWait }
 import ./long_paths
 import ./patterns { Patterns }
 import ./refusals { Refusal }
-import ./required { Document }
+import ./request { Request }
+import ./required
 import ./stopping { fail_if_stopped }
 import ./survey { Content, Identity, Node, NodeId, Stamp, Survey }
 import ./wrappers

@@ -1,12 +1,17 @@
 import system { FakeDisk }
 import unix { FileControl }
+import ./budget { Limits }
 import ./fixtures { add_file, add_folder, add_link, add_pipe, patterns_of, upload_folder }
 
 with Fs, Disk, FileInfo, FileControl = FakeDisk.new()
 
+fn request_for(depth: Size = 9, entries: Size = 99, patterns: Patterns = Patterns {}) -> Request {
+  Request { limits: Limits { depth, entries, bytes: 0 }, patterns }
+}
+
 // Describes each entry that inspection finds, in the order that it finds them.
 fn inspected(depth: Size = 9, entries: Size = 99) -> List<Text> {
-  described(Upload.open("up").inspect(Limits { depth, entries, bytes: 0 }))
+  described(Upload.open("up").inspect(request_for(depth, entries)))
 }
 
 fn described(found: Survey) -> List<Text> {
@@ -110,7 +115,7 @@ test "a skipped entry isn't opened, listed or read as a link, even in the later 
   upload = Upload.open("up")
   opens = Disk.open.calls.size
   patterns = Patterns { skip: patterns_of(["*.tmp"]) }
-  found = upload.inspect(Limits { depth: 9, entries: 3, bytes: 0 }, [], patterns)
+  found = upload.inspect(request_for(entries: 3, patterns: patterns))
   expect not upload.has_changed_at_last_look(found, Set())
   expect described(found) == ["/", "file.tmp skipped", "folder.tmp skipped", "link.tmp skipped"]
   expect Disk.open.calls.size == opens and FileInfo.read_link_in.calls.is_empty()

@@ -1,6 +1,5 @@
 // Finds the folder that `--unwrap` drops.
-import ./patterns { Patterns }
-import ./required { Document }
+import ./request { Request }
 import ./survey { Survey }
 
 // True if `name` is a folder at the top, and all else there is skipped.
@@ -14,22 +13,17 @@ pub spec fn is_lone_folder(found: Survey, name: Str) -> Bool {
 
 // Returns the wrapper's name as sent. The answer is settled once the top has been listed, since a
 // folder that's refused is still a wrapper, and what's skipped stays skipped.
-pub fn find(
-  found: Survey,
-  documents: [Document],
-  patterns: Patterns,
-  should_unwrap: Bool,
-) -> Text? {
+pub fn find(found: Survey, request: Request) -> Text? {
   claim every name: Text {
     (result == name)
-      == (should_unwrap
+      == (request.should_unwrap
         and is_lone_folder(found, name)
-        and every document in documents { not document.starts_with("{name}/") }
-        and every pattern in patterns.require_any { not pattern.starts_with_folder(name) }
-        and every pattern in patterns.allow { not pattern.starts_with_folder(name) })
+        and every document in request.documents { not document.starts_with("{name}/") }
+        and every pattern in request.patterns.require_any { not pattern.starts_with_folder(name) }
+        and every pattern in request.patterns.allow { not pattern.starts_with_folder(name) })
   }
 
-  if not should_unwrap { return none }
+  if not request.should_unwrap { return none }
 
   var wrapper: Text? = none
   children = found.nodes[found.top()].children
@@ -45,14 +39,12 @@ pub fn find(
         and children.get(seen) is some(at)
         and found.nodes.get(Int(at)) is some(node)
         and node.is_folder()
-        and not is_asked_for(seen, documents, patterns)
+        and not is_asked_for(seen, request)
     }
 
     node = found.nodes[id]
     if node.content is :skipped(_) { continue }
-    if wrapper is not none or not node.is_folder() or is_asked_for(name, documents, patterns) {
-      return none
-    }
+    if wrapper is not none or not node.is_folder() or is_asked_for(name, request) { return none }
 
     wrapper = name
   }
@@ -60,6 +52,7 @@ pub fn find(
   wrapper
 }
 
-fn is_asked_for(folder: Str, documents: [Document], patterns: Patterns) -> Bool {
-  documents.any(document => document.starts_with("{folder}/")) or patterns.asks_for_folder(folder)
+fn is_asked_for(folder: Str, request: Request) -> Bool {
+  request.documents.any(document => document.starts_with("{folder}/"))
+    or request.patterns.asks_for_folder(folder)
 }

@@ -3,22 +3,16 @@ part of upload
 
 // Looks at every entry that the limits allow, and reads no file. The folders that the documents'
 // paths name go first, so that no other can take the entries that they need.
-pub fn Upload.inspect(
-  self,
-  limits: Limits,
-  documents: [Document] = [],
-  patterns: Patterns = Patterns {},
-  should_unwrap: Bool = false,
-) -> Survey {
-  claim if succeeds { result.nodes.size - 1 <= limits.entries }  // The top folder is free.
+pub fn Upload.inspect(self, request: Request) -> Survey {
+  claim if succeeds { result.nodes.size - 1 <= request.limits.entries }  // The top folder is free.
 
-  var found = Survey(@stamp), names_read = Allowance(limits.entries)
+  var found = Survey(@stamp), names_read = Allowance(request.limits.entries)
   var listed = Set<Identity>()
-  @list_folder(edit found, found.top(), limits, patterns, edit names_read, edit listed)
-  wrapper = wrappers.find(found, documents, patterns, should_unwrap)
-  required_paths = required.Paths(required.paths_as_sent(documents, wrapper))
+  @list_folder(edit found, found.top(), request, edit names_read, edit listed)
+  wrapper = wrappers.find(found, request)
+  required_paths = required.Paths(required.paths_as_sent(request.documents, wrapper))
   for is_first_round in [true, false] {
-    invariant found.nodes.size - 1 <= names_read.used and names_read.limit == limits.entries
+    invariant found.nodes.size - 1 <= names_read.used and names_read.limit == request.limits.entries
 
     // Each round goes shallowest first, and then by path. The second starts from the top again, so
     // what's inside the first round's folders keeps its place in that order.
@@ -26,7 +20,7 @@ pub fn Upload.inspect(
     waiting.push_back(found.top())
     while waiting.pop_front() is some(id) {
       if found.nodes[id].listed_as is none {
-        @list_folder(edit found, id, limits, patterns, edit names_read, edit listed)
+        @list_folder(edit found, id, request, edit names_read, edit listed)
       }
 
       for _, child in found.nodes[id].children {
@@ -48,8 +42,7 @@ fn Upload.list_folder(
   self,
   edit found: Survey,
   id: NodeId,
-  limits: Limits,
-  patterns: Patterns,
+  request: Request,
   edit names_read: Allowance,
   edit listed: Set<Identity>,
 ) {
@@ -67,7 +60,7 @@ fn Upload.list_folder(
   (listed_as, entries) = @look_inside(
     path,
     stamp.identity,
-    patterns,
+    request.patterns,
     edit names_read,
   ) catch Refusal(reason) {
     is_starved = was_used_up and reason is :too_many_entries
@@ -75,7 +68,7 @@ fn Upload.list_folder(
   }
 
   found.mark_listed(id, listed_as)
-  is_too_deep = found.nodes[id].depth >= limits.depth
+  is_too_deep = found.nodes[id].depth >= request.limits.depth
   for at, (name, seen) in entries {
     invariant found.nodes.size == old found.nodes.size + at
 

@@ -4,16 +4,18 @@ import unix { FileControl }
 import ../admission { admit_with }
 import ../disks/late_entries { Delivery, Latecomer, Place, try_move }
 import ../disks/touched_file { Touch, Writer }
+import ../budget { Limits }
 import ../fixtures { add_file, add_link, add_pipe, patterns_of, stored, upload_folder }
 import ../models/tree { expected_tree }
 import ../random_uploads { Folder, Kind, Name, Small, build }
+import ../required { Document }
 
 with Fs, Disk, FileInfo, FileControl = FakeDisk.new()
 
 test "the last look reads one batch of a flood of late entries, and looks at none of them" {
   add_file("a", "")
   upload = Upload.open("up")
-  found = upload.inspect(Limits { depth: 9, entries: 9999, bytes: 0 })
+  found = upload.inspect(request_for(entries: 9999))
   expect not upload.has_changed_at_last_look(found, Set())
 
   for number in 0..2000 { Fs.write_file("up/{number}", "") }
@@ -25,7 +27,7 @@ test "the last look reads one batch of a flood of late entries, and looks at non
 test "the last look notices a rename that the folder's stamp doesn't show" {
   add_pipe("a")
   upload = Upload.open("up")
-  var found = upload.inspect(Limits { depth: 9, entries: 9, bytes: 0 })
+  var found = upload.inspect(request_for(entries: 9))
   io.rename("up/a", "up/b")
   found.mark_listed(found.top(), Stamp.of(file_details.metadata_of(upload_folder())))
   expect upload.has_changed_at_last_look(found, Set())
@@ -34,7 +36,7 @@ test "the last look notices a rename that the folder's stamp doesn't show" {
 test "a disk that fails in the last look isn't blamed on the supplier" {
   add_file("a", "")
   upload = Upload.open("up")
-  found = upload.inspect(Limits { depth: 9, entries: 9, bytes: 0 })
+  found = upload.inspect(request_for(entries: 9))
   FileInfo.read_names.answer_next(:failed(:other))
   expect upload.has_changed_at_last_look(found, Set()) fails io.Error { reason: :other, .. }
 }

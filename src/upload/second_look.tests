@@ -3,6 +3,7 @@ import system { FakeDisk }
 import unix { FileControl }
 import ../admission { admit_with }
 import ../disks/moving_hard_links { Move, Spot, Supplier }
+import ../budget { Limits }
 import ../fixtures { add_file, add_folder, add_link, patterns_of, stored }
 import ../random_uploads { build }
 
@@ -13,7 +14,7 @@ test "a folder that's swapped after it's listed is refused, and nothing in it co
   add_folder("empty")
   add_file("steady", "")
   upload = Upload.open("up")
-  var found = upload.inspect(Limits { depth: 9, entries: 9, bytes: 0 })
+  var found = upload.inspect(request_for(entries: 9))
 
   for name in ["d", "empty"] {
     io.rename("up/{name}", "./{name}")
@@ -29,7 +30,7 @@ test "a skipped name that's gone by the second look stays skipped, and no longer
   add_file("d/junk", "")
   upload = Upload.open("up")
   patterns = Patterns { skip: patterns_of(["junk"]) }
-  var found = upload.inspect(Limits { depth: 9, entries: 9, bytes: 0 }, [], patterns)
+  var found = upload.inspect(request_for(entries: 9, patterns: patterns))
   expect found.nodes[2].content is :skipped(some(_))
 
   if each(false, true) { io.remove("up/d/junk") } else { io.rename("up/d", "away") }
