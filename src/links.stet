@@ -36,7 +36,7 @@ fn follow(
   var at = found.nodes[node].parent else panic("the top is a folder")
   for name in target.split('/') {
     at = follow(found, step(found, at, name), edit links_followed, edit entries)
-    if found.nodes[at].content is :refused(_) { fail Refusal.link_to_refused }
+    if found.nodes[at].content is :refused(_, _) { fail Refusal.link_to_refused }
     if found.nodes[at].content is :skipped(_) { fail Refusal.link_to_skipped }
   }
 

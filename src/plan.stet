@@ -129,7 +129,7 @@ pub fn make(found: Survey, request: Request, wrapper: Text?) -> Plan {
   }
 
   top = found.top()
-  if found.nodes[top].content is :refused(reason) { fail reason }
+  if found.nodes[top].content is :refused(reason, _) { fail reason }
 
   var planner = Planner { request, wrapper, allowance: Allowance(request.limits.entries) }
   planner.open_folder(found, top, Candidate { node: top })
@@ -189,7 +189,7 @@ fn Planner.decide(edit self, found: Survey, candidate: Candidate) -> Entry {
       @open_folder(found, node, candidate)
       (Fate.folder, modes.folder_risks(stamp.mode))
     }
-    :refused(reason) => fail reason
+    :refused(reason, _) => fail reason
     :link(_) | :skipped(_) => panic("a resolved entry is neither a link nor skipped")
   }
 

@@ -33,7 +33,7 @@ pub type Content =
   | file(Stamp)
   | folder(Stamp)
   | link(target: Text)
-  | refused(Refusal)
+  | refused(reason: Refusal, was_folder: Bool)  // A refused folder can still be the wrapper.
   | skipped(file: Stamp?)  // The stamp is there only to count the file's hard links by.
 
 pub type NodeId = index of Survey.nodes
@@ -47,13 +47,10 @@ pub data Node {
   content: Content,
   children: Map<Text, NodeId> = Map(),
   listed_as: Stamp? = none,
-  is_refused_folder: Bool = false,
 }
 
 // True if inspection found a folder here, even one that it refused.
-pub fn Node.is_folder(self) -> Bool {
-  if @content is :refused(_) { @is_refused_folder } else { @content is :folder(_) }
-}
+pub fn Node.is_folder(self) -> Bool { @content is :folder(_) | :refused(_, true) }
 
 // `has_run_out` is set once a folder has been refused for the limit on entries.
 pub type Survey { pub readonly nodes: List<Node>, pub readonly has_run_out: Bool = false }
@@ -78,8 +75,12 @@ pub fn Survey.mark_listed(edit self, folder: NodeId, stamp: Stamp) {
 // A skipped entry stays skipped, but no longer counts as a hard link that was found.
 pub fn Survey.refuse(edit self, id: NodeId, reason: Refusal) {
   edit node = @nodes[id]
-  node.is_refused_folder = node.is_folder()
-  node.content = if node.content is :skipped(_) { :skipped(none) } else { :refused(reason) }
+  node.content = if node.content is :skipped(_) {
+    :skipped(none)
+  } else {
+    :refused(reason, node.is_folder())
+  }
+
   if reason is :too_many_entries | :entries_used_up { @has_run_out = true }
 }
 
@@ -96,7 +97,7 @@ pub fn Survey.refuse_escaping_hard_links(edit self) {
 
   for edit node in @nodes {
     if node.content is :file(stamp) and stamp.links > 1 and names_found.get(stamp) != stamp.links {
-      node.content = :refused(:hard_link_escapes)
+      node.content = :refused(:hard_link_escapes, was_folder: false)
     }
   }
 }

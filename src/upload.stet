@@ -89,7 +89,7 @@ fn read_names(folder: io.Folder, from_start: Bool) -> List<unix.Entry> {
 
 fn content_of(folder: io.Folder, name: Str) -> Content {
   fail_if_stopped(folder)
-  look_at(folder, name) catch Refusal(reason) { :refused(reason) }
+  look_at(folder, name) catch Refusal(reason) { :refused(reason, was_folder: false) }
 }
 
 // All that matters of a skipped entry is whether it's a name of a file that may have others.

@@ -21,7 +21,7 @@ fn described(found: Survey) -> List<Text> {
       :file(_) => found.path_of(id)
       :folder(_) => "{found.path_of(id)}/"
       :link(target) => "{found.path_of(id)} -> {target}"
-      :refused(reason) => "{found.path_of(id)} {reason.name}"
+      :refused(reason, _) => "{found.path_of(id)} {reason.name}"
       :skipped(_) => "{found.path_of(id)} skipped"
     })
   }

@@ -74,7 +74,7 @@ test "a folder that's refused is still a wrapper" {
 
   if each(false, true) { set_mode("PO-17", 0) } else { Fs.mount("up/PO-17") }
   var found = inspected()
-  expect found.nodes[1].content is :refused(_) and find(found, unwrapping) == "PO-17"
+  expect found.nodes[1].content is :refused(_, _) and find(found, unwrapping) == "PO-17"
 
   found.refuse(found.nodes[found.top()].children.values()[0], :swapped)
   expect find(found, unwrapping) == "PO-17"

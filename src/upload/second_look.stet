@@ -43,6 +43,6 @@ fn is_swapped(folder: io.Folder, entry: Node) -> Bool {
     :folder(before) =>
       not (content_of(folder, entry.name) is :folder(now) and now.identity == before.identity)
     :skipped(some(_)) => skipped_content_of(folder, entry.name) != entry.content
-    :link(_) | :refused(_) | :skipped(none) => false  // Nothing is copied from these.
+    :link(_) | :refused(_, _) | :skipped(none) => false  // Nothing is copied from these.
   }
 }
