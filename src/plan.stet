@@ -14,7 +14,7 @@ pub data Original { node: NodeId, stamp: Stamp }
 
 pub type Fate = folder | file(Original) | wrapper | refused(Refusal) | skipped
 
-pub type Repair = copied_from(Text) | separated | renamed(Text) | stripped(List<Risk>) | unwrapped
+pub type Repair = copied_from(Text) | separated | renamed(Text) | stripped(List<Risk>)
 
 // One line of the report and, if its fate is a file or a folder, one entry of the admitted tree.
 // `sent` is its path as the supplier spelled it, and `path` is the one in that tree.
@@ -159,6 +159,7 @@ fn is_skipped(found: Survey, patterns: Patterns, candidate: Candidate) -> Bool {
   found.nodes[candidate.node].content is :skipped(_) or patterns.skips(candidate.sent)
 }
 
+// Fails with a Refusal if the candidate is refused.
 fn Planner.decide(edit self, found: Survey, candidate: Candidate) -> Entry {
   proved require @are_waiting_in_place(found) and candidate.is_in_place(found, @wrapper)
   proved require not is_skipped(found, @request.patterns, candidate)
@@ -175,37 +176,45 @@ fn Planner.decide(edit self, found: Survey, candidate: Candidate) -> Entry {
   // This goes by the path as sent, since a wrapper costs a name of depth too.
   if candidate.sent.size > @request.limits.depth { fail Refusal.too_deep }
 
+  if candidate.sent is [name] and @wrapper == name {
+    @drop_wrapper(found, candidate)
+  } else {
+    @place(found, candidate)
+  }
+}
+
+// Queues what's in the wrapper at the top of the tree.
+fn Planner.drop_wrapper(edit self, found: Survey, wrapper: Candidate) -> Entry {
+  if found.nodes[wrapper.node].content is :refused(reason, _) { fail reason }
+
+  @open_folder(found, wrapper.node, Candidate { ..wrapper, path: [] })
+  Entry { sent: wrapper.sent, path: [], fate: :wrapper }
+}
+
+// Gives the candidate its place in the tree. If it stands for a folder, that's queued too.
+fn Planner.place(edit self, found: Survey, candidate: Candidate) -> Entry {
   node = links.resolve(found, candidate.node, edit @allowance)
-  (fate, risks) = match found.nodes[node].content {
+  fate = judge(found, @request.patterns, candidate, node)
+  if fate is :folder { @open_folder(found, node, candidate) }
+  Entry {
+    sent: candidate.sent,
+    path: candidate.path,
+    fate,
+    repairs: repairs_of(found, candidate, node),
+  }
+}
+
+// `node` is what the candidate stands for, which is itself unless it's a link.
+fn judge(found: Survey, patterns: Patterns, candidate: Candidate, node: NodeId) -> Fate {
+  match found.nodes[node].content {
     :file(stamp) => {
-      confirm_allowed(found, @request.patterns, candidate, node)
-      (Fate.file(Original { node, stamp }), modes.file_risks(stamp.mode))
+      confirm_allowed(found, patterns, candidate, node)
+      :file(Original { node, stamp })
     }
-    :folder(_) if candidate.sent is [name] and @wrapper == name => {
-      @open_folder(found, node, Candidate { ..candidate, path: [] })
-      return Entry { sent: candidate.sent, path: [], fate: :wrapper, repairs: [:unwrapped] }
-    }
-    :folder(stamp) => {
-      @open_folder(found, node, candidate)
-      (Fate.folder, modes.folder_risks(stamp.mode))
-    }
+    :folder(_) => :folder
     :refused(reason, _) => fail reason
     :link(_) | :skipped(_) => panic("a resolved entry is neither a link nor skipped")
   }
-
-  var repairs = List<Repair>()
-  if candidate.is_linked {
-    repairs.push(:copied_from(found.path_of(node)))
-  } else if fate is :file(original) and original.stamp.links > 1 {
-    repairs.push(:separated)
-  }
-
-  if candidate.path.last() is some(name) and candidate.sent.last() != name {
-    repairs.push(:renamed(name))
-  }
-
-  if not risks.is_empty() { repairs.push(:stripped(risks)) }
-  Entry { sent: candidate.sent, path: candidate.path, fate, repairs }
 }
 
 // `original` is the file that the candidate would get its bytes from. It's judged too, or a link
@@ -218,6 +227,31 @@ fn confirm_allowed(found: Survey, patterns: Patterns, candidate: Candidate, orig
   if not patterns.allows(candidate.sent) or not patterns.allows(candidate.path) {
     fail Refusal.not_allowed
   }
+}
+
+// How the candidate will differ from what was sent. `node` is the file or folder that it stands
+// for.
+fn repairs_of(found: Survey, candidate: Candidate, node: NodeId) -> List<Repair> {
+  content = found.nodes[node].content
+  var repairs = List<Repair>()
+  if candidate.is_linked {
+    repairs.push(:copied_from(found.path_of(node)))
+  } else if content is :file(stamp) and stamp.links > 1 {
+    repairs.push(:separated)
+  }
+
+  if candidate.path.last() is some(name) and candidate.sent.last() != name {
+    repairs.push(:renamed(name))
+  }
+
+  risks = match content {
+    :file(stamp) => modes.file_risks(stamp.mode)
+    :folder(stamp) => modes.folder_risks(stamp.mode)
+    :link(_) | :refused(_, _) | :skipped(_) => []
+  }
+
+  if not risks.is_empty() { repairs.push(:stripped(risks)) }
+  repairs
 }
 
 // Pays for all of a folder's entries, or for none of them, and queues them. A folder that several

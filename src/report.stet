@@ -46,9 +46,12 @@ fn Report.failures(self) -> Map<Text, required.Failure> {
 type Status = accepted | repaired | refused | skipped
 
 fn status_of(entry: Entry) -> Status {
-  if entry.fate is :refused(_) { return :refused }
-  if entry.fate is :skipped { return :skipped }
-  if entry.repairs.is_empty() { :accepted } else { :repaired }
+  match entry.fate {
+    :folder | :file(_) => if entry.repairs.is_empty() { :accepted } else { :repaired }
+    :wrapper => :repaired
+    :refused(_) => :refused
+    :skipped => :skipped
+  }
 }
 
 pub fn Report.has_refusals(self) -> Bool { @entries.any(entry => entry.fate is :refused(_)) }
@@ -154,8 +157,12 @@ fn entry_line(entry: Entry) -> Text {
 
   slash = if entry.fate is :folder | :wrapper { "/" } else { "" }
   start = "{status_of(entry).name.pad_end(8)} {quoted(entry.sent.join("/") + slash)}"
-  if entry.fate is :refused(reason) { return "{start}: {reason.message}" }
-  if entry.repairs.is_empty() { start } else { "{start}: {entry.repairs.map(describe).join("; ")}" }
+  match entry.fate {
+    :refused(reason) => "{start}: {reason.message}"
+    :wrapper => "{start}: unwrapped"
+    _ if entry.repairs.is_empty() => start
+    else => "{start}: {entry.repairs.map(describe).join("; ")}"
+  }
 }
 
 fn describe(repair: Repair) -> Text {
@@ -163,7 +170,6 @@ fn describe(repair: Repair) -> Text {
 
   match repair {
     :copied_from(path) => "a plain copy of {quoted(path)}"
-    :unwrapped => "unwrapped"
     :separated => "no longer a hard link"
     :renamed(name) => "renamed to {quoted(name)}"
     :stripped(risks) => "no longer {risks.map(risk => risk.label).join(", ")}"
