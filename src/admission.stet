@@ -2,10 +2,11 @@
 // upload and publishes the draft.
 import io
 import ./budget { Allowance }
+import ./findings { Findings, judge }
 import ./leases { LeaseWait }
 import ./names { CleanName }
 import ./patterns { Pattern, Patterns }
-import ./plan { Entry, Plan }
+import ./plan { Entry }
 import ./refusals { Refusal }
 import ./report { Report }
 import ./request { Request }
@@ -27,11 +28,15 @@ spec fn is_written(entry: Entry) -> Bool {
 pub fn admit(upload: Upload, store: Store, name: CleanName, request: Request) -> Report {
   claim before publish_if_admitted(judged, _, _, _) { judged.request == request }
 
-  claim if succeeds { result.bytes_read.used <= request.limits.bytes }
+  claim if succeeds and result is :inspected(findings) {
+    findings.bytes_read.used <= request.limits.bytes
+  }
 
   // No read asks for more than the run has left, and the report shows exactly what was read.
   claim before io.File.read_at(_, _, into) { bytes_received() + into.size <= request.limits.bytes }
-  claim if succeeds { result.bytes_read.used == bytes_received() }
+  claim if succeeds {
+    bytes_received() == if result is :inspected(findings) { findings.bytes_read.used } else { 0 }
+  }
 
   // The draft gets no more entries than the limit, and none that's too deep.
   claim if succeeds {
@@ -58,8 +63,8 @@ pub fn admit(upload: Upload, store: Store, name: CleanName, request: Request) ->
 
   // The report says "admitted" just when the tree was published, and all that it keeps was written.
   claim if succeeds { result.is_admitted() == (Store.publish returned _) }
-  claim if succeeds {
-    every entry in result.entries { is_written(entry) }
+  claim if succeeds and result is :inspected(findings) {
+    every entry in findings.entries { is_written(entry) }
   }
 
   claim before copy_entry(_, _, _, _, _, _) { Store.publish never called }
@@ -67,38 +72,33 @@ pub fn admit(upload: Upload, store: Store, name: CleanName, request: Request) ->
   // An admitted upload had a last look after all the copying, which was given the original of each
   // file that's kept, and the report has what it found.
   claim before copy_entry(_, _, _, _, _, _) { Upload.has_changed_at_last_look never called }
-  claim if succeeds and result.is_admitted() {
+  claim if succeeds and result is :inspected(findings) and findings.is_admitted {
     any Upload.has_changed_at_last_look(_, _, copied) returned has_changed {
-      has_changed == result.has_changed and copied == originals_of(result.entries)
+      has_changed == findings.has_changed and copied == originals_of(findings.entries)
     }
   }
 
   store.fail_if_taken(name)
   found = upload.inspect(request)
   wrapper = wrappers.find(found, request)
-  Plan { entries, entries_used } = plan.make(found, request, wrapper) catch Refusal(reason) {
-    return Report.of_refused_folder(reason, request)
-  }
-
-  var findings = Report {
-    request,
-    wrapper,
-    entries,
-    entries_used,
-    bytes_read: Allowance(request.limits.bytes),
+  var planned = plan.make(found, request, wrapper) catch Refusal(reason) {
+    return :top_refused(request, reason)
   }
 
   turns = turns_for(required.paths_as_sent(request.documents, wrapper), request.patterns)
-  store.with_draft(draft => {
-    copy_entries(upload, found, edit findings.entries, turns, draft, edit findings.bytes_read)
-    if findings.is_admitted() {
+  :inspected(store.with_draft(draft => {
+    // A closure can't take what it captures, and a copy could be hundreds of megabytes.
+    var entries = replace(edit planned.entries, []), bytes_read = Allowance(request.limits.bytes)
+    copy_entries(upload, found, edit entries, turns, draft, edit bytes_read)
+
+    var findings = judge(request, wrapper, entries, planned.entries_used, bytes_read)
+    if findings.is_admitted {
       findings.has_changed = upload.has_changed_at_last_look(found, originals_of(findings.entries))
     }
 
     publish_if_admitted(findings, store, draft, name)
-  })
-
-  findings
+    findings
+  }))
 }
 
 // The upload's files that have a copy among `entries`.
@@ -138,7 +138,7 @@ fn Turn.is_met_by(self, tried: Entry) -> Bool {
   self is :one_match(pattern) and required.is_match_for(tried, pattern)
 }
 
-fn publish_if_admitted(findings: Report, store: Store, draft: Draft, name: CleanName) {
+fn publish_if_admitted(findings: Findings, store: Store, draft: Draft, name: CleanName) {
   claim before Store.publish(_, _, _) {
     every document in findings.request.documents {
       any entry in findings.entries {
@@ -160,9 +160,9 @@ fn publish_if_admitted(findings: Report, store: Store, draft: Draft, name: Clean
     }
   }
 
-  claim if succeeds { findings.is_admitted() == (Store.publish returned _) }
+  claim if succeeds { findings.is_admitted == (Store.publish returned _) }
 
-  if findings.is_admitted() { store.publish(draft, name) }
+  if findings.is_admitted { store.publish(draft, name) }
 }
 
 fn copy_entries(

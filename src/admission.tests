@@ -24,6 +24,12 @@ pub fn admit_with(
   admit(upload, store, "job", Request { limits, documents, patterns, should_unwrap })
 }
 
+// For an upload whose top folder isn't refused.
+pub fn findings_of(report: Report) -> Findings {
+  :inspected(findings) = report else panic("the top folder was refused")
+  findings
+}
+
 test "with room to spare, the tree is the model's" (items: List<(Folder, Name, Kind)>) {
   build(items)
   _ = admit_with(Limits { depth: 99, entries: 99_999, bytes: 99_999 })
@@ -39,12 +45,13 @@ test "under any limits, the tree keeps the rules and the report is true of it" (
 ) {
   build(items)
   documents: List<Document> = if needs_document { ["a/c"] } else { [] }
-  findings = admit_with(Limits { depth, entries, bytes }, documents)
-  expect findings.bytes_read.used == Disk.read_at_yielding.calls.sum(call => {
+  report = admit_with(Limits { depth, entries, bytes }, documents)
+  bytes_reported = if report is :inspected(findings) { findings.bytes_read.used } else { 0 }
+  expect bytes_reported == Disk.read_at_yielding.calls.sum(call => {
     if call.result is :ok(size) { size } else { 0 }
   })
 
-  if not findings.is_admitted() {
+  if not report.is_admitted() {
     expect stored().is_empty()
     return
   }
@@ -58,21 +65,21 @@ test "under any limits, the tree keeps the rules and the report is true of it" (
   expect tree.sum(entry => if entry.stat.kind is :file { entry.stat.size } else { 0 }) <= bytes
   if needs_document { expect io.stat("store/job/a/c")?.kind == :file }
 
-  kept = findings.entries.filter(entry => entry.fate is not :refused(_))
+  kept = findings_of(report).entries.filter(entry => entry.fate is not :refused(_))
   expect kept.map(entry => entry.path.join("/")).sorted() == tree.map(entry => copy entry.name)
 }
 
 // Admits the upload, and then again inside a wrapper, with one more entry and one more name of
 // depth.
 fn expect_wrapper_changes_nothing(limits: Limits, documents: [Document]) {
-  bare = admit_with(limits, documents)
-  if bare.folder_refusal is not none { return }  // A wrapper is refused by itself instead.
+  // If the top folder is refused, a wrapper would be refused by itself instead.
+  :inspected(bare) = admit_with(limits, documents) else return
 
   tree = stored()
   io.remove_tree("store/job")
   wrap_upload("PO\t17")
   roomier = Limits { ..limits, depth: limits.depth + 1, entries: limits.entries + 1 }
-  wrapped = admit_with(roomier, documents, should_unwrap: true)
+  wrapped = findings_of(admit_with(roomier, documents, should_unwrap: true))
   expect stored() == tree
   expect wrapped.entries_used.used == bare.entries_used.used + 1
   expect wrapped.bytes_read == bare.bytes_read
@@ -142,7 +149,7 @@ test "folders get their entries in the model's order, and the report says where 
   documents = fill_shelves(files, wanted)
   (left, refused) = share_out_entries(below_top, wanted)
   entries = top_entry_count + below_top
-  findings = admit_with(Limits { depth: 9, entries, bytes: 0 }, documents)
+  findings = findings_of(admit_with(Limits { depth: 9, entries, bytes: 0 }, documents))
   expect findings.entries_used.used == entries - left
 
   reasons = findings.entries.filter_map(entry => {
@@ -181,7 +188,7 @@ test "files get their bytes in the model's order" (
   purse = share_out_bytes(bytes, sizes, wanted, wishes)
   patterns = Patterns { require_any: patterns_of(wishes.map(wish => copy wish.pattern)) }
   documents = wanted.map(sheet => Document(sheet.path))
-  findings = admit_with(Limits { depth: 9, entries: 99, bytes }, documents, patterns)
+  findings = findings_of(admit_with(Limits { depth: 9, entries: 99, bytes }, documents, patterns))
   files = findings.entries.filter(entry => entry.fate is :file(_))
   expect Set.of(files.map(entry => entry.path.join("/")))
     == Set.of(purse.kept.map(sheet => copy sheet.path))

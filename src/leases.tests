@@ -1,7 +1,7 @@
 import sim
 import system { FakeDisk }
 import unix { FileControl, FileInfo }
-import ./admission { admit_with }
+import ./admission { admit_with, findings_of }
 import ./budget { Limits }
 import ./disks/leased_files { Leases }
 import ./fixtures { add_file, stored }
@@ -17,7 +17,7 @@ test "leases delay the run for one minute in all, and other files are still read
   (hold, delay, kept) = each((10s, 30s, 3), (25s, most, 2), (45s, most, 1), (1h, most, 0))
   started = Clock.monotonic()
   with Disk = Leases { started, hold } {
-    findings = admit_with(Limits { depth: 9, entries: 9, bytes: 9 })
+    findings = findings_of(admit_with(Limits { depth: 9, entries: 9, bytes: 9 }))
     expect findings.entries.count(entry => entry.fate is :refused(:unreadable)) == 3 - kept
   }
 

@@ -143,13 +143,15 @@ table Exit      | code: u8 {
   report_lost   | 4
 }
 
-fn exit_for(findings: Report) -> Exit {
+fn exit_for(report: Report) -> Exit {
   claim (result.code == 0)
-    == (findings.is_admitted()
+    == (report is :inspected(findings)
+      and findings.is_admitted
       and not findings.has_changed
       and every entry in findings.entries { entry.fate is not :refused(_) })
 
-  if not findings.is_admitted() { return :refused_whole }
+  :inspected(findings) = report else return :refused_whole
+  if not findings.is_admitted { return :refused_whole }
   if findings.has_refusals() or findings.has_changed { :admitted_part } else { :admitted }
 }
 
@@ -170,7 +172,7 @@ fn run(options: Options) -> Report {
 }
 
 fn run_and_report(options: Options) -> u8 {
-  findings = run(options) catch e {
+  report = run(options) catch e {
     return match e {
       io.Error(cause) => io.report(Exit.could_not_run.code, "admit: {cause}")
       StoreLocked(_) =>
@@ -181,15 +183,15 @@ fn run_and_report(options: Options) -> u8 {
     }
   }
 
-  findings.each_line(line => io.write_stdout("{line}\n")) catch e {
-    outcome: LogLine = if findings.is_admitted() { "admitted" } else { "refused" }
+  report.each_line(line => io.write_stdout("{line}\n")) catch e {
+    outcome: LogLine = if report.is_admitted() { "admitted" } else { "refused" }
     return io.report(
       Exit.report_lost.code,
       "admit: the upload was {outcome}, but its report was lost: {e}",
     )
   }
 
-  exit_for(findings).code
+  exit_for(report).code
 }
 
 fn main() -> u8 {

@@ -1,6 +1,7 @@
 // The supplier's report. It names nothing but the upload's own entries.
 import system
 import ./budget { Allowance }
+import ./findings { Findings }
 import ./names
 import ./patterns { Pattern }
 import ./plan { Entry, Repair }
@@ -8,40 +9,10 @@ import ./refusals { Refusal }
 import ./request { Request }
 import ./required
 
-// `folder_refusal` is set if the top folder itself was refused, and there are then no entries.
-// `wrapper` is the name of the folder that the documents' paths start in, if that isn't the top.
-// `has_changed` is set if the last look found that the upload is no longer as it was listed.
-pub data Report {
-  folder_refusal: Refusal? = none,
-  request: Request,
-  wrapper: Text? = none,
-  entries: List<Entry>,
-  entries_used: Allowance,
-  bytes_read: Allowance,
-  has_changed: Bool = false,
-}
+// If the top folder itself is refused, nothing is inspected, and there are no entries or totals.
+pub type Report = top_refused(request: Request, reason: Refusal) | inspected(Findings)
 
-pub fn Report.of_refused_folder(reason: Refusal, request: Request) -> Report {
-  Report {
-    folder_refusal: reason,
-    request,
-    entries: [],
-    entries_used: Allowance(request.limits.entries),
-    bytes_read: Allowance(request.limits.bytes),
-  }
-}
-
-pub fn Report.is_admitted(self) -> Bool {
-  @folder_refusal is none
-    and @failures().is_empty()
-    and @request.patterns.require_any.all(
-      pattern => @entries.any(entry => required.is_match_for(entry, pattern))
-    )
-}
-
-fn Report.failures(self) -> Map<Text, required.Failure> {
-  required.failures_of(required.paths_as_sent(@request.documents, @wrapper), @entries)
-}
+pub fn Report.is_admitted(self) -> Bool { self is :inspected(findings) and findings.is_admitted }
 
 type Status = accepted | repaired | refused | skipped
 
@@ -54,8 +25,6 @@ fn status_of(entry: Entry) -> Status {
   }
 }
 
-pub fn Report.has_refusals(self) -> Bool { @entries.any(entry => entry.fate is :refused(_)) }
-
 // True if there's no ASCII control character, such as a line break or an escape.
 pub spec fn is_inert(text: [u8]) -> Bool {
   every byte in text { byte >= ' ' and byte != 0x7f }
@@ -63,36 +32,55 @@ pub spec fn is_inert(text: [u8]) -> Bool {
 
 // This goes a line at a time, since hostile names can make a report hundreds of megabytes long.
 pub fn Report.each_line<E>(self, print: fn(Str) fails E) {
-  order = List.filled_by(@entries.size, at => at).sorted_by(at => @entries[at].sent[..])
-  for at in order { print(entry_line(@entries[at])) }
-  if not @entries.is_empty() { print("") }
-
-  failures = @failures()
-  for document in @request.documents {
-    failure = failures.get(required.path_as_sent(document, @wrapper))
-    print("required {quoted(document)}: {@outcome_of(failure)}")
+  match self {
+    :top_refused(request, reason) => {
+      print_requirements(request, _ => uninspected, _ => uninspected, print)
+      print("The upload is refused whole: {reason.message}.")
+    }
+    :inspected(findings) => print_findings(findings, print)
   }
-
-  for pattern in @request.patterns.require_any {
-    print("required any {quoted(pattern.text)}: {@outcome_of_any(pattern)}")
-  }
-
-  if not @request.documents.is_empty() or not @request.patterns.require_any.is_empty() { print("") }
-
-  if @folder_refusal is none {
-    print(@totals_line())
-    print("Used {usage(@entries_used)} entries, and read {usage(@bytes_read)} bytes.")
-  }
-
-  print(@verdict_line())
 }
 
 const uninspected = "FAILED, nothing was inspected"
 
-fn Report.outcome_of(self, failure: required.Failure?) -> Text {
-  claim is_inert(result)
+fn print_findings<E>(findings: Findings, print: fn(Str) fails E) {
+  entries = findings.entries
+  order = List.filled_by(entries.size, at => at).sorted_by(at => entries[at].sent[..])
+  for at in order { print(entry_line(entries[at])) }
+  if not entries.is_empty() { print("") }
 
-  if @folder_refusal is not none { return uninspected }
+  print_requirements(
+    findings.request,
+    at => outcome_of(findings.failures[at]),
+    pattern => outcome_of_any(pattern, entries),
+    print,
+  )
+
+  print(totals_line(findings))
+  print("Used {usage(findings.entries_used)} entries, and read {usage(findings.bytes_read)} bytes.")
+  print(verdict_line(findings))
+}
+
+// `document_outcome` is given the document's position in the request.
+fn print_requirements<E>(
+  request: Request,
+  document_outcome: fn(Int) -> Text,
+  pattern_outcome: fn(Pattern) -> Text,
+  print: fn(Str) fails E,
+) {
+  for at, document in request.documents {
+    print("required {quoted(document)}: {document_outcome(at)}")
+  }
+
+  for pattern in request.patterns.require_any {
+    print("required any {quoted(pattern.text)}: {pattern_outcome(pattern)}")
+  }
+
+  if not request.documents.is_empty() or not request.patterns.require_any.is_empty() { print("") }
+}
+
+fn outcome_of(failure: required.Failure?) -> Text {
+  claim is_inert(result)
 
   cause = failure else return "survived"
   match cause {
@@ -104,12 +92,10 @@ fn Report.outcome_of(self, failure: required.Failure?) -> Text {
   }
 }
 
-fn Report.outcome_of_any(self, pattern: Pattern) -> Text {
+fn outcome_of_any(pattern: Pattern, entries: [Entry]) -> Text {
   claim is_inert(result)
 
-  if @folder_refusal is not none { return uninspected }
-
-  count = @entries.count(entry => required.is_match_for(entry, pattern))
+  count = entries.count(entry => required.is_match_for(entry, pattern))
   if count == 0 {
     "FAILED, no match with content survived"
   } else {
@@ -117,32 +103,31 @@ fn Report.outcome_of_any(self, pattern: Pattern) -> Text {
   }
 }
 
-fn Report.totals_line(self) -> Text {
+fn totals_line(findings: Findings) -> Text {
   claim is_inert(result)
 
-  shown =
-    Status.all.filter(status => status is not :skipped or not @request.patterns.skip.is_empty())
+  may_skip = not findings.request.patterns.skip.is_empty()
+  shown = Status.all.filter(status => status is not :skipped or may_skip)
   totals = shown.map(status => {
-    count = @entries.count(entry => status_of(entry) == status)
+    count = findings.entries.count(entry => status_of(entry) == status)
     "{count.with_commas()} {status.name}"
   })
 
   "{totals.join(", ")}."
 }
 
-fn Report.verdict_line(self) -> Text {
+fn verdict_line(findings: Findings) -> Text {
   claim is_inert(result)
 
-  if @folder_refusal is some(reason) { return "The upload is refused whole: {reason.message}." }
-  if not @is_admitted() {
+  if not findings.is_admitted {
     return "The upload is refused whole: a required document failed."
   }
 
-  if @has_changed {
+  if findings.has_changed {
     return "The upload is admitted, but it changed during the run and may be incomplete."
   }
 
-  if @has_refusals() { return "The upload is admitted without its refused entries." }
+  if findings.has_refusals() { return "The upload is admitted without its refused entries." }
   "The upload is admitted."
 }
 

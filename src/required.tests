@@ -32,9 +32,12 @@ test "each required document fails for the model's reason" (
     skip: patterns_of(if skipped is some(name) { ["*/{name.name}"] } else { [] }),
   }
 
-  findings = admit_with(Limits { depth: 3, entries, bytes: 9 }, documents, patterns)
-  failures = failures_of(documents, findings.entries)
-  for document in documents {
-    expect failures.get(document) == expected_failure(document, findings.entries)
+  report = admit_with(Limits { depth: 3, entries, bytes: 9 }, documents, patterns)
+  :inspected(findings) = report else {
+    failures = failures_of(documents, [])
+    expect documents.all(path => failures.get(path) == expected_failure(path, []))
+    return
   }
+
+  expect findings.failures == documents.map(path => expected_failure(path, findings.entries))
 }

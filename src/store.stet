@@ -60,19 +60,20 @@ pub fn Store.fail_if_taken(self, name: Str) {
 
 // Calls `fill` with an empty draft, which is then thrown away unless it has been published. Fails
 // with StoreLocked, and makes no draft, if another process keeps the store locked.
-pub fn Store.with_draft<E>(self, fill: fn(Draft) fails E) {
+pub fn Store.with_draft<T: Owned, E>(self, fill: fn(Draft) -> T fails E) -> T {
   @clear_leftovers()
   _in_use = @folder.lock(longest_lock_wait, shared: true) catch io.Error { reason: :busy, .. } {
     fail StoreLocked {}
   }
 
   name = draft_prefix + codec.hex(Random.bytes(16))
-  fill(@new_draft(name)) catch e {
+  filled = fill(@new_draft(name)) catch e {
     @discard(name)
     fail e
   }
 
   @discard(name)
+  filled
 }
 
 fn Store.new_draft(self, name: Str) -> Draft {

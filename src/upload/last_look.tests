@@ -1,7 +1,7 @@
 import sim
 import system { FakeDisk }
 import unix { FileControl }
-import ../admission { admit_with }
+import ../admission { admit_with, findings_of }
 import ../disks/late_entries { Delivery, Latecomer, Place, try_move }
 import ../disks/touched_file { Touch, Writer }
 import ../budget { Limits }
@@ -106,7 +106,8 @@ fn expect_touch_is_judged(
   before = file_details.metadata_of(file)
   var writer = Writer { file, before, touch, after_copy }
   with Disk = edit writer {
-    findings = admit_with(Limits { depth: 9, entries: 999, bytes }, documents, patterns)
+    findings =
+      findings_of(admit_with(Limits { depth: 9, entries: 999, bytes }, documents, patterns))
     has_copy = findings.entries.any(entry => {
       entry.fate is :file(original) and original.stamp.identity.inode == before.inode
     })
@@ -114,7 +115,7 @@ fn expect_touch_is_judged(
     after = file_details.metadata_in(upload_folder(), path) else panic("it's still there")
     is_different =
       (after.size, after.modified, after.changed) != (before.size, before.modified, before.changed)
-    expect findings.is_admitted() and findings.has_changed == (has_copy and is_different)
+    expect findings.is_admitted and findings.has_changed == (has_copy and is_different)
   }
 }
 

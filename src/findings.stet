@@ -1,0 +1,52 @@
+// What became of an upload that was inspected, and whether it's admitted.
+import ./budget { Allowance }
+import ./plan { Entry }
+import ./request { Request }
+import ./required { Failure }
+
+// `wrapper` is the name of the folder that the documents' paths start in, if that isn't the top.
+// `failures` has one item for each document, which is none if it survived.
+// `has_changed` is set if the last look found that the upload is no longer as it was listed.
+pub type Findings {
+  pub readonly request: Request,
+  pub readonly wrapper: Text?,
+  pub readonly entries: List<Entry>,
+  pub readonly entries_used: Allowance,
+  pub readonly bytes_read: Allowance,
+  pub readonly failures: List<Failure?>,
+  pub readonly is_admitted: Bool,
+  pub has_changed: Bool = false,
+}
+  claim @is_admitted == has_what_is_required(@request, @wrapper, @entries)
+
+spec fn has_what_is_required(request: Request, wrapper: Text?, entries: [Entry]) -> Bool {
+  every document in request.documents {
+    any entry in entries {
+      entry.sent.join("/") == required.path_as_sent(document, wrapper) and entry.fate is :file(_)
+    }
+  }
+    and every pattern in request.patterns.require_any {
+      any entry in entries { required.is_match_for(entry, pattern) }
+    }
+}
+
+// Goes over the entries as the copying left them, and settles whether the upload is admitted.
+pub fn judge(
+  request: Request,
+  wrapper: Text?,
+  take entries: List<Entry>,
+  entries_used: Allowance,
+  bytes_read: Allowance,
+) -> Findings {
+  paths = required.paths_as_sent(request.documents, wrapper)
+  failed = required.failures_of(paths, entries)
+  is_admitted = failed.is_empty()
+    and request.patterns.require_any.all(
+      pattern => entries.any(entry => required.is_match_for(entry, pattern))
+    )
+
+  failures = paths.map(path => copy failed.get(path))
+  Findings { request, wrapper, entries, entries_used, bytes_read, failures, is_admitted }
+}
+
+pub fn Findings.has_refusals(self) -> Bool { @entries.any(entry => entry.fate is :refused(_)) }
