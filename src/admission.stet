@@ -13,7 +13,7 @@ import ./request { Request }
 import ./required
 import ./store { Draft, Store }
 import ./survey { NodeId, Survey }
-import ./upload { Upload, bytes_received }
+import ./upload { Inspection, Upload, bytes_received }
 import ./wrappers
 
 // True if the draft was given the entry in full, unless it stays out of the tree.
@@ -58,7 +58,9 @@ pub fn admit(upload: Upload, store: Store, name: CleanName, request: Request) ->
   }
 
   claim before publish_if_admitted(judged, _, _, _) {
-    any Upload.inspect(_, _) returned survey { judged.wrapper == wrappers.find(survey, request) }
+    any Upload.inspect(_, _) returned inspection {
+      judged.wrapper == wrappers.find(inspection.found, request)
+    }
   }
 
   // The report says "admitted" just when the tree was published, and all that it keeps was written.
@@ -79,19 +81,19 @@ pub fn admit(upload: Upload, store: Store, name: CleanName, request: Request) ->
   }
 
   store.fail_if_taken(name)
-  found = upload.inspect(request)
-  wrapper = wrappers.find(found, request)
+  Inspection { found, wrapper, required_paths } = upload.inspect(request)
   var planned = plan.make(found, request, wrapper) catch Refusal(reason) {
     return :top_refused(request, reason)
   }
 
-  turns = turns_for(required.paths_as_sent(request.documents, wrapper), request.patterns)
+  turns = turns_for(required_paths, request.patterns)
   :inspected(store.with_draft(draft => {
     // A closure can't take what it captures, and a copy could be hundreds of megabytes.
     var entries = replace(edit planned.entries, []), bytes_read = Allowance(request.limits.bytes)
     copy_entries(upload, found, edit entries, turns, draft, edit bytes_read)
 
-    var findings = judge(request, wrapper, entries, planned.entries_used, bytes_read)
+    var findings =
+      judge(request, wrapper, required_paths, entries, planned.entries_used, bytes_read)
     if findings.is_admitted {
       findings.has_changed = upload.has_changed_at_last_look(found, originals_of(findings.entries))
     }
@@ -119,9 +121,9 @@ fn originals_of(entries: [Entry]) -> Set<NodeId> {
 // order holds within each turn.
 type Turn = folders | documents(required.Paths) | one_match(Pattern) | rest
 
-fn turns_for(required_paths: [Text], patterns: Patterns) -> List<Turn> {
+fn turns_for(required_paths: required.Paths, patterns: Patterns) -> List<Turn> {
   matches = patterns.require_any.map(pattern => Turn.one_match(pattern))
-  [Turn.folders, :documents(required.Paths(required_paths))] + matches + [Turn.rest]
+  [Turn.folders, :documents(required_paths)] + matches + [Turn.rest]
 }
 
 fn Turn.includes(self, entry: Entry) -> Bool {

@@ -34,18 +34,20 @@ spec fn has_what_is_required(request: Request, wrapper: Text?, entries: [Entry])
 pub fn judge(
   request: Request,
   wrapper: Text?,
+  paths: required.Paths,
   take entries: List<Entry>,
   entries_used: Allowance,
   bytes_read: Allowance,
 ) -> Findings {
-  paths = required.paths_as_sent(request.documents, wrapper)
+  proved require paths.are_of(request.documents, wrapper)
+
   failed = required.failures_of(paths, entries)
   is_admitted = failed.is_empty()
     and request.patterns.require_any.all(
       pattern => entries.any(entry => required.is_match_for(entry, pattern))
     )
 
-  failures = paths.map(path => copy failed.get(path))
+  failures = paths.in_order.map(path => copy failed.get(path))
   Findings { request, wrapper, entries, entries_used, bytes_read, failures, is_admitted }
 }
 

@@ -8,7 +8,7 @@ with Fs, Disk, FileInfo, FileControl = FakeDisk.new()
 // Maps the path of each entry to its original, to "/" for a folder, or to why it's refused.
 fn planned(depth: Size = 9, entries: Size = 999) -> Map<Text, Text> {
   request = Request { limits: Limits { depth, entries, bytes: 0 } }
-  found = Upload.open("up").inspect(request)
+  found = Upload.open("up").inspect(request).found
   Map.of(make(found, request, none).entries, entry => {
     fate: Text = match entry.fate {
       :folder => "/"

@@ -17,21 +17,27 @@ pub fn path_as_sent(document: Document, wrapper: Text?) -> Text {
   if wrapper is some(name) { "{name}/{document}" } else { document }
 }
 
-pub fn paths_as_sent(documents: [Document], wrapper: Text?) -> List<Text> {
-  documents.map(document => path_as_sent(document, wrapper))
-}
-
 // True if the entry is one of the files that `--require-any` asks for.
 pub fn is_match_for(entry: Entry, pattern: Pattern) -> Bool {
   :file(original) = entry.fate else return false
   original.stamp.size > 0 and pattern.matches(entry.sent) and pattern.matches(entry.path)
 }
 
-// The documents' paths as sent. There may be as many as the upload has entries, so they're sorted,
-// and no question about an entry goes over them all.
-pub type Paths { sorted: List<Text> }
+// The documents' paths as sent. There may be as many as the upload has entries, so they're also
+// kept sorted, and no question about an entry goes over them all.
+pub type Paths { pub readonly in_order: List<Text>, sorted: List<Text> }
 
-pub fn Paths.new(paths: [Text]) -> Paths { Paths { sorted: paths.sorted() } }
+pub fn Paths.new(documents: [Document], wrapper: Text?) -> Paths {
+  claim result.are_of(documents, wrapper)
+
+  in_order = documents.map(document => path_as_sent(document, wrapper))
+  Paths { sorted: in_order.sorted(), in_order }
+}
+
+pub spec fn Paths.are_of(self, documents: [Document], wrapper: Text?) -> Bool {
+  @in_order.size == documents.size
+    and every i in 0..documents.size { @in_order[i] == path_as_sent(documents[i], wrapper) }
+}
 
 // A file whose name was only repaired into a document's path doesn't count.
 pub fn Paths.has(self, entry: Entry) -> Bool {
@@ -50,15 +56,14 @@ pub fn Paths.below(self, folder: Str) -> [Text] {
 
 // Returns why each of the documents that were sent as `paths` failed. Those that survived aren't in
 // it.
-pub fn failures_of(paths: [Text], entries: [Entry]) -> Map<Text, Failure> {
+pub fn failures_of(paths: Paths, entries: [Entry]) -> Map<Text, Failure> {
   claim every path: Text {
     result.has(path)
-      == (paths.has(path)
+      == (paths.in_order.has(path)
         and not any entry in entries { entry.sent.join("/") == path and entry.fate is :file(_) })
   }
 
-  wanted = Paths(paths)
-  var failures = Map.of(paths, path => (copy path, Failure.missing))
+  var failures = Map.of(paths.in_order, path => (copy path, Failure.missing))
   for entry in entries {
     if failures.is_empty() { break }
 
@@ -67,11 +72,11 @@ pub fn failures_of(paths: [Text], entries: [Entry]) -> Map<Text, Failure> {
       :file(_) => _ = failures.swap_remove(sent)
       :folder | :wrapper => explain(edit failures, [sent], :is_folder)
       :skipped => {
-        explain(edit failures, wanted.below(sent), :skipped)
+        explain(edit failures, paths.below(sent), :skipped)
         explain(edit failures, [sent], :skipped)
       }
       :refused(reason) => {
-        explain(edit failures, wanted.below(sent), :folder_refused(reason))
+        explain(edit failures, paths.below(sent), :folder_refused(reason))
         explain(edit failures, [sent], :refused(reason))
       }
     }

@@ -34,7 +34,7 @@ test "each required document fails for the model's reason" (
 
   report = admit_with(Limits { depth: 3, entries, bytes: 9 }, documents, patterns)
   :inspected(findings) = report else {
-    failures = failures_of(documents, [])
+    failures = failures_of(Paths(documents, none), [])
     expect documents.all(path => failures.get(path) == expected_failure(path, []))
     return
   }

@@ -11,7 +11,7 @@ fn request_for(depth: Size = 9, entries: Size = 99, patterns: Patterns = Pattern
 
 // Describes each entry that inspection finds, in the order that it finds them.
 fn inspected(depth: Size = 9, entries: Size = 99) -> List<Text> {
-  described(Upload.open("up").inspect(request_for(depth, entries)))
+  described(Upload.open("up").inspect(request_for(depth, entries)).found)
 }
 
 fn described(found: Survey) -> List<Text> {
@@ -115,7 +115,7 @@ test "a skipped entry isn't opened, listed or read as a link, even in the later 
   upload = Upload.open("up")
   opens = Disk.open.calls.size
   patterns = Patterns { skip: patterns_of(["*.tmp"]) }
-  found = upload.inspect(request_for(entries: 3, patterns: patterns))
+  found = upload.inspect(request_for(entries: 3, patterns: patterns)).found
   expect not upload.has_changed_at_last_look(found, Set())
   expect described(found) == ["/", "file.tmp skipped", "folder.tmp skipped", "link.tmp skipped"]
   expect Disk.open.calls.size == opens and FileInfo.read_link_in.calls.is_empty()

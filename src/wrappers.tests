@@ -9,7 +9,7 @@ with Fs, Disk, FileInfo, FileControl = FakeDisk.new()
 
 fn inspected(depth: Size = 9, entries: Size = 99) -> Survey {
   patterns = Patterns { skip: patterns_of(["*.tmp"]) }
-  Upload.open("up").inspect(Request { limits: Limits { depth, entries, bytes: 0 }, patterns })
+  Upload.open("up").inspect(Request { limits: Limits { depth, entries, bytes: 0 }, patterns }).found
 }
 
 const unwrapping = Request {

@@ -1,16 +1,25 @@
 // The first look lists the folders that the limits allow, and records each entry in a survey.
 part of upload
 
+// `wrapper` is the name of the folder that `--unwrap` drops, and `required_paths` start inside it.
+pub data Inspection { found: Survey, wrapper: Text?, required_paths: required.Paths }
+
 // Looks at every entry that the limits allow, and reads no file. The folders that the documents'
 // paths name go first, so that no other can take the entries that they need.
-pub fn Upload.inspect(self, request: Request) -> Survey {
-  claim if succeeds { result.nodes.size - 1 <= request.limits.entries }  // The top folder is free.
+pub fn Upload.inspect(self, request: Request) -> Inspection {
+  claim if succeeds { result.found.nodes.size - 1 <= request.limits.entries }  // The top is free.
+
+  // The wrapper is found as soon as the top has been listed, and nothing later makes that wrong.
+  claim if succeeds { result.wrapper == wrappers.find(result.found, request) }
+  claim if succeeds {
+    result.required_paths.are_of(request.documents, result.wrapper)
+  }
 
   var found = Survey(@stamp), names_read = Allowance(request.limits.entries)
   var listed = Set<Identity>()
   @list_folder(edit found, found.top(), request, edit names_read, edit listed)
   wrapper = wrappers.find(found, request)
-  required_paths = required.Paths(required.paths_as_sent(request.documents, wrapper))
+  required_paths = required.Paths(request.documents, wrapper)
   for is_first_round in [true, false] {
     invariant found.nodes.size - 1 <= names_read.used and names_read.limit == request.limits.entries
 
@@ -34,7 +43,7 @@ pub fn Upload.inspect(self, request: Request) -> Survey {
 
   @take_second_look(edit found)
   found.refuse_escaping_hard_links()
-  found
+  Inspection { found, wrapper, required_paths }
 }
 
 // Adds all of a folder's entries to the survey, or else refuses it.

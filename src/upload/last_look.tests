@@ -15,7 +15,7 @@ with Fs, Disk, FileInfo, FileControl = FakeDisk.new()
 test "the last look reads one batch of a flood of late entries, and looks at none of them" {
   add_file("a", "")
   upload = Upload.open("up")
-  found = upload.inspect(request_for(entries: 9999))
+  found = upload.inspect(request_for(entries: 9999)).found
   expect not upload.has_changed_at_last_look(found, Set())
 
   for number in 0..2000 { Fs.write_file("up/{number}", "") }
@@ -27,7 +27,7 @@ test "the last look reads one batch of a flood of late entries, and looks at non
 test "the last look notices a rename that the folder's stamp doesn't show" {
   add_pipe("a")
   upload = Upload.open("up")
-  var found = upload.inspect(request_for(entries: 9))
+  var found = upload.inspect(request_for(entries: 9)).found
   io.rename("up/a", "up/b")
   found.mark_listed(found.top(), Stamp.of(file_details.metadata_of(upload_folder())))
   expect upload.has_changed_at_last_look(found, Set())
@@ -36,7 +36,7 @@ test "the last look notices a rename that the folder's stamp doesn't show" {
 test "a disk that fails in the last look isn't blamed on the supplier" {
   add_file("a", "")
   upload = Upload.open("up")
-  found = upload.inspect(request_for(entries: 9))
+  found = upload.inspect(request_for(entries: 9)).found
   FileInfo.read_names.answer_next(:failed(:other))
   expect upload.has_changed_at_last_look(found, Set()) fails io.Error { reason: :other, .. }
 }

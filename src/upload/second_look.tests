@@ -14,7 +14,7 @@ test "a folder that's swapped after it's listed is refused, and nothing in it co
   add_folder("empty")
   add_file("steady", "")
   upload = Upload.open("up")
-  var found = upload.inspect(request_for(entries: 9))
+  var found = upload.inspect(request_for(entries: 9)).found
 
   for name in ["d", "empty"] {
     io.rename("up/{name}", "./{name}")
@@ -30,7 +30,7 @@ test "a skipped name that's gone by the second look stays skipped, and no longer
   add_file("d/junk", "")
   upload = Upload.open("up")
   patterns = Patterns { skip: patterns_of(["junk"]) }
-  var found = upload.inspect(request_for(entries: 9, patterns: patterns))
+  var found = upload.inspect(request_for(entries: 9, patterns: patterns)).found
   expect found.nodes[2].content is :skipped(some(_))
 
   if each(false, true) { io.remove("up/d/junk") } else { io.rename("up/d", "away") }
