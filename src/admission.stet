@@ -54,12 +54,15 @@ pub fn admit(upload: Upload, store: Store, name: CleanName, request: Request) ->
 
   // Each entry goes to its own path below the wrapper, and the report knows which folder that is.
   claim before copy_entry(_, survey, entry, _, _, _) {
-    plan.is_in_place(wrappers.find(survey, request), entry)
+    any Upload.inspect(_, _) returned inspection {
+      wrappers.is_wrapper_of(survey, request, inspection.wrapper)
+        and plan.is_in_place(inspection.wrapper, entry)
+    }
   }
 
   claim before publish_if_admitted(judged, _, _, _) {
     any Upload.inspect(_, _) returned inspection {
-      judged.wrapper == wrappers.find(inspection.found, request)
+      wrappers.is_wrapper_of(inspection.found, request, judged.wrapper)
     }
   }
 

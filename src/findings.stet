@@ -1,5 +1,6 @@
 // What became of an upload that was inspected, and whether it's admitted.
 import ./budget { Allowance }
+import ./patterns { Pattern }
 import ./plan { Entry }
 import ./request { Request }
 import ./required { Failure }
@@ -17,17 +18,17 @@ pub type Findings {
   pub readonly is_admitted: Bool,
   pub has_changed: Bool = false,
 }
-  claim @is_admitted == has_what_is_required(@request, @wrapper, @entries)
+  claim @is_admitted
+    == (every document in @request.documents {
+      keeps_file_at(@entries, required.path_as_sent(document, @wrapper))
+    } and meets_all(@entries, @request.patterns.require_any))
 
-spec fn has_what_is_required(request: Request, wrapper: Text?, entries: [Entry]) -> Bool {
-  every document in request.documents {
-    any entry in entries {
-      entry.sent.join("/") == required.path_as_sent(document, wrapper) and entry.fate is :file(_)
-    }
-  }
-    and every pattern in request.patterns.require_any {
-      any entry in entries { required.is_match_for(entry, pattern) }
-    }
+spec fn keeps_file_at(entries: [Entry], path: Str) -> Bool {
+  any entry in entries { entry.sent.join("/") == path and entry.fate is :file(_) }
+}
+
+fn meets_all(entries: [Entry], wanted: [Pattern]) -> Bool {
+  wanted.all(pattern => entries.any(entry => required.is_match_for(entry, pattern)))
 }
 
 // Goes over the entries as the copying left them, and settles whether the upload is admitted.
@@ -42,11 +43,11 @@ pub fn judge(
   proved require paths.are_of(request.documents, wrapper)
 
   failed = required.failures_of(paths, entries)
-  is_admitted = failed.is_empty()
-    and request.patterns.require_any.all(
-      pattern => entries.any(entry => required.is_match_for(entry, pattern))
-    )
+  prove every i in 0..request.documents.size {
+    failed.has(paths.in_order[i]) == not keeps_file_at(entries, paths.in_order[i])
+  }
 
+  is_admitted = failed.is_empty() and meets_all(entries, request.patterns.require_any)
   failures = paths.in_order.map(path => copy failed.get(path))
   Findings { request, wrapper, entries, entries_used, bytes_read, failures, is_admitted }
 }

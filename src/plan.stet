@@ -185,6 +185,8 @@ fn Planner.decide(edit self, found: Survey, candidate: Candidate) -> Entry {
 
 // Queues what's in the wrapper at the top of the tree.
 fn Planner.drop_wrapper(edit self, found: Survey, wrapper: Candidate) -> Entry {
+  proved require @are_waiting_in_place(found) and wrapper.sent is [name] and @wrapper == name
+
   if found.nodes[wrapper.node].content is :refused(reason, _) { fail reason }
 
   @open_folder(found, wrapper.node, Candidate { ..wrapper, path: [] })
@@ -193,8 +195,11 @@ fn Planner.drop_wrapper(edit self, found: Survey, wrapper: Candidate) -> Entry {
 
 // Gives the candidate its place in the tree. If it stands for a folder, that's queued too.
 fn Planner.place(edit self, found: Survey, candidate: Candidate) -> Entry {
+  proved require @are_waiting_in_place(found)
+  proved require is_moved_up(@wrapper, candidate.sent, candidate.path) and candidate.path.size > 0
+
   node = links.resolve(found, candidate.node, edit @allowance)
-  fate = judge(found, @request.patterns, candidate, node)
+  fate = fate_of(found, @request.patterns, candidate, node)
   if fate is :folder { @open_folder(found, node, candidate) }
   Entry {
     sent: candidate.sent,
@@ -205,7 +210,7 @@ fn Planner.place(edit self, found: Survey, candidate: Candidate) -> Entry {
 }
 
 // `node` is what the candidate stands for, which is itself unless it's a link.
-fn judge(found: Survey, patterns: Patterns, candidate: Candidate, node: NodeId) -> Fate {
+fn fate_of(found: Survey, patterns: Patterns, candidate: Candidate, node: NodeId) -> Fate {
   match found.nodes[node].content {
     :file(stamp) => {
       confirm_allowed(found, patterns, candidate, node)

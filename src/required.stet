@@ -12,11 +12,6 @@ pub type Document = Text
 
 pub type Failure = missing | is_folder | skipped | refused(Refusal) | folder_refused(Refusal)
 
-// A document's path starts inside the wrapper, if there is one.
-pub fn path_as_sent(document: Document, wrapper: Text?) -> Text {
-  if wrapper is some(name) { "{name}/{document}" } else { document }
-}
-
 // True if the entry is one of the files that `--require-any` asks for.
 pub fn is_match_for(entry: Entry, pattern: Pattern) -> Bool {
   :file(original) = entry.fate else return false
@@ -30,8 +25,18 @@ pub type Paths { pub readonly in_order: List<Text>, sorted: List<Text> }
 pub fn Paths.new(documents: [Document], wrapper: Text?) -> Paths {
   claim result.are_of(documents, wrapper)
 
-  in_order = documents.map(document => path_as_sent(document, wrapper))
+  in_order: List<Text> = documents.map(document => if wrapper is some(name) {
+    "{name}/{document}"
+  } else {
+    copy document
+  })
+
   Paths { sorted: in_order.sorted(), in_order }
+}
+
+// A document's path starts inside the wrapper, if there is one.
+pub spec fn path_as_sent(document: Document, wrapper: Text?) -> Text {
+  if wrapper is some(folder) { "{folder}/{document}" } else { document }
 }
 
 pub spec fn Paths.are_of(self, documents: [Document], wrapper: Text?) -> Bool {

@@ -54,6 +54,18 @@ pub fn Node.is_folder(self) -> Bool { @content is :folder(_) | :refused(_, true)
 
 // `has_run_out` is set once a folder has been refused for the limit on entries.
 pub type Survey { pub readonly nodes: List<Node>, pub readonly has_run_out: Bool = false }
+  claim @nodes.size > 0 and every _, id in @nodes[0].children { Int(id) < @nodes.size }
+
+// True if the top has the same entries as in `earlier`, and no entry has changed in whether it's a
+// folder or whether it's skipped. That's all that the wrapper depends on.
+pub spec fn Survey.keeps_shape_of(self, earlier: Survey) -> Bool {
+  0 < earlier.nodes.size <= @nodes.size
+    and identical(@nodes[0].children, earlier.nodes[0].children)
+    and every i in 0..earlier.nodes.size {
+      @nodes[i].is_folder() == earlier.nodes[i].is_folder()
+        and (@nodes[i].content is :skipped(_)) == (earlier.nodes[i].content is :skipped(_))
+    }
+}
 
 pub fn Survey.new(top: Stamp) -> Survey {
   Survey { nodes: [Node { name: "", parent: none, depth: 0, content: :folder(top) }] }
@@ -88,6 +100,8 @@ pub fn Survey.refuse(edit self, id: NodeId, reason: Refusal) {
 // Names count together only if their whole stamps agree, since renaming a file changes its stamp,
 // and one name that's moved about during inspection mustn't count twice.
 pub fn Survey.refuse_escaping_hard_links(edit self) {
+  claim @keeps_shape_of(old self)
+
   var names_found = Map<Stamp, Int>()
   for node in @nodes {
     if node.content is :file(stamp) | :skipped(some(stamp)) and stamp.links > 1 {

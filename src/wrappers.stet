@@ -11,17 +11,22 @@ pub spec fn is_lone_folder(found: Survey, name: Str) -> Bool {
   }
 }
 
-// Returns the wrapper's name as sent. The answer is settled once the top has been listed, since a
-// folder that's refused is still a wrapper, and what's skipped stays skipped.
-pub fn find(found: Survey, request: Request) -> Text? {
-  claim every name: Text {
-    (result == name)
+// True if `wrapper` names the folder that has to be dropped, or is none and there's no such folder.
+pub spec fn is_wrapper_of(found: Survey, request: Request, wrapper: Text?) -> Bool {
+  every name: Text {
+    (wrapper == name)
       == (request.should_unwrap
         and is_lone_folder(found, name)
         and every document in request.documents { not document.starts_with("{name}/") }
         and every pattern in request.patterns.require_any { not pattern.starts_with_folder(name) }
         and every pattern in request.patterns.allow { not pattern.starts_with_folder(name) })
   }
+}
+
+// Returns the wrapper's name as sent. The answer is settled once the top has been listed, since a
+// folder that's refused is still a wrapper, and what's skipped stays skipped.
+pub fn find(found: Survey, request: Request) -> Text? {
+  claim is_wrapper_of(found, request, result)
 
   if not request.should_unwrap { return none }
 

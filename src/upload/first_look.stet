@@ -10,7 +10,10 @@ pub fn Upload.inspect(self, request: Request) -> Inspection {
   claim if succeeds { result.found.nodes.size - 1 <= request.limits.entries }  // The top is free.
 
   // The wrapper is found as soon as the top has been listed, and nothing later makes that wrong.
-  claim if succeeds { result.wrapper == wrappers.find(result.found, request) }
+  claim if succeeds {
+    wrappers.is_wrapper_of(result.found, request, result.wrapper)
+  }
+
   claim if succeeds {
     result.required_paths.are_of(request.documents, result.wrapper)
   }
@@ -20,7 +23,9 @@ pub fn Upload.inspect(self, request: Request) -> Inspection {
   @list_folder(edit found, found.top(), request, edit names_read, edit listed)
   wrapper = wrappers.find(found, request)
   required_paths = required.Paths(request.documents, wrapper)
+  spec with_top_listed = found
   for is_first_round in [true, false] {
+    invariant found.keeps_shape_of(with_top_listed)
     invariant found.nodes.size - 1 <= names_read.used and names_read.limit == request.limits.entries
 
     // Each round goes shallowest first, and then by path. The second starts from the top again, so
@@ -28,7 +33,9 @@ pub fn Upload.inspect(self, request: Request) -> Inspection {
     var waiting = Deque<NodeId>()
     waiting.push_back(found.top())
     while waiting.pop_front() is some(id) {
-      if found.nodes[id].listed_as is none {
+      invariant found.keeps_shape_of(with_top_listed)
+
+      if id != found.top() and found.nodes[id].listed_as is none {
         @list_folder(edit found, id, request, edit names_read, edit listed)
       }
 
@@ -43,6 +50,10 @@ pub fn Upload.inspect(self, request: Request) -> Inspection {
 
   @take_second_look(edit found)
   found.refuse_escaping_hard_links()
+  prove every name: Text {
+    wrappers.is_lone_folder(found, name) == wrappers.is_lone_folder(with_top_listed, name)
+  }
+
   Inspection { found, wrapper, required_paths }
 }
 
@@ -57,6 +68,7 @@ fn Upload.list_folder(
 ) {
   claim found.nodes.size - old found.nodes.size <= names_read.used - old names_read.used
   claim names_read.limit == old names_read.limit
+  claim if succeeds and Int(id) != 0 { found.keeps_shape_of(old found) }
 
   :folder(stamp) = found.nodes[id].content else return
 

@@ -10,7 +10,7 @@ part of upload
 const longer_than_a_tick = 20ms
 
 fn Upload.take_second_look(self, edit found: Survey) {
-  claim found.nodes.size == old found.nodes.size
+  claim found.nodes.size == old found.nodes.size and found.keeps_shape_of(old found)
 
   if tasks.sleep(longer_than_a_tick) is not :woke { fail @top.error("", :canceled) }
 
