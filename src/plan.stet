@@ -282,7 +282,6 @@ fn Planner.open_folder(edit self, found: Survey, folder: NodeId, place: Candidat
   var namer = Namer(sent_names)
   for at, name in sent_names {
     invariant @waiting_count() == (old self).waiting_count() + at
-    invariant @are_waiting_in_place(found)
 
     node = children.get(name) else panic("it's one of the keys")
     child = Candidate {

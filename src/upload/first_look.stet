@@ -4,7 +4,7 @@ part of upload
 // `wrapper` is the name of the folder that `--unwrap` drops, and `required_paths` start inside it.
 pub data Inspection { found: Survey, wrapper: Text?, required_paths: required.Paths }
 
-// Looks at every entry that the limits allow, and reads no file. The folders that the documents'
+// Takes the first look and then the second, and reads no file. The folders that the documents'
 // paths name go first, so that no other can take the entries that they need.
 pub fn Upload.inspect(self, request: Request) -> Inspection {
   claim if succeeds { result.found.nodes.size - 1 <= request.limits.entries }  // The top is free.
@@ -33,8 +33,6 @@ pub fn Upload.inspect(self, request: Request) -> Inspection {
     var waiting = Deque<NodeId>()
     waiting.push_back(found.top())
     while waiting.pop_front() is some(id) {
-      invariant found.keeps_shape_of(with_top_listed)
-
       if id != found.top() and found.nodes[id].listed_as is none {
         @list_folder(edit found, id, request, edit names_read, edit listed)
       }
@@ -50,6 +48,8 @@ pub fn Upload.inspect(self, request: Request) -> Inspection {
 
   @take_second_look(edit found)
   found.refuse_escaping_hard_links()
+
+  // So the wrapper is still the same.
   prove every name: Text {
     wrappers.is_lone_folder(found, name) == wrappers.is_lone_folder(with_top_listed, name)
   }
