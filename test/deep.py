@@ -4,17 +4,7 @@ import os
 import resource
 import subprocess
 
-
-def make_chain(upload, name, length):
-    """Returns the last folder, open."""
-    os.mkdir(upload)
-    folder = os.open(upload, os.O_RDONLY)
-    for _ in range(length):
-        os.mkdir(name, dir_fd=folder)
-        inner = os.open(name, os.O_RDONLY, dir_fd=folder)
-        os.close(folder)
-        folder = inner
-    return folder
+from helpers import make_chain, remove
 
 
 def admit(upload, depth, totals, seconds):
@@ -24,15 +14,15 @@ def admit(upload, depth, totals, seconds):
         run = subprocess.run(command, stdout=report, preexec_fn=limit, timeout=240)
     assert run.returncode == 0, (upload, run.returncode)
     assert totals in subprocess.check_output(["tail", "-n3", "report"], text=True), upload
-    subprocess.run(["rm", "-rf", "report", upload, f"store/{upload}"], check=True)
+    remove("report", upload, f"store/{upload}")
 
 
 os.umask(0o022)
 os.mkdir("store")
-make_chain("chain", "d", 3_000)
+make_chain("chain", ["d"] * 3_000)
 admit("chain", 5_000, "3,000 accepted", seconds=20)
 
-folder = make_chain("wide", "d" * 255, 199)
+folder = make_chain("wide", ["d" * 255] * 199)
 for number in range(9_800):
     os.mkdir(str(number), dir_fd=folder)
 admit("wide", 200, "9,999 accepted", seconds=60)

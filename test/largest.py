@@ -1,35 +1,24 @@
 #!/usr/bin/env python3
 # Runs the built program on uploads that fill each of the default limits.
 import os
-import resource
-import subprocess
+
+from helpers import DEEPEST_FOLDERS, make_chain, remove, timed_run
 
 
 def admit(upload, exit_code, *expected, options=()):
     """Returns the seconds that the program computed for."""
-    before = resource.getrusage(resource.RUSAGE_CHILDREN).ru_utime
-    command = [os.environ["PROGRAM"], upload, "store", upload, *options]
-    run = subprocess.run(command, capture_output=True, text=True, timeout=240)
-    seconds = resource.getrusage(resource.RUSAGE_CHILDREN).ru_utime - before
+    run, seconds = timed_run([upload, "store", upload, *options], timeout=240)
     assert run.returncode == exit_code, (upload, run.returncode, run.stderr)
     for text in expected:
         assert text in run.stdout, (upload, text, run.stdout[-300:])
-    subprocess.run(["rm", "-rf", upload, f"store/{upload}"], check=True)
-    return seconds
+    remove(upload, f"store/{upload}")
+    return seconds.in_program
 
 
 def create(name, size=0, folder=None):
     file = os.open(name, os.O_CREAT | os.O_WRONLY, 0o644, dir_fd=folder)
     os.ftruncate(file, size)
     os.close(file)
-
-
-def make_deepest_folder(upload):
-    folder = os.open(upload, os.O_RDONLY)
-    for _ in range(31):
-        os.mkdir("d" * 255, dir_fd=folder)
-        folder = os.open("d" * 255, os.O_RDONLY, dir_fd=folder)
-    return folder
 
 
 os.umask(0o022)
@@ -43,7 +32,7 @@ for number in range(9_999):
 admit("full", 0, "1 accepted, 9,999 repaired", "read 1,073,741,824 of")
 
 # Paths of the greatest depth, which are twice as long as Linux takes in one call.
-folder = make_deepest_folder("deep")
+folder = make_chain("deep", DEEPEST_FOLDERS)
 for number in range(9_969):
     create(f"{number:0255}", 1, folder)
 os.chmod("store", 0o2775)  # Each of these folders then has its mode set again.
@@ -51,7 +40,7 @@ for_files = admit("deep", 0, "10,000 accepted")
 os.chmod("store", 0o755)
 
 # A folder at that depth costs about as much as a file.
-folder = make_deepest_folder("folders")
+folder = make_chain("folders", DEEPEST_FOLDERS)
 for number in range(9_969):
     os.mkdir(f"{number:0255}", dir_fd=folder)
 for_folders = admit("folders", 0, "10,000 accepted")
@@ -79,7 +68,7 @@ admit(
 os.mkdir("sifted/cache")
 for number in range(10_001):
     create(f"sifted/cache/{number}")
-folder = make_deepest_folder("sifted")
+folder = make_chain("sifted", DEEPEST_FOLDERS)
 for number in range(9_967):
     create(f"{number:0251}.{['pdf', 'exe', 'tmp'][number % 3]}", 2, folder)
 create("z.PDF", 1, folder)

@@ -4,12 +4,11 @@
 import os
 import subprocess
 
+from helpers import make_chain, remove
+
 os.umask(0o022)
 os.mkdir("store")
-folder = None
-for name in ["up", "w" * 255] + ["d" * 255] * 30:
-    os.mkdir(name, dir_fd=folder)
-    folder = os.open(name, os.O_RDONLY, dir_fd=folder)
+folder = make_chain("up", ["w" * 255] + ["d" * 255] * 30)
 
 files = [f"{number:0255}" for number in range(9_969)]
 for name in files:
@@ -34,4 +33,4 @@ for _ in range(30):
     assert os.listdir(folder) == ["d" * 255]
     folder = os.open("d" * 255, os.O_RDONLY, dir_fd=folder)
 assert sorted(os.listdir(folder)) == files
-subprocess.run(["rm", "-rf", "up", "store"], check=True)
+remove("up", "store")

@@ -6,18 +6,16 @@ import subprocess
 import time
 from pathlib import Path
 
+from helpers import DEEPEST_FOLDERS, make_chain, remove
+
 
 def cpu_seconds(process):
     fields = Path(f"/proc/{process.pid}/stat").read_text().rpartition(")")[2].split()
     return int(fields[11]) / os.sysconf("SC_CLK_TCK")
 
 
-os.mkdir("up")
 os.mkdir("store")
-folder = os.open("up", os.O_RDONLY)
-for _ in range(31):
-    os.mkdir("d" * 255, dir_fd=folder)
-    folder = os.open("d" * 255, os.O_RDONLY, dir_fd=folder)
+folder = make_chain("up", DEEPEST_FOLDERS)
 for number in range(9_969):
     os.mkdir(f"{number:0255}", dir_fd=folder)
 
@@ -33,4 +31,4 @@ for waits_for_draft in [False, True]:
     assert run.wait() == -signal.SIGTERM
     assert os.listdir("store") == []
 
-subprocess.run(["rm", "-rf", "up"], check=True)
+remove("up")

@@ -2,9 +2,9 @@
 # Whatever becomes of the required paths, a long list of them mustn't cost a pass over the upload for
 # each. It's compared with a list of one, by the time that the program computes for.
 import os
-import resource
-import subprocess
 from pathlib import Path
+
+from helpers import remove, timed_run
 
 COUNT = 4_000
 OUTCOMES = {
@@ -28,16 +28,13 @@ for number in range(COUNT):
 
 
 def seconds_with(paths, outcome):
-    command = [os.environ["PROGRAM"], "up", "store", "job", "--unwrap", "--skip=*.tmp"]
-    command += ["--max-entries=20000"] + [f"--require={path}" for path in paths]
-    before = resource.getrusage(resource.RUSAGE_CHILDREN).ru_utime
-    run = subprocess.run(command, capture_output=True, text=True, timeout=120)
-    seconds = resource.getrusage(resource.RUSAGE_CHILDREN).ru_utime - before
+    arguments = ["up", "store", "job", "--unwrap", "--skip=*.tmp", "--max-entries=20000"]
+    run, seconds = timed_run(arguments + [f"--require={path}" for path in paths], timeout=120)
     assert run.returncode == (1 if outcome == "survived" else 3), run.stderr
     lines = [line for line in run.stdout.splitlines() if line.startswith("required")]
     assert lines == [f'required "{path}": {outcome}' for path in paths], lines[:3]
-    subprocess.run(["rm", "-rf", "store/job"], check=True)
-    return seconds
+    remove("store/job")
+    return seconds.in_program
 
 
 with_one = seconds_with(["kept/0/a.pdf"], "survived")

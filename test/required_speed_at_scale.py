@@ -2,11 +2,12 @@
 # Requires every third of 90,000 files. That may cost twice as much as requiring none, and a signal
 # just after the copy has to stop the run.
 import os
-import resource
 import signal
 import subprocess
 import time
 from pathlib import Path
+
+from helpers import remove, timed_run
 
 os.umask(0o022)
 os.mkdir("store")
@@ -16,18 +17,15 @@ for number in range(100):
 for path in paths:
     Path("up", path).write_text("x")
 
-command = [os.environ["PROGRAM"], "up", "store", "job", "--max-entries=100000"]
+arguments = ["up", "store", "job", "--max-entries=100000"]
 required = [f"--require={path}" for path in paths[::3]]
 
 
 def seconds_to_admit(options):
-    """Returns the seconds that the program computed for, and those that Linux worked for it."""
-    before = resource.getrusage(resource.RUSAGE_CHILDREN)
-    run = subprocess.run(command + options, capture_output=True, text=True, timeout=120)
-    after = resource.getrusage(resource.RUSAGE_CHILDREN)
+    run, seconds = timed_run(arguments + options, timeout=120)
     assert run.returncode == 0 and run.stdout.count(": survived\n") == len(options), run.stderr
-    subprocess.run(["rm", "-rf", "store/job"], check=True)
-    return after.ru_utime - before.ru_utime, after.ru_stime - before.ru_stime
+    remove("store/job")
+    return seconds
 
 
 # Linux has the same work to do both times, and how long that takes depends on the other scripts.
@@ -35,10 +33,10 @@ def seconds_to_admit(options):
 assert with_list + in_linux < 2 * (with_none + in_linux), (with_list, with_none, in_linux)
 
 # Nobody reads the report, so the run can't end before the signal.
-run = subprocess.Popen(command + required, stdout=subprocess.PIPE)
+run = subprocess.Popen([os.environ["PROGRAM"], *arguments, *required], stdout=subprocess.PIPE)
 while run.poll() is None and not any(Path("store").glob(f"*/tree/{paths[-1]}")):
     time.sleep(0.01)
 run.terminate()
 assert run.wait(timeout=20) == -signal.SIGTERM
 assert os.listdir("store") in ([], ["job"]), os.listdir("store")  # It may have got to publish.
-subprocess.run(["rm", "-rf", "up", "store"], check=True)
+remove("up", "store")
