@@ -52,6 +52,9 @@ pub fn admit(upload: Upload, store: Store, name: CleanName, request: Request) ->
   // isn't.
   claim before copy_entry(_, survey, entry, _, _, _) { plan.obeys(request.patterns, survey, entry) }
 
+  // Only what inspection found to be a regular file is copied.
+  claim before copy_entry(_, survey, entry, _, _, _) { plan.copies_only_a_file(survey, entry) }
+
   // Each entry goes to its own path below the wrapper, and the report knows which folder that is.
   claim before copy_entry(_, survey, entry, _, _, _) {
     any Upload.inspect(_, _) returned inspection {

@@ -45,7 +45,7 @@ type Planner {
 
 spec fn Planner.waiting_count(self) -> Int { @own.size + @linked.size }
 
-spec fn copies_only_a_file(found: Survey, entry: Entry) -> Bool {
+pub spec fn copies_only_a_file(found: Survey, entry: Entry) -> Bool {
   :file(original) = entry.fate else return true
   found.nodes.get(Int(original.node)) is some(node) and node.content is :file(_)
 }
